@@ -1,7 +1,33 @@
 import time { Date }
+import ./city { City, Pickup, key_of }
 
 // A day of January 2027, in which the 4th, 11th, 18th and 25th are Mondays. Later days run on into
 // February.
 pub fn january(day: Int) -> Date {
   Date { year: 2027, month: 1, day: 1 }.plus_days(day - 1) else panic("that's a date")
 }
+
+// G1 is near G2, and G2 is near G3. Recycling runs on 4 and 18 January.
+pub const routes_csv: Str = """
+  route,waste,days,near,alternate_week
+  G1,garbage,Mon,G2,
+  G2,garbage,Tue,G3,
+  G3,garbage,Wed,,
+  R1,recycling,Mon,,2027-01-04
+  """
+
+pub const streets_csv: Str = """
+  street,route,kg_per_week
+  Elm St,G1,700
+  Hill Rd,G1,350
+  Oak Ave,G2,700
+  Pine St,G2,700
+  Quay St,G3,700
+  Elm St,R1,140
+  """
+
+pub fn town() -> City { City.read(routes_csv, streets_csv) }
+
+pub fn garbage(street: Str) -> Pickup { Pickup { street: key_of(street), waste: :garbage } }
+
+pub fn recycling(street: Str) -> Pickup { Pickup { street: key_of(street), waste: :recycling } }

@@ -1,0 +1,59 @@
+import ./helpers { garbage, january, recycling, routes_csv, streets_csv, town }
+
+expect key_of(" ÉLM   st ") == key_of("Élm St") and key_of("Elm St") != key_of("Elm Sq")
+
+test "a street has a stop for each kind of waste" {
+  city = town()
+  expect city.stops.size == 6
+  expect city.stops[garbage("elm st")].kg_per_week == 700
+  expect city.stops[garbage("elm st")].schedule.next_after(january(4)) == january(11)
+  expect city.stops[recycling("elm st")].schedule.next_after(january(4)) == january(18)
+}
+
+test "being near goes both ways, but doesn't pass through a third route" {
+  city = town()
+  expect city.route(key_of("G1")).near == [key_of("G1"), key_of("G2")]
+  expect city.route(key_of("G3")).near == [key_of("G3"), key_of("G2")]
+}
+
+test "a spreadsheet's export is read" {
+  streets = "\u{feff}Ward, Street ,Route,kg_per_week\r\n3,\"Elm St, north\", g1 ,70\r\n,,,\r\n"
+  expect City.read(routes_csv, streets).stops.keys() == [garbage("Elm St, north")]
+}
+
+fn complaint(routes: Str, streets: Str) -> Text {
+  _ = City.read(routes, streets) catch e { return e.message }
+  "none"
+}
+
+test "a mistake in routes.csv is named with its line" {
+  (row, message) = each(
+    ("g1,garbage,Mon,,", "route g1 is listed twice"),
+    ("G 4,garbage,Mon,,", "a route's name has to be one word"),
+    ("G4,glass,Mon,,", "waste has to be garbage or recycling"),
+    ("G4,garbage,,,", "days needs a weekday, such as Mon"),
+    ("G4,garbage,Mon Thr,,", "Thr isn't a weekday"),
+    ("G4,garbage,Mon,G9,", "there's no route G9"),
+    ("G4,garbage,Mon,R1,", "route R1 collects another kind of waste"),
+    ("G4,garbage,Mon,,odd", "alternate_week has to be empty, or a date such as 2027-01-04"),
+  )
+  expect complaint("{routes_csv}\n{row}", streets_csv) == "routes.csv, line 6: {message}"
+}
+
+test "a mistake in streets.csv is named with its line" {
+  (row, message) = each(
+    ("ELM ST,G2,70", "ELM ST already has a garbage route"),
+    (",G2,70", "the street has no name"),
+    ("Ash St,G9,70", "there's no route G9"),
+    ("Ash St,G2,0", "kg_per_week has to be a whole number from 1 to 1000000"),
+    ("Ash St,G2,1000001", "kg_per_week has to be a whole number from 1 to 1000000"),
+    ("Ash\u{1b}St,G2,70", "street has a character that can't be printed"),
+  )
+  expect complaint(routes_csv, "{streets_csv}\n{row}") == "streets.csv, line 8: {message}"
+}
+
+expect complaint(routes_csv, "street,route\n")
+  == "streets.csv, line 1: there's no column kg_per_week"
+
+expect complaint(routes_csv, "{streets_csv}\nAsh St,G2").starts_with("streets.csv, line 8: ")
+expect complaint("", "") == "routes.csv, line 1: there's no column route"
