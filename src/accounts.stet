@@ -1,0 +1,98 @@
+// What the city owes each street, and how a day's work changes that.
+import time { Date }
+import ./city { Kilograms, Pickup, Stop }
+import ./problem { Problem }
+
+// `misses` counts the promised pickups that haven't happened since `collected_on`.
+pub data Account { collected_on: Date, misses: Size = 0 }
+
+pub type Accounts = Map<Pickup, Account>
+
+// A finished day. No trucks go out between `date` and `next`.
+pub data Day {
+  date: Date,
+  next: Date,
+  promised: Set<Pickup>,  // by the plan for that day
+  collected: Set<Pickup>,
+} where date < next
+
+pub fn Account.is_owed(self) -> Bool { @misses > 0 }
+
+// Estimates the waste that's waiting on `date`.
+pub fn Account.built_up_kg(self, kg_per_week: Kilograms, date: Date) -> Size {
+  require @collected_on <= date
+
+  // It's rounded up, so that rounding can't overfill a truck.
+  claim 0 <= result * 7 - kg_per_week * time.days_between(@collected_on, date) < 7
+
+  (kg_per_week * time.days_between(@collected_on, date)).ceil_div(7)
+}
+
+// A street that's new to the record is taken to have had its last regular pickup.
+pub fn Account.open(stop: Stop, date: Date) -> Account {
+  Account { collected_on: stop.schedule.last_before(date) }
+}
+
+fn Account.after(self, day: Day, pickup: Pickup, stop: Stop) -> Account {
+  claim result.collected_on == if day.collected.has(pickup) { day.date } else { @collected_on }
+  claim if not day.collected.has(pickup) { result.misses >= @misses }
+  claim if day.promised.has(pickup) and not day.collected.has(pickup) { result.misses > @misses }
+
+  days_off = stop.schedule.count_between(day.date, day.next)
+  if day.collected.has(pickup) { return Account { collected_on: day.date, misses: days_off } }
+
+  was_missed = day.promised.has(pickup) or stop.schedule.runs_on(day.date)
+  Account { ..self, misses: @misses + days_off + if was_missed { 1 } else { 0 } }
+}
+
+// Returns an account for each stop, as it stands on the morning of `day.next`.
+pub fn close_day(accounts: Accounts, stops: Map<Pickup, Stop>, day: Day) -> Accounts {
+  // A street stays owed, and its waste goes on building up, until that kind is collected there.
+  claim if succeeds {
+    every pickup, was in accounts {
+      if was.misses > 0 and not day.collected.has(pickup) {
+        result.get(pickup) is some(now)
+          and now.misses >= was.misses
+          and now.collected_on == was.collected_on
+      }
+    }
+  }
+
+  // A broken promise is never forgotten.
+  claim if succeeds {
+    every pickup, _ in stops {
+      if day.promised.has(pickup) and not day.collected.has(pickup) {
+        result.get(pickup) is some(now) and now.misses > 0
+      }
+    }
+  }
+
+  // The day is refused only to keep an owed street from vanishing.
+  claim if fails {
+    any pickup, was in accounts { was.misses > 0 and not stops.has(pickup) }
+  }
+
+  for pickup, account in accounts {
+    if account.is_owed() and not stops.has(pickup) and not day.collected.has(pickup) {
+      fail Problem {
+        message: "{pickup.street} is still owed a {pickup.waste.name} pickup, so it has to stay in streets.csv",
+      }
+    }
+  }
+
+  var closed = Map<Pickup, Account>()
+  for pickup, stop in stops {
+    invariant every done, was in accounts {
+      if stops.has(done) and not _rest.has(done) and not day.collected.has(done) {
+        closed.get(done) is some(now)
+          and now.misses >= was.misses
+          and now.collected_on == was.collected_on
+      }
+    }
+
+    account = accounts.get(pickup) else Account.open(stop, day.date)
+    closed[pickup] = account.after(day, pickup, stop)
+  }
+
+  closed
+}
