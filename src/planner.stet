@@ -36,30 +36,176 @@ fn Truck.may_take(self, job: Job, round: Round) -> Bool {
 
 // Returns the jobs, most missed first, each with its truck if it has one.
 pub fn assign(jobs: [Job], trucks: [Truck]) -> List<Placement> {
-  var plan = jobs
-    .sorted_by(job => (-job.misses, -job.days_waited))
-    .map(job => Placement { job, truck: none })
+  // No street is lost or listed twice.
+  claim is_permutation(result.map(placed => placed.job), jobs)
+
+  // No truck is overfilled.
+  claim every at, truck in trucks { load(result, at) <= truck.capacity }
+
+  // A street goes only to a nearby truck of the right kind, and never while it's blocked.
+  claim every placed in result {
+    if placed.truck is some(at) { at < trucks.size and can_reach(trucks[at], placed.job) }
+  }
+
+  // A street that can't wait is left out only if it wouldn't fit on any truck that can reach it,
+  // even with all the catch-up work that was missed fewer times taken off.
+  claim is_fair(result, trucks, :spare)
+
+  // A street loses its regular pickup only to streets of its own route that were missed at least
+  // as often. So catch-up work never displaces it, and an owed street can't be skipped for ever.
+  claim is_fair(result, trucks, :regular)
+
+  ordered = jobs.sorted_by(job => (-job.misses, -job.days_waited))
+  var plan = ordered.map(job => Placement { job, truck: none })
   var room: List<Int> = trucks.map(truck => Int(truck.capacity))
+  prove every at in 0..trucks.size { load(plan, at) == 0 }
+
   fill(edit plan, edit room, trucks, :regular)
   fill(edit plan, edit room, trucks, :spare)
+  prove plan.map(placed => placed.job) == ordered
   plan
 }
 
 // Gives each job that has no truck to the first one that may take it and has room. Taking the first
 // keeps a route's streets together.
 fn fill(edit plan: List<Placement>, edit room: List<Int>, trucks: [Truck], round: Round) {
-  for at in 0..plan.size {
-    if plan[at].truck is not none { continue }
-    chosen = first_with_room(plan[at].job, room, trucks, round) else continue
-    room[chosen] -= plan[at].job.kg
-    plan[at].truck = chosen
+  proved require is_most_missed_first(plan) and is_sound(plan, room, trucks)
+  proved require every placed in plan {
+    if placed.truck is some(at) { round is :spare and is_regular(trucks[at], placed.job) }
+  }
+
+  claim has_same_jobs(plan, old plan) and is_sound(plan, room, trucks)
+  claim is_fair(plan, trucks, round)
+  claim if is_fair(old plan, trucks, :regular) { is_fair(plan, trucks, :regular) }
+  claim every placed in plan {
+    if round is :regular and placed.truck is some(at) { is_regular(trucks[at], placed.job) }
+  }
+
+  for next in 0..plan.size {
+    invariant has_same_jobs(plan, old plan) and is_sound(plan, room, trucks)
+    invariant every at in next..plan.size { plan[at] == (old plan)[at] }
+    invariant every at in 0..next { is_fair_to(plan[at], plan, trucks, round) }
+    invariant if is_fair(old plan, trucks, :regular) { is_fair(plan, trucks, :regular) }
+    invariant every placed in plan {
+      if round is :regular and placed.truck is some(at) { is_regular(trucks[at], placed.job) }
+    }
+
+    if plan[next].truck is not none { continue }
+    if first_with_room(plan[next].job, room, trucks, round) is some(chosen) {
+      room[chosen] -= plan[next].job.kg
+      place(edit plan, next, chosen)
+    } else {
+      // All that's on the trucks so far has a right to go before this job.
+      prove every at, truck in trucks {
+        load_ahead(plan, at, truck, plan[next].job.misses, round) == load(plan, at)
+      } by {
+        all_go_ahead(plan, at, truck, plan[next].job.misses, round)
+      }
+    }
   }
 }
 
+fn place(edit plan: List<Placement>, next: Size, chosen: Size) {
+  proved require next < plan.size and plan[next].truck is none
+  claim plan.size == (old plan).size
+  claim plan[next] == Placement { job: (old plan)[next].job, truck: chosen }
+  claim every at in 0..plan.size { at == next or plan[at] == (old plan)[at] }
+  claim every at: Int {
+    load(plan, at) == load(old plan, at) + if at == chosen { plan[next].job.kg } else { 0 }
+  }
+
+  claim every at: Int, truck: Truck, misses: Int, round: Round {
+    load_ahead(plan, at, truck, misses, round) >= load_ahead(old plan, at, truck, misses, round)
+  }
+
+  plan[next].truck = chosen
+}
+
 fn first_with_room(job: Job, room: [Int], trucks: [Truck], round: Round) -> Size? {
+  proved require room.size == trucks.size
+  claim match result {
+    some(at) => at < trucks.size and job.kg <= room[at] and is_candidate(trucks[at], job, round)
+    none => every at, truck in trucks { job.kg > room[at] or not is_candidate(truck, job, round) }
+  }
+
   for at, truck in trucks {
     if job.kg <= room[at] and truck.may_take(job, round) { return at }
   }
 
   none
+}
+
+// The rest of this file defines the claims' terms. It shares no code with the planner.
+
+spec fn can_reach(truck: Truck, job: Job) -> Bool {
+  truck.waste == job.pickup.waste and job.near.has(truck.route) and not job.is_blocked
+}
+
+spec fn is_regular(truck: Truck, job: Job) -> Bool { job.is_due and job.route == truck.route }
+
+spec fn is_candidate(truck: Truck, job: Job, round: Round) -> Bool {
+  can_reach(truck, job)
+    and if round is :regular { is_regular(truck, job) } else { not job.can_wait }
+}
+
+// Whether `job` has a right to this truck before a street with this many misses.
+spec fn goes_ahead(job: Job, truck: Truck, misses: Int, round: Round) -> Bool {
+  match round {
+    :regular => is_regular(truck, job) and job.misses >= misses
+    :spare => is_regular(truck, job) or job.misses >= misses
+  }
+}
+
+spec fn load(plan: [Placement], at: Int) -> Int {
+  plan.sum(placed => if placed.truck == at { placed.job.kg } else { 0 })
+}
+
+spec fn load_ahead(plan: [Placement], at: Int, truck: Truck, misses: Int, round: Round) -> Int {
+  plan.sum(placed => {
+    if placed.truck == at and goes_ahead(placed.job, truck, misses, round) {
+      placed.job.kg
+    } else {
+      0
+    }
+  })
+}
+
+spec fn is_fair_to(placed: Placement, plan: [Placement], trucks: [Truck], round: Round) -> Bool {
+  every at, truck in trucks {
+    if placed.truck is none and is_candidate(truck, placed.job, round) {
+      load_ahead(plan, at, truck, placed.job.misses, round) + placed.job.kg > truck.capacity
+    }
+  }
+}
+
+spec fn is_fair(plan: [Placement], trucks: [Truck], round: Round) -> Bool {
+  every placed in plan { is_fair_to(placed, plan, trucks, round) }
+}
+
+spec fn is_most_missed_first(plan: [Placement]) -> Bool {
+  every later in 0..plan.size {
+    every earlier in 0..later { plan[earlier].job.misses >= plan[later].job.misses }
+  }
+}
+
+spec fn has_same_jobs(a: [Placement], b: [Placement]) -> Bool {
+  a.size == b.size and every at in 0..a.size { a[at].job == b[at].job }
+}
+
+spec fn is_sound(plan: [Placement], room: [Int], trucks: [Truck]) -> Bool {
+  room.size == trucks.size
+    and (every at, truck in trucks {
+      0 <= room[at] and room[at] == truck.capacity - load(plan, at)
+    })
+    and every placed in plan {
+      if placed.truck is some(at) { at < trucks.size and can_reach(trucks[at], placed.job) }
+    }
+}
+
+proof fn all_go_ahead(plan: [Placement], at: Int, truck: Truck, misses: Int, round: Round) {
+  require every placed in plan {
+    if placed.truck == at { goes_ahead(placed.job, truck, misses, round) }
+  }
+
+  claim load_ahead(plan, at, truck, misses, round) == load(plan, at)
 }
