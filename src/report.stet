@@ -1,0 +1,141 @@
+// Reads what the supervisor enters each evening. README.md describes its lines.
+import time { Date }
+import ./calendar
+import ./city { City, Key, Pickup, Waste, is_printable, key_of, read_kilograms, read_waste }
+import ./planner { Truck }
+import ./problem { Problem, at_line }
+
+// The number of the line that names something, for a message about it.
+type Line = Int
+
+// What happened on the day.
+pub data Work {
+  done_trucks: Map<Key, Line> = Map(),
+  done_routes: Map<Key, Line> = Map(),
+  done: Set<Pickup> = Set(),
+  missed: Map<Pickup, Line> = Map(),
+  blocked: Set<Key> = Set(),  // these streets are also out of reach on the next day
+}
+
+// `trucks` go out on `next`.
+pub data Report { date: Date, next: Date, work: Work, trucks: List<Truck> } where date < next
+
+type Draft {
+  date: Date? = none,
+  next: Date? = none,
+  work: Work = Work {},
+  trucks: Map<Key, Truck> = Map(),
+}
+
+type Mistake { message: Text }
+
+pub fn problem_at(line: Line, message: Str) -> Problem { at_line("the report", line, message) }
+
+pub fn Report.read(text: Str, city: City) -> Report {
+  var draft = Draft {}
+  for index, line in text.trim_prefix("\u{feff}").lines() {
+    if line.is_blank() or line.trim().starts_with("#") { continue }
+    draft.add(line.words().list(), index + 1, city) catch e {
+      fail problem_at(index + 1, e.message)
+    }
+  }
+
+  date = draft.date
+    else fail Problem { message: "the report needs a line such as: date 2027-01-04" }
+  next = draft.next else calendar.add_days(date, 1)
+  if next <= date {
+    fail Problem { message: "the report's next day has to come after its date" }
+  }
+
+  Report { date, next, work: draft.work, trucks: draft.trucks.values() }
+}
+
+fn Draft.add(edit self, words: [Str], line: Line, city: City) {
+  if not words.all(word => is_printable(word)) {
+    fail Mistake { message: "there's a character that can't be printed" }
+  }
+
+  match words.map(word => word.lower_ascii()) {
+    ["date", date] => set_date(edit @date, date)
+    ["next", date] => set_date(edit @next, date)
+    ["done", "truck", name] => @work.done_trucks[key_of(name)] = line
+    ["done", "route", _] => @work.done_routes[find_route(words[2], city)] = line
+    ["done", _, _, ..] => {
+      pickup = find_pickup(words[1], words[2..], city)
+      if @work.missed.has(pickup) { fail done_and_missed() }
+      @work.done.add(pickup)
+    }
+    ["missed", _, _, ..] => {
+      pickup = find_pickup(words[1], words[2..], city)
+      if @work.done.has(pickup) { fail done_and_missed() }
+      @work.missed[pickup] = line
+    }
+    ["blocked", _, ..] => @work.blocked.add(find_street(words[1..], city))
+    ["truck", name, _, _, _] => {
+      if @trucks.has(key_of(name)) { fail Mistake { message: "truck {words[1]} is listed twice" } }
+      @trucks[key_of(name)] = read_truck(words[1], words[2], words[3], words[4], city)
+    }
+    else => fail Mistake { message: "expected {expected_form(words[0].lower_ascii())}" }
+  }
+}
+
+table expected_form(first_word: Str) -> Str {
+  "date"    => "date YYYY-MM-DD"
+  "next"    => "next YYYY-MM-DD"
+  "done"    => "done truck NAME, done route NAME or done WASTE STREET"
+  "missed"  => "missed WASTE STREET"
+  "blocked" => "blocked STREET"
+  "truck"   => "truck NAME WASTE KG ROUTE"
+  else      => "a line that begins with date, next, done, missed, blocked or truck"
+}
+
+fn done_and_missed() -> Mistake { Mistake { message: "this street is both done and missed" } }
+
+fn set_date(edit date: Date?, word: Str) {
+  if date is not none {
+    fail Mistake { message: "an earlier line gives this day already" }
+  }
+
+  date = calendar.read_date(word)
+    else fail Mistake { message: "{word} isn't a date like 2027-01-04" }
+}
+
+fn find_waste(word: Str) -> Waste {
+  read_waste(word) else fail Mistake { message: "expected garbage or recycling, not {word}" }
+}
+
+fn find_route(name: Str, city: City) -> Key {
+  if not city.routes.has(key_of(name)) { fail Mistake { message: "there's no route {name}" } }
+  key_of(name)
+}
+
+fn find_street(words: [Str], city: City) -> Key {
+  name = words.join(" ")
+  street = key_of(name)
+  if not Waste.all.any(waste => city.stops.has(Pickup { street, waste })) {
+    fail Mistake { message: "there's no street {name}" }
+  }
+
+  street
+}
+
+fn find_pickup(waste: Str, street: [Str], city: City) -> Pickup {
+  pickup = Pickup { waste: find_waste(waste), street: find_street(street, city) }
+  if not city.stops.has(pickup) {
+    fail Mistake { message: "{street.join(" ")} has no {pickup.waste.name} route" }
+  }
+
+  pickup
+}
+
+fn read_truck(name: Str, waste_word: Str, kg: Str, route_name: Str, city: City) -> Truck {
+  waste = find_waste(waste_word)
+  capacity = read_kilograms(kg)
+    else fail Mistake { message: "a truck's capacity is a whole number of kg from 1 to 1000000" }
+  route = find_route(route_name, city)
+  if city.route(route).waste != waste {
+    fail Mistake { message: "a {waste.name} truck can't work on route {route_name}" }
+  }
+
+  Truck { name, waste, capacity, route }
+}

@@ -1,0 +1,67 @@
+import ./helpers { garbage, january, recycling, town }
+
+test "every kind of line is read, whatever its case and spacing" {
+  text = """
+    # Monday
+    Date 2027-01-04
+    next 2027-01-06
+
+    done truck North
+    done route r1
+    done garbage   oak AVE
+    missed Recycling Elm St
+    blocked Hill Rd
+    truck North garbage 2000 g2
+    """
+  expect Report.read("\u{feff}{text.replace("\n", "\r\n")}", town()) == Report {
+    date: january(4),
+    next: january(6),
+    work: Work {
+      done_trucks: Map.of_pairs([(key_of("north"), 5)]),
+      done_routes: Map.of_pairs([(key_of("R1"), 6)]),
+      done: Set.of([garbage("Oak Ave")]),
+      missed: Map.of_pairs([(recycling("Elm St"), 8)]),
+      blocked: Set.of([key_of("Hill Rd")]),
+    },
+    trucks: [Truck { name: "North", waste: :garbage, capacity: 2000, route: key_of("G2") }],
+  }
+}
+
+expect Report.read("date 2027-01-31", town()).next == january(32)
+
+fn complaint(text: Str) -> Text {
+  _ = Report.read(text, town()) catch e { return e.message }
+  "none"
+}
+
+test "a mistake is named with its line" {
+  start = "date 2027-01-04\ntruck a garbage 9 G1\ndone garbage Elm St\nmissed garbage Oak Ave"
+  (line, message) = each(
+    ("date 2027-01-05", "an earlier line gives this day already"),
+    ("next tomorrow", "tomorrow isn't a date like 2027-01-04"),
+    ("done route G9", "there's no route G9"),
+    ("done Elm St", "expected garbage or recycling, not Elm"),
+    ("done recycling Oak Ave", "Oak Ave has no recycling route"),
+    ("done garbage Oak Ave", "this street is both done and missed"),
+    ("missed garbage Elm St", "this street is both done and missed"),
+    ("blocked Elm", "there's no street Elm"),
+    ("blocked", "expected blocked STREET"),
+    ("blocked \u{1b}", "there's a character that can't be printed"),
+    ("truck A garbage 9 G2", "truck A is listed twice"),
+    ("truck b garbage -9 G2", "a truck's capacity is a whole number of kg from 1 to 1000000"),
+    ("truck b recycling 9 G2", "a recycling truck can't work on route G2"),
+    ("truck b garbage 9", "expected truck NAME WASTE KG ROUTE"),
+  )
+  expect complaint("{start}\n{line}") == "the report, line 5: {message}"
+}
+
+expect complaint("") == "the report needs a line such as: date 2027-01-04"
+
+expect complaint("date 2027-01-04\nnext 2027-01-04")
+  == "the report's next day has to come after its date"
+
+test "no line makes the reader panic" (word: Text, rest: Text) {
+  _ = complaint(
+    "date 2027-01-04\n{each("", "done ", "missed ", "blocked ", "truck ")}{word} {rest}"
+  )
+}
