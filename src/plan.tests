@@ -1,0 +1,54 @@
+import ./accounts { Day, close_day }
+import ./helpers { garbage, january, recycling, town }
+
+// Nothing was collected from Monday the 4th until the day that's planned.
+fn plan_for(day: Int, lines: Str, wait_days: Size = 1) -> Plan {
+  report = Report.read("date 2027-01-04\nnext {january(day)}\n{lines}", town())
+  snow = Day { date: report.date, next: report.next, promised: Set(), collected: Set() }
+  Plan(town(), close_day(Map(), town().stops, snow), report, wait_days)
+}
+
+fn Plan.of(self, pickup: Pickup) -> Entry {
+  @entries.first_where(entry => entry.pickup == pickup) else panic("the town has it")
+}
+
+test "missed streets join a nearby route, with all that has built up" {
+  plan = plan_for(5, "truck 7 garbage 2200 g2")
+  expect plan.crews == [Crew { truck: "7", waste: :garbage, capacity: 2200, route: "G2" }]
+  expect plan.entries.map(entry => (entry.kg, entry.decision)) == [
+    (800, :added(0)),
+    (400, :held(:no_room)),
+    (700, :regular(0)),
+    (700, :regular(0)),
+    (600, :not_needed),
+    (300, :held(:no_truck)),
+  ]
+  expect plan.of(recycling("Elm St")).next_regular == january(18)
+}
+
+test "a blocked street is held for both kinds of waste" {
+  plan = plan_for(5, "blocked Elm St\ntruck 7 garbage 9000 G1\ntruck 8 recycling 9000 R1")
+  expect plan.of(garbage("Elm St")).decision == :held(:blocked)
+  expect plan.of(recycling("Elm St")).decision == :held(:blocked)
+}
+
+test "a route whose truck has broken down is shared with its neighbors" {
+  expect plan_for(5, "truck 7 garbage 9000 G3").of(garbage("Oak Ave")).decision == :added(0)
+}
+
+test "a street that no truck could ever hold is told apart" {
+  expect plan_for(5, "truck 7 garbage 799 G1").of(garbage("Elm St")).decision == :held(:too_heavy)
+}
+
+test "a street missed once waits for a regular day that's close" {
+  truck = "truck 7 garbage 9000 G1"
+  expect plan_for(9, truck).of(garbage("Elm St")).decision == :added(0)
+  expect plan_for(9, truck, wait_days: 2).of(garbage("Elm St")).decision == :held(:can_wait)
+  expect plan_for(10, truck).of(garbage("Elm St")).decision == :held(:can_wait)
+  expect plan_for(10, truck, wait_days: 0).of(garbage("Elm St")).decision == :added(0)
+  expect plan_for(11, truck, wait_days: 7).of(garbage("Elm St")).decision == :regular(0)
+}
+
+test "a street missed twice doesn't wait" {
+  expect plan_for(17, "truck 7 garbage 9000 G1").of(garbage("Elm St")).decision == :added(0)
+}
