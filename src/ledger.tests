@@ -1,0 +1,102 @@
+import ./helpers { january, town }
+
+fn enter(ledger: Ledger?, day: Int, lines: Str, choices: Choices = Choices {}) -> Ledger {
+  record(ledger, town(), Report.read("date {january(day)}\n{lines}", town()), choices)
+}
+
+// Each report is a day of January and the rest of its lines.
+fn after(reports: [(Int, Str)]) -> Ledger {
+  var ledger: Ledger? = none
+  for (day, lines) in reports { ledger = enter(ledger, day, lines) }
+
+  ledger else panic("there's a report")
+}
+
+// As in "Elm St garbage 2, Hill Rd garbage 1", where the numbers are misses.
+fn owed(reports: [(Int, Str)]) -> Text {
+  after(reports).latest.plan.entries
+    .filter(entry => entry.misses > 0)
+    .map(entry => "{entry.street} {entry.pickup.waste.name} {entry.misses}")
+    .join(", ")
+}
+
+fn complaint(reports: [(Int, Str)]) -> Text {
+  _ = after(reports) catch e { return e.message }
+  "none"
+}
+
+// Monday's garbage is missed. Tuesday's truck has room for Elm St, but not for Hill Rd.
+const monday: (Int, Str) = (4, "done route R1\ntruck 7 garbage 2200 G2")
+
+test "a finished truck settles only what was on its sheet" {
+  expect owed([monday]) == "Elm St garbage 1, Hill Rd garbage 1"
+  expect owed([monday, (5, "done truck 7")]) == "Hill Rd garbage 1"
+}
+
+test "being planned isn't being collected" {
+  expect owed([monday, (5, "")])
+    == "Elm St garbage 2, Hill Rd garbage 1, Oak Ave garbage 1, Pine St garbage 1"
+}
+
+test "missed and blocked streets are left out of a finished truck" {
+  expect owed([monday, (5, "done truck 7\nmissed garbage Elm St\nblocked Oak Ave")])
+    == "Elm St garbage 2, Hill Rd garbage 1, Oak Ave garbage 1"
+}
+
+test "a street can be done without being planned, or before it was blocked" {
+  expect owed([monday, (5, "done truck 7\ndone garbage Hill Rd\nblocked Hill Rd")]) == ""
+}
+
+test "a finished route leaves out what was blocked in the morning or the evening" {
+  expect owed([(4, "done route G1\nblocked Hill Rd")]) == "Hill Rd garbage 1, Elm St recycling 1"
+  expect owed([(3, "blocked Hill Rd"), (4, "done route G1\ndone route R1")]) == "Hill Rd garbage 1"
+}
+
+test "a holiday's streets are owed on the next working day" {
+  expect owed([(1, "next 2027-01-05")]) == "Elm St garbage 1, Hill Rd garbage 1, Elm St recycling 1"
+}
+
+test "the same report twice counts once" {
+  expect after([monday, monday]) == after([monday])
+  expect after([monday, (5, ""), (5, "")]) == after([monday, (5, "")])
+}
+
+test "a different report for the same evening has to be meant as a correction" {
+  expect complaint([monday, (4, each("done route G1", "done truck 7"))])
+    == "2027-01-04 has been entered already. To correct it, add --replace"
+  expect enter(after([monday, (5, "done truck 7")]), 5, "", Choices { replace: true })
+    == after([monday, (5, "")])
+}
+
+test "a correction can mend the date" {
+  expect enter(after([(11, "")]), 4, "", Choices { replace: true }) == after([(4, "")])
+}
+
+test "trucks that were planned for a skipped day can't be reported as done" {
+  expect complaint([(1, "truck 7 garbage 9000 G1"), (4, "done truck 7")])
+    == "the report, line 2: the plan for this day has no truck 7"
+}
+
+test "days with no pickups need no report, but others do" {
+  expect owed([(1, ""), (4, "done route G1")]) == "Elm St recycling 1"
+  expect complaint([(1, ""), (5, "")])
+    == "2027-01-04 had pickups, so its report has to be entered first"
+  expect complaint([(6, "truck 7 garbage 9000 G3"), (8, "")])
+    == "2027-01-07 had pickups, so its report has to be entered first"
+}
+
+test "a report can't go back in time" {
+  expect complaint([monday, (5, ""), monday])
+    == "2027-01-04 is closed, since 2027-01-05 has been entered"
+  expect complaint([(1, "next 2027-01-05"), monday])
+    == "the last report said that the next working day is 2027-01-05"
+}
+
+test "a line that doesn't match the day's plan is refused" {
+  (line, message) = each(
+    ("done truck 8", "the plan for this day has no truck 8"),
+    ("done route G2", "route G2 had a truck, so write: done truck 7"),
+    ("missed garbage Quay St", "Quay St had no garbage pickup to miss on this day"),
+  )
+  expect complaint([monday, (5, line)]) == "the report, line 2: {message}"
+}
