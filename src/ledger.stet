@@ -1,4 +1,5 @@
 // The record that's kept from one evening to the next.
+import json { Json }
 import time { Date }
 import ./accounts { Accounts, Day, close_day }
 import ./calendar
@@ -12,6 +13,7 @@ pub data Evening { date: Date, accounts: Accounts, plan: Plan }
 
 // The evening before the latest is kept so that the latest can be entered again.
 pub data Ledger { latest: Evening, previous: Evening? }
+pub Ledger is Json { is_saved = true }
 
 // `replace` puts the report in place of the latest one.
 pub data Choices { replace: Bool = false, wait_days: Size = 1 }

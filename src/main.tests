@@ -1,0 +1,121 @@
+// These tests run the real main on a simulated machine.
+import server/scenarios {
+  CommandResult, check_all_or_nothing, check_concurrent, read_file, run_command, write_file,
+}
+import ./helpers { routes_csv, streets_csv }
+
+const monday: Str = "date 2027-01-04\ndone route R1\ntruck 7 garbage 2200 G2\n"
+const tuesday: Str = "date 2027-01-05\ndone truck 7\ntruck 7 garbage 2000 G3\n"
+
+fn in_town(scene: fn()) {
+  files: [(Str, [u8])] = [
+    ("routes.csv", routes_csv),
+    ("streets.csv", streets_csv),
+    ("monday", monday),
+    ("tuesday", tuesday),
+    ("snow", "date 2027-01-05\n"),
+  ]
+  scenarios.run(main, autostart: false, files: files, scene)
+}
+
+fn output_of(arguments: Str, input: Str = "") -> Text {
+  ran = run_command(arguments, input: input)
+  expect ran.exit_code == 0 and ran.stderr == ""
+  ran.stdout
+}
+
+test "what's owed is remembered from one run to the next" with scenarios {
+  in_town(() => {
+    _ = output_of("evening monday")
+    expect output_of("status") == """
+      PLAN for Tuesday 5 January 2027
+      Owed: 2 pickups, 1,200 kg. Of those, planned: 1 pickup, 800 kg.
+
+      Street   Waste    Route  Collected   Missed   kg  Plan
+      Elm St   garbage  G1     2026-12-28       1  800  added to truck 7
+      Hill Rd  garbage  G1     2026-12-28       1  400  no room
+
+      """
+
+    _ = output_of("evening -", input: tuesday)
+    expect output_of("status") == """
+      PLAN for Wednesday 6 January 2027
+      Owed: 1 pickup, 450 kg. Of those, planned: 0 pickups, 0 kg.
+
+      Street   Waste    Route  Collected   Missed   kg  Plan
+      Hill Rd  garbage  G1     2026-12-28       1  450  no truck nearby
+
+      """
+  })
+}
+
+test "a refused report changes nothing, and --replace corrects one" with scenarios {
+  in_town(() => {
+    _ = output_of("evening monday")
+    _ = output_of("evening tuesday")
+    saved = read_file("catchup.json")
+    expect run_command("evening -", input: "date 2027-01-06\nblocked Elm") == CommandResult {
+      exit_code: 1,
+      stderr: "catchup: the report, line 2: there's no street Elm\n",
+    }
+
+    expect run_command("evening snow").exit_code == 1
+    expect read_file("catchup.json") == saved
+    expect output_of("evening snow --replace").contains("Owed: 4 pickups")
+  })
+}
+
+test "--wait-days and --dir reach the plan" with scenarios {
+  in_town(() => {
+    write_file("north/routes.csv", routes_csv)
+    write_file("north/streets.csv", streets_csv)
+    expect output_of("--dir north evening monday --wait-days 6").contains("can wait for 2027-01-11")
+    expect read_file("north/catchup.json") is not none
+    expect run_command("status") == CommandResult {
+      exit_code: 1,
+      stderr: "catchup: no evening has been entered in this folder yet\n",
+    }
+  })
+}
+
+test "a damaged record is reported, and never overwritten" with scenarios {
+  in_town(() => {
+    write_file("catchup.json", "\{")
+    ran = run_command(each("status", "evening monday", "evening monday --replace"))
+    expect ran.exit_code == 3 and ran.stderr.starts_with("catchup: catchup.json can't be read: ")
+    expect read_file("catchup.json") == "\{"
+  })
+}
+
+test "wrong arguments and missing files have their own exit codes" with scenarios {
+  in_town(() => {
+    expect run_command("evening").exit_code == 2
+    expect run_command("evening monday --wait-days -1").exit_code == 2
+    expect run_command("evening friday")
+      == CommandResult { exit_code: 3, stderr: "catchup: friday: no such file or folder\n" }
+  })
+}
+
+test "whatever fails, an evening is recorded whole or not at all" with scenarios {
+  in_town(() => {
+    _ = output_of("evening monday")
+    check_all_or_nothing("evening tuesday")
+  })
+}
+
+table Concurrent | arguments: Str {
+  enter          | "evening tuesday"
+  enter_another  | "evening snow"
+  correct        | "evening monday --replace --wait-days 6"
+  look           | "status"
+}
+
+test "two commands at once act as if one ran after the other" (
+  first: Concurrent,
+  second: Concurrent,
+) with scenarios {
+  in_town(() => {
+    _ = output_of("evening monday")
+    check_concurrent(first.arguments, second.arguments)
+  })
+}
