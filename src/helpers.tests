@@ -1,5 +1,8 @@
 import time { Date }
+import ./accounts { Day, close_day }
 import ./city { City, Pickup, key_of }
+import ./plan { Plan }
+import ./report { Report }
 
 // A day of January 2027, in which the 4th, 11th, 18th and 25th are Mondays. Later days run on into
 // February.
@@ -31,3 +34,10 @@ pub fn town() -> City { City.read(routes_csv, streets_csv) }
 pub fn garbage(street: Str) -> Pickup { Pickup { street: key_of(street), waste: :garbage } }
 
 pub fn recycling(street: Str) -> Pickup { Pickup { street: key_of(street), waste: :recycling } }
+
+// Nothing was collected from Monday the 4th until the day that's planned.
+pub fn plan_for(day: Int, lines: Str, wait_days: Size = 1) -> Plan {
+  report = Report.read("date 2027-01-04\nnext {january(day)}\n{lines}", town())
+  snow = Day { date: report.date, next: report.next, promised: Set(), collected: Set() }
+  Plan(town(), close_day(Map(), town().stops, snow), report, wait_days)
+}

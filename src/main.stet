@@ -1,6 +1,7 @@
 // The command line. Only this module and store touch files.
 import cli
 import io
+import ./crews
 import ./ledger { Choices }
 import ./papers
 import ./problem { Problem }
@@ -16,6 +17,7 @@ data Options {
 type Command =
   | evening(report: cli.FileOrDash, EveningOptions)  // enter a day's report, and plan the next day
   | status                                           // list what's owed, and the plan for it
+  | crews                                            // print each crew's supplement
 
 data EveningOptions {
   replace: Bool,            // correct the latest report
@@ -35,14 +37,16 @@ fn enter_evening(folder: Path, source: Path?, options: EveningOptions) -> Text {
   report = Report.read(text, city)
   choices = Choices { replace: options.replace, wait_days: options.wait_days }
   saved = store.update_ledger(folder, kept => ledger.record(kept, city, report, choices))
-  papers.status(saved.latest.plan)
+  plan = saved.latest.plan
+  [papers.status(plan), crews.supplements(plan)].join("\n")
 }
 
 fn run(options: Options) -> Text {
   folder: Path = options.dir?.path() else "."
   match options.command {
     :evening(source, evening) => enter_evening(folder, source.path(), evening)
-    :status => papers.status(store.read_ledger(folder).latest.plan)
+    :status => papers.status(store.read_plan(folder))
+    :crews => crews.supplements(store.read_plan(folder))
   }
 }
 

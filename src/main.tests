@@ -49,6 +49,14 @@ test "what's owed is remembered from one run to the next" with scenarios {
   })
 }
 
+test "an evening prints the papers, and each can be printed again" with scenarios {
+  in_town(() => {
+    printed = output_of("evening monday")
+    write_file("streets.csv", "")
+    expect printed == [output_of("status"), output_of("crews")].join("\n")
+  })
+}
+
 test "a refused report changes nothing, and --replace corrects one" with scenarios {
   in_town(() => {
     _ = output_of("evening monday")

@@ -1,12 +1,4 @@
-import ./accounts { Day, close_day }
-import ./helpers { garbage, january, recycling, town }
-
-// Nothing was collected from Monday the 4th until the day that's planned.
-fn plan_for(day: Int, lines: Str, wait_days: Size = 1) -> Plan {
-  report = Report.read("date 2027-01-04\nnext {january(day)}\n{lines}", town())
-  snow = Day { date: report.date, next: report.next, promised: Set(), collected: Set() }
-  Plan(town(), close_day(Map(), town().stops, snow), report, wait_days)
-}
+import ./helpers { garbage, january, plan_for, recycling }
 
 fn Plan.of(self, pickup: Pickup) -> Entry {
   @entries.first_where(entry => entry.pickup == pickup) else panic("the town has it")

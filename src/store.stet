@@ -3,6 +3,7 @@ import io
 import json
 import ./city { City }
 import ./ledger { Ledger }
+import ./plan { Plan }
 import ./problem { Problem }
 
 pub data Damaged { reason: Text }
@@ -11,12 +12,12 @@ pub fn read_city(folder: Path) -> City {
   City.read(io.read_text("{folder}/routes.csv"), io.read_text("{folder}/streets.csv"))
 }
 
-pub fn read_ledger(folder: Path) -> Ledger {
+pub fn read_plan(folder: Path) -> Plan {
   saved = io.read("{folder}/catchup.json") catch io.Error { reason: :missing, .. } {
     fail Problem { message: "no evening has been entered in this folder yet" }
   }
 
-  decode(saved)
+  decode(saved).latest.plan
 }
 
 // Saves and returns what `change` makes of the ledger. Other runs wait their turn.
