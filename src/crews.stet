@@ -1,6 +1,6 @@
 // The supplement that each crew takes along with its usual route.
-import unicode
 import ./calendar { in_words }
+import ./layout
 import ./plan { Crew, Entry, Plan }
 
 pub fn supplements(plan: Plan) -> Text {
@@ -54,7 +54,5 @@ fn why_left(entry: Entry, plan: Plan) -> Text {
 }
 
 fn section(title: Str, rows: [List<Text>]) -> Text {
-  if rows.is_empty() { return "" }
-  lines = unicode.format_table(rows, [:left, :left, :right])
-  "{title}\n{lines.lines().map(line => "  {line}\n").join("")}"
+  layout.titled_table(title, rows, [:left, :left, :right])
 }

@@ -3,6 +3,7 @@ import cli
 import io
 import ./crews
 import ./ledger { Choices }
+import ./notice
 import ./papers
 import ./problem { Problem }
 import ./report { Report }
@@ -18,6 +19,7 @@ type Command =
   | evening(report: cli.FileOrDash, EveningOptions)  // enter a day's report, and plan the next day
   | status                                           // list what's owed, and the plan for it
   | crews                                            // print each crew's supplement
+  | notice                                           // print the notice to residents
 
 data EveningOptions {
   replace: Bool,            // correct the latest report
@@ -38,7 +40,7 @@ fn enter_evening(folder: Path, source: Path?, options: EveningOptions) -> Text {
   choices = Choices { replace: options.replace, wait_days: options.wait_days }
   saved = store.update_ledger(folder, kept => ledger.record(kept, city, report, choices))
   plan = saved.latest.plan
-  [papers.status(plan), crews.supplements(plan)].join("\n")
+  [papers.status(plan), crews.supplements(plan), notice.for_residents(plan)].join("\n")
 }
 
 fn run(options: Options) -> Text {
@@ -47,6 +49,7 @@ fn run(options: Options) -> Text {
     :evening(source, evening) => enter_evening(folder, source.path(), evening)
     :status => papers.status(store.read_plan(folder))
     :crews => crews.supplements(store.read_plan(folder))
+    :notice => notice.for_residents(store.read_plan(folder))
   }
 }
 

@@ -53,7 +53,7 @@ test "an evening prints the papers, and each can be printed again" with scenario
   in_town(() => {
     printed = output_of("evening monday")
     write_file("streets.csv", "")
-    expect printed == [output_of("status"), output_of("crews")].join("\n")
+    expect printed == [output_of("status"), output_of("crews"), output_of("notice")].join("\n")
   })
 }
 
