@@ -4,7 +4,10 @@ import ./city { Kilograms, Pickup, Stop }
 import ./problem { Problem }
 
 // `misses` counts the promised pickups that haven't happened since `collected_on`.
-pub data Account { collected_on: Date, misses: Size = 0 }
+pub data Account { collected_on: Date, misses: Size = 0, earlier: Earlier? = none }
+
+// An account as it stood before its last pickup, in case that turns out not to have happened.
+pub data Earlier { collected_on: Date, misses: Size = 0 }
 
 pub type Accounts = Map<Pickup, Account>
 
@@ -30,7 +33,19 @@ pub fn Account.built_up_kg(self, kg_per_week: Kilograms, date: Date) -> Size {
 
 // A street that's new to the record is taken to have had its last regular pickup.
 pub fn Account.open(stop: Stop, date: Date) -> Account {
-  Account { collected_on: stop.schedule.last_before(date) }
+  collected_on = stop.schedule.last_before(date)
+  Account {
+    collected_on,
+    earlier: Earlier { collected_on: stop.schedule.last_before(collected_on) },
+  }
+}
+
+// Turns the last pickup into a miss. Returns none if the one before it is no longer known.
+pub fn Account.without_last_pickup(self) -> Account? {
+  claim if result is some(reopened) { reopened.misses > @misses }
+
+  earlier = try @earlier
+  Account { collected_on: earlier.collected_on, misses: earlier.misses + 1 + @misses }
 }
 
 fn Account.after(self, day: Day, pickup: Pickup, stop: Stop) -> Account {
@@ -39,7 +54,10 @@ fn Account.after(self, day: Day, pickup: Pickup, stop: Stop) -> Account {
   claim if day.promised.has(pickup) and not day.collected.has(pickup) { result.misses > @misses }
 
   days_off = stop.schedule.count_between(day.date, day.next)
-  if day.collected.has(pickup) { return Account { collected_on: day.date, misses: days_off } }
+  if day.collected.has(pickup) {
+    earlier = Earlier { collected_on: @collected_on, misses: @misses }
+    return Account { collected_on: day.date, misses: days_off, earlier }
+  }
 
   was_missed = day.promised.has(pickup) or stop.schedule.runs_on(day.date)
   Account { ..self, misses: @misses + days_off + if was_missed { 1 } else { 0 } }

@@ -15,11 +15,15 @@ fn after_days(days: [Day]) -> Accounts {
   accounts
 }
 
+fn account(collected_on: Date, misses: Size, before: Date) -> Account {
+  Account { collected_on, misses, earlier: Earlier { collected_on: before } }
+}
+
 test "collecting the garbage doesn't settle the recycling" {
   accounts = after_days([day(4, 5, collected: [garbage("Elm St")])])
-  expect accounts[garbage("Elm St")] == Account { collected_on: january(4) }
-  expect accounts[recycling("Elm St")] == Account { collected_on: january(-10), misses: 1 }
-  expect accounts[garbage("Oak Ave")] == Account { collected_on: january(-2) }
+  expect accounts[garbage("Elm St")] == account(january(4), 0, before: january(-3))
+  expect accounts[recycling("Elm St")] == account(january(-10), 1, before: january(-24))
+  expect accounts[garbage("Oak Ave")] == account(january(-2), 0, before: january(-9))
 }
 
 test "a failed catch-up is a second miss, but a day of waiting isn't" {
@@ -50,9 +54,16 @@ test "an owed street can leave the city only once it's collected" {
   expect close_day(accounts, stops, day(5, 6, collected: [garbage("Hill Rd")])).size == 5
 }
 
+test "taking a pickup back keeps the misses from before and after it" {
+  accounts = after_days([day(4, 5), day(5, 12, collected: [garbage("Elm St")])])
+  reopened = accounts[garbage("Elm St")].without_last_pickup()
+  expect reopened == Account { collected_on: january(-3), misses: 3 }
+  expect reopened?.without_last_pickup() is none
+}
+
 test "waste builds up by the day" {
-  account = Account { collected_on: january(4) }
-  expect account.built_up_kg(700, january(11)) == 700
-  expect account.built_up_kg(700, january(13)) == 900
-  expect account.built_up_kg(10, january(5)) == 2
+  emptied = Account { collected_on: january(4) }
+  expect emptied.built_up_kg(700, january(11)) == 700
+  expect emptied.built_up_kg(700, january(13)) == 900
+  expect emptied.built_up_kg(10, january(5)) == 2
 }

@@ -1,7 +1,7 @@
 // The record that's kept from one evening to the next.
 import json { Json }
 import time { Date }
-import ./accounts { Accounts, Day, close_day }
+import ./accounts { Account, Accounts, Day, close_day }
 import ./calendar
 import ./city { City, Key, Pickup, key_of }
 import ./plan { Plan }
@@ -50,6 +50,7 @@ fn ledger_after(take previous: Evening?, city: City, report: Report, wait_days: 
   check_no_day_is_skipped(start.plan, city, report.date)
   if start.plan.day != report.date { start.plan = empty_plan(report.date, start.plan.blocked) }
 
+  reopen_overlooked(edit start.accounts, city, report)
   accounts = close_day(start.accounts, city.stops, finished_day(start, city, report))
   plan = Plan(city, accounts, report, wait_days)
   Ledger { latest: Evening { date: report.date, accounts, plan }, previous }
@@ -78,6 +79,22 @@ fn check_no_day_is_skipped(plan: Plan, city: City, date: Date) {
   }
 }
 
+fn reopen_overlooked(edit accounts: Accounts, city: City, report: Report) {
+  for overlooked in report.overlooked {
+    stop = city.stops[overlooked.pickup]
+    edit account = accounts.get_or_insert(overlooked.pickup, Account.open(stop, report.date))
+    if account.collected_on != overlooked.date {
+      fail problem_at(
+        overlooked.line,
+        "the last pickup on record there was on {account.collected_on}",
+      )
+    }
+
+    account = account.without_last_pickup()
+      else fail problem_at(overlooked.line, "only a street's latest pickup can be taken back")
+  }
+}
+
 fn finished_day(start: Evening, city: City, report: Report) -> Day {
   work = report.work
   promised = promised_by(start.plan)
@@ -89,7 +106,10 @@ fn finished_day(start: Evening, city: City, report: Report) -> Day {
     is_expected = promised.has(pickup) or covered.has(pickup) or stop.schedule.runs_on(report.date)
     is_owed = start.accounts.get(pickup) is some(account) and account.is_owed()
     if not is_expected and not is_owed {
-      fail problem_at(line, "{stop.street} had no {pickup.waste.name} pickup to miss on this day")
+      fail problem_at(
+        line,
+        "{stop.street} had no {pickup.waste.name} pickup on this day. For an earlier one, use overlooked",
+      )
     }
   }
 

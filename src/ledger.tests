@@ -52,6 +52,23 @@ test "a finished route leaves out what was blocked in the morning or the evening
   expect owed([(3, "blocked Hill Rd"), (4, "done route G1\ndone route R1")]) == "Hill Rd garbage 1"
 }
 
+test "a pickup that turns out not to have happened is owed again" {
+  call = "overlooked 2027-01-05 garbage Elm St\ndone route G3"
+  expect owed([monday, (5, "done truck 7"), (6, call)]) == "Elm St garbage 2, Hill Rd garbage 1"
+  expect complaint([monday, (5, "done truck 7"), (6, call), (7, call)])
+    == "the report, line 2: the last pickup on record there was on 2026-12-28"
+  expect complaint([
+    monday,
+    (5, "done truck 7"),
+    (6, call),
+    (7, "overlooked 2026-12-28 garbage Elm St"),
+  ]) == "the report, line 2: only a street's latest pickup can be taken back"
+}
+
+test "the first report can name a pickup that was missed before the record began" {
+  expect owed([(1, "overlooked 2026-12-30 garbage Quay St")]) == "Quay St garbage 1"
+}
+
 test "a holiday's streets are owed on the next working day" {
   expect owed([(1, "next 2027-01-05")]) == "Elm St garbage 1, Hill Rd garbage 1, Elm St recycling 1"
 }
@@ -96,7 +113,10 @@ test "a line that doesn't match the day's plan is refused" {
   (line, message) = each(
     ("done truck 8", "the plan for this day has no truck 8"),
     ("done route G2", "route G2 had a truck, so write: done truck 7"),
-    ("missed garbage Quay St", "Quay St had no garbage pickup to miss on this day"),
+    (
+      "missed garbage Quay St",
+      "Quay St had no garbage pickup on this day. For an earlier one, use overlooked",
+    ),
   )
   expect complaint([monday, (5, line)]) == "the report, line 2: {message}"
 }

@@ -17,13 +17,23 @@ pub data Work {
   blocked: Set<Key> = Set(),  // these streets are also out of reach on the next day
 }
 
+// A pickup on an earlier day that was recorded as done, but wasn't.
+pub data Overlooked { pickup: Pickup, date: Date, line: Line }
+
 // `trucks` go out on `next`.
-pub data Report { date: Date, next: Date, work: Work, trucks: List<Truck> } where date < next
+pub data Report {
+  date: Date,
+  next: Date,
+  work: Work,
+  overlooked: List<Overlooked>,
+  trucks: List<Truck>,
+} where date < next
 
 type Draft {
   date: Date? = none,
   next: Date? = none,
   work: Work = Work {},
+  overlooked: List<Overlooked> = [],
   trucks: Map<Key, Truck> = Map(),
 }
 
@@ -47,7 +57,13 @@ pub fn Report.read(text: Str, city: City) -> Report {
     fail Problem { message: "the report's next day has to come after its date" }
   }
 
-  Report { date, next, work: draft.work, trucks: draft.trucks.values() }
+  Report {
+    date,
+    next,
+    work: draft.work,
+    overlooked: draft.overlooked,
+    trucks: draft.trucks.values(),
+  }
 }
 
 fn Draft.add(edit self, words: [Str], line: Line, city: City) {
@@ -70,6 +86,10 @@ fn Draft.add(edit self, words: [Str], line: Line, city: City) {
       if @work.done.has(pickup) { fail done_and_missed() }
       @work.missed[pickup] = line
     }
+    ["overlooked", date, _, _, ..] => {
+      pickup = find_pickup(words[2], words[3..], city)
+      @overlooked.push(Overlooked { pickup, date: read_date(date), line })
+    }
     ["blocked", _, ..] => @work.blocked.add(find_street(words[1..], city))
     ["truck", name, _, _, _] => {
       if @trucks.has(key_of(name)) { fail Mistake { message: "truck {words[1]} is listed twice" } }
@@ -80,13 +100,14 @@ fn Draft.add(edit self, words: [Str], line: Line, city: City) {
 }
 
 table expected_form(first_word: Str) -> Str {
-  "date"    => "date YYYY-MM-DD"
-  "next"    => "next YYYY-MM-DD"
-  "done"    => "done truck NAME, done route NAME or done WASTE STREET"
-  "missed"  => "missed WASTE STREET"
-  "blocked" => "blocked STREET"
-  "truck"   => "truck NAME WASTE KG ROUTE"
-  else      => "a line that begins with date, next, done, missed, blocked or truck"
+  "date"       => "date YYYY-MM-DD"
+  "next"       => "next YYYY-MM-DD"
+  "done"       => "done truck NAME, done route NAME or done WASTE STREET"
+  "missed"     => "missed WASTE STREET"
+  "overlooked" => "overlooked YYYY-MM-DD WASTE STREET"
+  "blocked"    => "blocked STREET"
+  "truck"      => "truck NAME WASTE KG ROUTE"
+  else         => "a line that begins with date, next, done, missed, overlooked, blocked or truck"
 }
 
 fn done_and_missed() -> Mistake { Mistake { message: "this street is both done and missed" } }
@@ -96,8 +117,11 @@ fn set_date(edit date: Date?, word: Str) {
     fail Mistake { message: "an earlier line gives this day already" }
   }
 
-  date = calendar.read_date(word)
-    else fail Mistake { message: "{word} isn't a date like 2027-01-04" }
+  date = read_date(word)
+}
+
+fn read_date(word: Str) -> Date {
+  calendar.read_date(word) else fail Mistake { message: "{word} isn't a date like 2027-01-04" }
 }
 
 fn find_waste(word: Str) -> Waste {

@@ -12,6 +12,7 @@ test "every kind of line is read, whatever its case and spacing" {
     missed Recycling Elm St
     blocked Hill Rd
     truck North garbage 2000 g2
+    overlooked 2026-12-30 garbage Quay St
     """
   expect Report.read("\u{feff}{text.replace("\n", "\r\n")}", town()) == Report {
     date: january(4),
@@ -23,6 +24,7 @@ test "every kind of line is read, whatever its case and spacing" {
       missed: Map.of_pairs([(recycling("Elm St"), 8)]),
       blocked: Set.of([key_of("Hill Rd")]),
     },
+    overlooked: [Overlooked { pickup: garbage("Quay St"), date: january(-1), line: 11 }],
     trucks: [Truck { name: "North", waste: :garbage, capacity: 2000, route: key_of("G2") }],
   }
 }
@@ -44,6 +46,7 @@ test "a mistake is named with its line" {
     ("done recycling Oak Ave", "Oak Ave has no recycling route"),
     ("done garbage Oak Ave", "this street is both done and missed"),
     ("missed garbage Elm St", "this street is both done and missed"),
+    ("overlooked garbage Elm", "expected overlooked YYYY-MM-DD WASTE STREET"),
     ("blocked Elm", "there's no street Elm"),
     ("blocked", "expected blocked STREET"),
     ("blocked \u{1b}", "there's a character that can't be printed"),
