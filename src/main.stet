@@ -17,9 +17,10 @@ data Options {
 
 type Command =
   | evening(report: cli.FileOrDash, EveningOptions)  // enter a day's report, and plan the next day
-  | status                                           // list what's owed, and the plan for it
-  | crews                                            // print each crew's supplement
-  | notice                                           // print the notice to residents
+  | status  // list what's owed, and the plan for it
+  | crews  // print each crew's supplement
+  | notice  // print the notice to residents
+  | streets  // list the waste that has built up on every street
 
 data EveningOptions {
   replace: Bool,            // correct the latest report
@@ -48,6 +49,7 @@ fn run(options: Options) -> Text {
   match options.command {
     :evening(source, evening) => enter_evening(folder, source.path(), evening)
     :status => papers.status(store.read_plan(folder))
+    :streets => papers.all_streets(store.read_plan(folder))
     :crews => crews.supplements(store.read_plan(folder))
     :notice => notice.for_residents(store.read_plan(folder))
   }

@@ -49,6 +49,24 @@ test "what's owed is remembered from one run to the next" with scenarios {
   })
 }
 
+test "streets lists what has built up everywhere" with scenarios {
+  in_town(() => {
+    _ = output_of("evening monday")
+    expect output_of("streets") == """
+      WASTE BUILT UP by Tuesday 5 January 2027
+
+      Street   Waste      Route  Collected   Missed   kg  Plan
+      Elm St   garbage    G1     2026-12-28       1  800  added to truck 7
+      Hill Rd  garbage    G1     2026-12-28       1  400  no room
+      Oak Ave  garbage    G2     2026-12-29       0  700  regular day, truck 7
+      Pine St  garbage    G2     2026-12-29       0  700  regular day, truck 7
+      Quay St  garbage    G3     2026-12-30       0  600  next due 2027-01-06
+      Elm St   recycling  R1     2027-01-04       0   20  next due 2027-01-18
+
+      """
+  })
+}
+
 test "an evening prints the papers, and each can be printed again" with scenarios {
   in_town(() => {
     printed = output_of("evening monday")

@@ -15,6 +15,10 @@ pub fn status(plan: Plan) -> Text {
   "{heading}\n{street_table(listed.sorted_by(entry => -entry.misses), plan)}"
 }
 
+pub fn all_streets(plan: Plan) -> Text {
+  "WASTE BUILT UP by {in_words(plan.day)}\n\n{street_table(plan.entries, plan)}"
+}
+
 fn amount(entries: [Entry]) -> Text {
   "{entries.size.with_noun("pickup")}, {entries.sum(entry => entry.kg).with_commas()} kg"
 }
