@@ -1,0 +1,36 @@
+#!/bin/sh
+# Runs README.md's example through the built program, and then several runs at once.
+set -eu
+
+cp "$(dirname "$0")"/../example/*.csv "$(dirname "$0")"/../example/*.txt .
+
+"$PROGRAM" evening monday.txt > out
+grep -q '^Elm St .* added to truck 7$' out
+grep -q '^Mill Lane .* no room$' out
+grep -q '^Hill Rd .* blocked$' out
+
+"$PROGRAM" evening - < tuesday.txt > out
+grep -q '^Elm St .* 2  900  added to truck 9$' out
+grep -q '^Mill Lane .* 1  720  no room$' out
+
+# Of eight different reports for one evening, exactly one is recorded.
+for n in 1 2 3 4 5 6 7 8; do
+  (
+    code=0
+    printf 'date 2027-01-06\ntruck t%s garbage 5000 G1\n' "$n" \
+      | "$PROGRAM" evening - > /dev/null 2>&1 || code=$?
+    echo "$code t$n" > "result$n"
+  ) &
+done
+wait
+[ "$(cat result* | grep -c '^0 ')" = 1 ]
+[ "$(cat result* | grep -c '^1 ')" = 7 ]
+"$PROGRAM" crews > out
+grep -q "^TRUCK $(sed -n 's/^0 //p' result*)," out
+
+# Lost output is reported.
+if [ -c /dev/full ]; then
+  code=0
+  "$PROGRAM" notice > /dev/full 2> /dev/null || code=$?
+  [ "$code" = 4 ]
+fi
