@@ -104,6 +104,16 @@ test "--wait-days and --dir reach the plan" with scenarios {
   })
 }
 
+test "the earliest and latest dates and the largest weights are handled" with scenarios {
+  in_town(() => {
+    write_file("streets.csv", "street,route,kg_per_week\nElm St,R1,1000000\n")
+    report = "date 0001-01-01\nnext 9998-12-31\ntruck 7 recycling 1000000 R1"
+    _ = output_of("evening -", input: report)
+    expect output_of("status").contains("too heavy for any nearby truck")
+    expect output_of("evening -", input: "date 9998-12-31").contains("1 January 9999")
+  })
+}
+
 test "a damaged record is reported, and never overwritten" with scenarios {
   in_town(() => {
     write_file("catchup.json", "\{")
