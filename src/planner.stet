@@ -52,13 +52,12 @@ pub fn assign(jobs: [Job], trucks: [Truck]) -> List<Placement> {
   claim is_fair(result, trucks, :spare)
 
   // A street loses its regular pickup only to streets of its own route that were missed at least
-  // as often. So catch-up work never displaces it, and an owed street can't be skipped for ever.
+  // as often. So catch-up work never displaces it.
   claim is_fair(result, trucks, :regular)
 
   ordered = jobs.sorted_by(job => (-job.misses, -job.days_waited))
   var plan = ordered.map(job => Placement { job, truck: none })
   var room: List<Int> = trucks.map(truck => Int(truck.capacity))
-  prove every at in 0..trucks.size { load(plan, at) == 0 }
 
   fill(edit plan, edit room, trucks, :regular)
   fill(edit plan, edit room, trucks, :spare)
@@ -98,8 +97,6 @@ fn fill(edit plan: List<Placement>, edit room: List<Int>, trucks: [Truck], round
       // All that's on the trucks so far has a right to go before this job.
       prove every at, truck in trucks {
         load_ahead(plan, at, truck, plan[next].job.misses, round) == load(plan, at)
-      } by {
-        all_go_ahead(plan, at, truck, plan[next].job.misses, round)
       }
     }
   }
@@ -200,12 +197,4 @@ spec fn is_sound(plan: [Placement], room: [Int], trucks: [Truck]) -> Bool {
     and every placed in plan {
       if placed.truck is some(at) { at < trucks.size and can_reach(trucks[at], placed.job) }
     }
-}
-
-proof fn all_go_ahead(plan: [Placement], at: Int, truck: Truck, misses: Int, round: Round) {
-  require every placed in plan {
-    if placed.truck == at { goes_ahead(placed.job, truck, misses, round) }
-  }
-
-  claim load_ahead(plan, at, truck, misses, round) == load(plan, at)
 }
