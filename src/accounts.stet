@@ -85,13 +85,16 @@ pub fn close_day(accounts: Accounts, stops: Map<Pickup, Stop>, day: Day) -> Acco
     }
   }
 
-  // The day is refused only to keep an owed street from vanishing.
-  claim if fails {
-    any pickup, was in accounts { was.misses > 0 and not stops.has(pickup) }
+  // The day is refused exactly when a street that's still waiting would vanish.
+  claim fails == any pickup, was in accounts {
+    (was.misses > 0 or day.promised.has(pickup))
+      and not stops.has(pickup)
+      and not day.collected.has(pickup)
   }
 
   for pickup, account in accounts {
-    if account.is_owed() and not stops.has(pickup) and not day.collected.has(pickup) {
+    is_waiting = account.is_owed() or day.promised.has(pickup)
+    if is_waiting and not stops.has(pickup) and not day.collected.has(pickup) {
       fail Problem {
         message: "{pickup.street} is still owed a {pickup.waste.name} pickup, so it has to stay in streets.csv",
       }

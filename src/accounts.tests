@@ -54,6 +54,13 @@ test "an owed street can leave the city only once it's collected" {
   expect close_day(accounts, stops, day(5, 6, collected: [garbage("Hill Rd")])).size == 5
 }
 
+test "a street can't leave the city on the day that it's missed" {
+  var stops = copy town().stops
+  _ = stops.swap_remove(garbage("Oak Ave"))
+  accounts = after_days([day(4, 5)])
+  expect close_day(accounts, stops, day(5, 6, promised: [garbage("Oak Ave")])) fails Problem { .. }
+}
+
 test "taking a pickup back keeps the misses from before and after it" {
   accounts = after_days([day(4, 5), day(5, 12, collected: [garbage("Elm St")])])
   reopened = accounts[garbage("Elm St")].without_last_pickup()
