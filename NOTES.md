@@ -19,3 +19,26 @@
 4. Among reachable streets that fit, those missed twice go before those missed once.
 5. Residents are told to put their bins out for a catch-up only if a crew has been told to come.
 6. An evening is recorded whole or not at all, and entering it twice doesn't count it twice.
+
+## Other rules
+- A street that's new to the record is taken to have had its last regular pickup. To start in the
+  middle of a backlog, date the first report on the first bad day, or use `overlooked`.
+- Reports go in date order. A day can be skipped only if it had no regular or planned pickups, and
+  its plan's trucks are then dropped. Only the latest report can be replaced.
+- A second, different report for the same date is refused without `--replace`.
+- A street that's blocked or crowded out on its regular day gets a miss. Other days of waiting don't
+  add one.
+- Three misses go before two, and so on. A full tie goes by the order of streets.csv.
+- A route's streets that have no truck on their regular day may go to nearby trucks, after the owed ones.
+- `done WASTE STREET` counts even if the street is also listed as blocked. `done route` leaves out the
+  streets that were blocked the evening before, too.
+- `missed` is refused for a street that's neither owed nor expected that day.
+- A pickup is all or nothing. A street that's too heavy for any nearby truck is shown as such, and
+  stays owed until a larger truck is entered or it's reported as done.
+- A street that's owed, or was promised for the day and not collected, can't be renamed or removed in
+  streets.csv.
+- Routes are near each other if either one's row says so, and have to collect the same kind of waste.
+- Names are matched without regard to case or spacing. A street has one route for each kind of waste.
+- Built-up waste is rounded up to a whole kg. Typed weights run from 1 to 1,000,000 kg, and years from
+  1 to 9998.
+- Editing the city's files doesn't change a plan that's been made, until a report is entered or replaced.
