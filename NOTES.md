@@ -10,6 +10,9 @@
   comes right after the one being planned. The supervisor can change how soon it has to come.
 - **Does a street stay blocked?** Here each evening's report lists all the blocked streets afresh,
   so that a forgotten line can't keep the trucks away for good.
+- **What may `--replace` take back?** Here a correction for the same day, or an earlier one, is worked
+  out afresh from the evening before and today's city files. So it can withdraw the misses that the
+  replaced report gave: a holiday, an `overlooked` line, or a first report's wrong date or regular day.
 
 ## Rules that must always hold
 1. A missed street stays owed until that kind of waste is really collected there.
@@ -26,6 +29,9 @@
 - Reports go in date order. A day can be skipped only if it had no regular or planned pickups, and
   its plan's trucks are then dropped. Only the latest report can be replaced.
 - A second, different report for the same date is refused without `--replace`.
+- `--replace` with a later date is refused if an owed street that it doesn't report as collected would
+  lose a miss, or get a later last pickup. To redo a first report that was dated too early, remove
+  catchup.json.
 - A street that's blocked or crowded out on its regular day gets a miss. Other days of waiting don't
   add one.
 - Three misses go before two, and so on. A full tie goes by the order of streets.csv.
@@ -36,7 +42,7 @@
 - A pickup is all or nothing. A street that's too heavy for any nearby truck is shown as such, and
   stays owed until a larger truck is entered or it's reported as done.
 - A street that's owed, or was promised for the day and not collected, can't be renamed or removed in
-  streets.csv.
+  streets.csv, even with `--replace`.
 - Routes are near each other if either one's row says so, and have to collect the same kind of waste.
 - Names are matched without regard to case or spacing. A street has one route for each kind of waste.
 - Built-up waste is rounded up to a whole kg. Typed weights run from 1 to 1,000,000 kg, and years from

@@ -63,6 +63,12 @@ fn Account.after(self, day: Day, pickup: Pickup, stop: Stop) -> Account {
   Account { ..self, misses: @misses + days_off + if was_missed { 1 } else { 0 } }
 }
 
+pub fn has_to_stay(pickup: Pickup) -> Problem {
+  Problem {
+    message: "{pickup.street} is still owed a {pickup.waste.name} pickup, so it has to stay in streets.csv",
+  }
+}
+
 // Returns an account for each stop, as it stands on the morning of `day.next`.
 pub fn close_day(accounts: Accounts, stops: Map<Pickup, Stop>, day: Day) -> Accounts {
   // A street stays owed, and its waste goes on building up, until that kind is collected there.
@@ -95,9 +101,7 @@ pub fn close_day(accounts: Accounts, stops: Map<Pickup, Stop>, day: Day) -> Acco
   for pickup, account in accounts {
     is_waiting = account.is_owed() or day.promised.has(pickup)
     if is_waiting and not stops.has(pickup) and not day.collected.has(pickup) {
-      fail Problem {
-        message: "{pickup.street} is still owed a {pickup.waste.name} pickup, so it has to stay in streets.csv",
-      }
+      fail has_to_stay(pickup)
     }
   }
 

@@ -1,7 +1,7 @@
 // The record that's kept from one evening to the next.
 import json { Json }
 import time { Date }
-import ./accounts { Account, Accounts, Day, close_day }
+import ./accounts { Account, Accounts, Day, close_day, has_to_stay }
 import ./calendar
 import ./city { City, Key, Pickup, key_of }
 import ./plan { Plan }
@@ -21,7 +21,7 @@ pub data Choices { replace: Bool = false, wait_days: Size = 1 }
 pub fn record(take ledger: Ledger?, city: City, report: Report, choices: Choices) -> Ledger {
   kept = take ledger else return ledger_after(none, city, report, choices.wait_days)
   if choices.replace {
-    return ledger_after(kept.previous, city, report, choices.wait_days)
+    return ledger_after(kept.previous, city, report, choices.wait_days, replaced: kept.latest)
   }
 
   if report.date > kept.latest.date {
@@ -45,15 +45,41 @@ fn already_entered(date: Date) -> Problem {
   Problem { message: "{date} has been entered already. To correct it, add --replace" }
 }
 
-fn ledger_after(take previous: Evening?, city: City, report: Report, wait_days: Size) -> Ledger {
+fn ledger_after(
+  take previous: Evening?,
+  city: City,
+  report: Report,
+  wait_days: Size,
+  replaced: Evening? = none,
+) -> Ledger {
   var start = copy previous else fresh_start(report.date)
   check_no_day_is_skipped(start.plan, city, report.date)
   if start.plan.day != report.date { start.plan = empty_plan(report.date, start.plan.blocked) }
 
   reopen_overlooked(edit start.accounts, city, report)
-  accounts = close_day(start.accounts, city.stops, finished_day(start, city, report))
+  day = finished_day(start, city, report)
+  accounts = close_day(start.accounts, city.stops, day)
+  if replaced is some(evening) { check_nothing_is_forgotten(evening, accounts, day) }
+
   plan = Plan(city, accounts, report, wait_days)
   Ledger { latest: Evening { date: report.date, accounts, plan }, previous }
+}
+
+// A correction may take back the misses that the replaced report gave. But a report for a later day
+// says nothing about those, and nor does a street's removal from streets.csv.
+fn check_nothing_is_forgotten(replaced: Evening, accounts: Accounts, day: Day) {
+  for pickup, was in replaced.accounts {
+    if not was.is_owed() or day.collected.has(pickup) { continue }
+
+    now = accounts.get(pickup) else fail has_to_stay(pickup)
+    if day.date > replaced.date
+        and (now.misses < was.misses or now.collected_on > was.collected_on) {
+      owed = "{pickup.street} is owed a {pickup.waste.name} pickup"
+      fail Problem {
+        message: "replacing the report for {replaced.date} would forget that {owed}. Enter a new day without --replace",
+      }
+    }
+  }
 }
 
 fn fresh_start(day: Date) -> Evening {

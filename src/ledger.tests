@@ -1,4 +1,4 @@
-import ./helpers { january, town }
+import ./helpers { january, routes_csv, streets_csv, town }
 
 fn enter(ledger: Ledger?, day: Int, lines: Str, choices: Choices = Choices {}) -> Ledger {
   record(ledger, town(), Report.read("date {january(day)}\n{lines}", town()), choices)
@@ -13,12 +13,14 @@ fn after(reports: [(Int, Str)]) -> Ledger {
 }
 
 // As in "Elm St garbage 2, Hill Rd garbage 1", where the numbers are misses.
-fn owed(reports: [(Int, Str)]) -> Text {
-  after(reports).latest.plan.entries
+fn owed_in(ledger: Ledger) -> Text {
+  ledger.latest.plan.entries
     .filter(entry => entry.misses > 0)
     .map(entry => "{entry.street} {entry.pickup.waste.name} {entry.misses}")
     .join(", ")
 }
+
+fn owed(reports: [(Int, Str)]) -> Text { owed_in(after(reports)) }
 
 fn complaint(reports: [(Int, Str)]) -> Text {
   _ = after(reports) catch e { return e.message }
@@ -87,6 +89,53 @@ test "a different report for the same evening has to be meant as a correction" {
 
 test "a correction can mend the date" {
   expect enter(after([(11, "")]), 4, "", Choices { replace: true }) == after([(4, "")])
+}
+
+// Returns the refusal, or else what's owed once the latest report has been replaced.
+fn replacing(reports: [(Int, Str)], day: Int, lines: Str, city: City = town()) -> Text {
+  report = Report.read("date {january(day)}\n{lines}", city)
+  ledger = record(after(reports), city, report, Choices { replace: true }) catch e {
+    return e.message
+  }
+
+  owed_in(ledger)
+}
+
+test "the next day's report can't wipe out the first one's misses by --replace" {
+  expect replacing([monday], each(5, 11), "")
+    == "replacing the report for 2027-01-04 would forget that elm st is owed a garbage pickup. "
+      + "Enter a new day without --replace"
+}
+
+test "nor can it wipe out an overlooked pickup" {
+  reports: [(Int, Str)] = [(6, "done route G3"), (7, "overlooked 2027-01-06 garbage Quay St")]
+  expect replacing(reports, 8, "").contains("would forget that quay st is owed")
+  expect replacing(reports, 8, reports[1].1) == "Quay St garbage 1"
+}
+
+test "a correction can move the date forward if that forgets nothing" {
+  expect replacing([(1, "")], 4, "done route G1") == "Elm St recycling 1"
+  expect replacing([(6, ""), (7, "")], 8, "") == "Quay St garbage 1"
+  expect replacing([monday], 5, "done route G1\ndone route G2") == ""
+}
+
+test "a correction can take back a holiday, an overlooked line or a wrong regular day" {
+  expect replacing([(1, "next 2027-01-05")], 1, "") == ""
+  expect replacing([(1, "overlooked 2026-12-30 garbage Quay St")], 1, "") == ""
+
+  mended = City.read(routes_csv.replace("G1,garbage,Mon", "G1,garbage,Thu"), streets_csv)
+  expect replacing([monday], 4, "done route R1", mended) == ""
+}
+
+test "an owed street can't leave the city by way of a correction" {
+  renamed = City.read(routes_csv, streets_csv.replace("Hill Rd", "High Rd"))
+  refusal = "hill rd is still owed a garbage pickup, so it has to stay in streets.csv"
+  expect replacing([monday], 4, monday.1, renamed) == refusal
+  expect replacing([(1, ""), (2, "next 2027-01-05")], 2, "next 2027-01-05", renamed) == refusal
+
+  sunday: (Int, Str) = (3, "truck 7 garbage 9000 G1")
+  expect replacing([sunday, (4, "")], 4, "done truck 7\ndone route R1", renamed)
+    == "High Rd garbage 1"
 }
 
 test "trucks that were planned for a skipped day can't be reported as done" {
