@@ -33,6 +33,11 @@ pub fn Account.built_up_kg(self, kg_per_week: Kilograms, date: Date) -> Size {
 
 // A street that's new to the record is taken to have had its last regular pickup.
 pub fn Account.open(stop: Stop, date: Date) -> Account {
+  claim result.misses == 0 and stop.schedule.is_last_before(result.collected_on, date)
+  claim result.earlier is some(earlier)
+    and earlier.misses == 0
+    and stop.schedule.is_last_before(earlier.collected_on, result.collected_on)
+
   collected_on = stop.schedule.last_before(date)
   Account {
     collected_on,
@@ -43,6 +48,13 @@ pub fn Account.open(stop: Stop, date: Date) -> Account {
 // Turns the last pickup into a miss. Returns none if the one before it is no longer known.
 pub fn Account.without_last_pickup(self) -> Account? {
   claim if result is some(reopened) { reopened.misses > @misses }
+  claim match @earlier {
+    some(before) => result is some(reopened)
+      and reopened.collected_on == before.collected_on
+      and reopened.misses == before.misses + 1 + @misses
+      and reopened.earlier is none
+    none => result is none
+  }
 
   earlier = try @earlier
   Account { collected_on: earlier.collected_on, misses: earlier.misses + 1 + @misses }
@@ -52,6 +64,7 @@ fn Account.after(self, day: Day, pickup: Pickup, stop: Stop) -> Account {
   claim result.collected_on == if day.collected.has(pickup) { day.date } else { @collected_on }
   claim if not day.collected.has(pickup) { result.misses >= @misses }
   claim if day.promised.has(pickup) and not day.collected.has(pickup) { result.misses > @misses }
+  claim result.misses == misses_after(@misses, day, pickup, stop)
 
   days_off = stop.schedule.count_between(day.date, day.next)
   if day.collected.has(pickup) {
@@ -91,6 +104,33 @@ pub fn close_day(accounts: Accounts, stops: Map<Pickup, Stop>, day: Day) -> Acco
     }
   }
 
+  // Each miss counts once, and a pickup wipes out those before it.
+  claim if succeeds {
+    every pickup, stop in stops {
+      result.get(pickup) is some(now)
+        and now.misses == misses_after(misses_in(accounts, pickup), day, pickup, stop)
+    }
+  }
+
+  // No crew is sent back to a street that it has just emptied, and one day can't count as two.
+  claim if succeeds and time.days_between(day.date, day.next) == 1 {
+    every pickup, now in result {
+      now.misses <= if day.collected.has(pickup) { 0 } else { misses_in(accounts, pickup) + 1 }
+    }
+  }
+
+  // Waste builds up from the last pickup, and what a pickup wiped out is kept for `overlooked`.
+  claim if succeeds {
+    every pickup, stop in stops {
+      result.get(pickup) is some(now)
+        and has_right_dates(accounts.get(pickup), now, day.collected.has(pickup), day.date, stop)
+    }
+  }
+
+  claim if succeeds {
+    every pickup, _ in result { stops.has(pickup) }
+  }
+
   // The day is refused exactly when a street that's still waiting would vanish.
   claim fails == any pickup, was in accounts {
     (was.misses > 0 or day.promised.has(pickup))
@@ -115,9 +155,62 @@ pub fn close_day(accounts: Accounts, stops: Map<Pickup, Stop>, day: Day) -> Acco
       }
     }
 
+    invariant every done, its_stop in stops {
+      if not _rest.has(done) {
+        closed.get(done) is some(now)
+          and now.misses == misses_after(misses_in(accounts, done), day, done, its_stop)
+          and has_right_dates(accounts.get(done), now, day.collected.has(done), day.date, its_stop)
+      }
+    }
+
     account = accounts.get(pickup) else Account.open(stop, day.date)
     closed[pickup] = account.after(day, pickup, stop)
+    prove has_right_dates(
+      accounts.get(pickup),
+      closed[pickup],
+      day.collected.has(pickup),
+      day.date,
+      stop,
+    )
   }
 
   closed
+}
+
+// The rest of this file defines the claims' terms.
+
+pub spec fn misses_in(accounts: Accounts, pickup: Pickup) -> Int {
+  accounts.get(pickup)?.misses else 0
+}
+
+// A day is missed if it was a regular day or in the plan. Regular days with no trucks out are too.
+spec fn misses_after(before: Int, day: Day, pickup: Pickup, stop: Stop) -> Int {
+  days_off = stop.schedule.regular_days_between(day.date, day.next)
+  if day.collected.has(pickup) { return days_off }
+  if day.promised.has(pickup) or stop.schedule.runs_on(day.date) { return before + 1 + days_off }
+  before + days_off
+}
+
+pub spec fn has_right_dates(
+  was: Account?,
+  now: Account,
+  is_collected: Bool,
+  date: Date,
+  stop: Stop,
+) -> Bool {
+  opaque
+
+  match was {
+    some(known) if is_collected => now.collected_on == date
+      and now.earlier == Earlier { collected_on: known.collected_on, misses: known.misses }
+    some(known) => now.collected_on == known.collected_on and now.earlier == known.earlier
+    none => (if is_collected {
+      now.collected_on == date
+    } else {
+      stop.schedule.is_last_before(now.collected_on, date)
+    })
+      and now.earlier is some(earlier)
+      and earlier.misses == 0
+      and stop.schedule.is_last_before(earlier.collected_on, now.collected_on)
+  }
 }

@@ -84,7 +84,7 @@ pub fn Schedule.runs_on(self, date: Date) -> Bool {
 }
 
 pub fn Schedule.next_after(self, date: Date) -> Date {
-  claim date < result and @runs_on(result) and @has_none_between(date, result)
+  claim @is_next_after(result, date)
 
   var next = add_days(date, 1)
   while not @runs_on(next) {
@@ -97,7 +97,7 @@ pub fn Schedule.next_after(self, date: Date) -> Date {
 }
 
 pub fn Schedule.last_before(self, date: Date) -> Date {
-  claim result < date and @runs_on(result) and @has_none_between(result, date)
+  claim @is_last_before(result, date)
 
   var last = add_days(date, -1)
   while not @runs_on(last) {
@@ -128,6 +128,14 @@ spec fn is_in_step(date: Date, alternate_week: Date?) -> Bool {
 }
 
 pub spec fn Schedule.is_regular_day(self, day: Int) -> Bool { @slots.has(day.floor_mod(14)) }
+
+pub spec fn Schedule.is_next_after(self, next: Date, date: Date) -> Bool {
+  date < next and @is_regular_day(next.day_number()) and @has_none_between(date, next)
+}
+
+pub spec fn Schedule.is_last_before(self, last: Date, date: Date) -> Bool {
+  last < date and @is_regular_day(last.day_number()) and @has_none_between(last, date)
+}
 
 pub spec fn Schedule.has_none_between(self, first: Date, last: Date) -> Bool {
   every day in first.day_number() + 1..last.day_number() { not @is_regular_day(day) }
