@@ -1,9 +1,11 @@
 // The plan for one day. It holds all that's printed, so that a later edit to the city's files can't
 // change what crews and residents were told.
+part proofs/plan
+
 import time { Date }
 import ./accounts { Account, Accounts }
 import ./city { City, Key, Kilograms, Pickup, Stop, Waste }
-import ./planner { Job, Truck }
+import ./planner { Job, Placement, Round, Truck }
 import ./report { Report }
 
 // Why a street that's due or owed has no truck.
@@ -41,35 +43,27 @@ pub fn Entry.is_promised(self) -> Bool { @is_due or @truck() is not none }
 // Plans the day after a report. A street that was missed just once waits for its regular day if
 // that's at most `wait_days` later.
 pub fn Plan.new(city: City, accounts: Accounts, report: Report, wait_days: Size) -> Plan {
-  day = report.next
-  var entries = Map<Pickup, Entry>(), jobs = List<Job>()
-  for pickup, stop in city.stops {
-    entry = undecided_entry(pickup, stop, accounts[pickup], city, day)
-    if entry.is_due or entry.misses > 0 {
-      jobs.push(Job {
-        pickup,
-        route: stop.route,
-        near: city.route(stop.route).near,
-        kg: entry.kg,
-        misses: entry.misses,
-        days_waited: time.days_between(entry.collected_on, day),
-        is_due: entry.is_due,
-        is_blocked: report.work.blocked.has(pickup.street),
-        can_wait: entry.can_wait(day, wait_days),
-      })
-    }
+  claim result.day == report.next and result.blocked == report.work.blocked
+  claim result.crews.size == report.trucks.size
+  claim every at, truck in report.trucks { is_crew_of(result.crews[at], truck, city) }
 
-    entries[pickup] = entry
+  // Each stop is listed once, with its own weight, misses and regular days.
+  claim lists_every_stop(result.entries, city, accounts, report.next)
+
+  // No truck is overfilled.
+  claim every at, crew in result.crews { load(result.entries, at) <= crew.capacity }
+
+  // A street goes only to a nearby truck of the right kind, and never while it's blocked. One
+  // that's due or owed has a truck, or a true reason for having none.
+  claim every entry in result.entries { is_justified(entry, city, report, wait_days) }
+
+  // The most missed go first, among a route's own streets and then in the room that's left.
+  claim every entry in result.entries {
+    had_its_turn(entry, result.entries, city, report, wait_days)
   }
 
-  for placed in planner.assign(jobs, report.trucks) {
-    entries[placed.job.pickup].decision = match placed.truck {
-      some(at) if report.trucks[at].is_regular_for(placed.job) => :regular(at)
-      some(at) => :added(at)
-      none => :held(reason_for(placed.job, report.trucks))
-    }
-  }
-
+  var entries = undecided_entries(city, accounts, report.next)
+  decide(edit entries, city, report, wait_days)
   crews = report.trucks.map(truck => Crew {
     truck: truck.name,
     waste: truck.waste,
@@ -77,10 +71,20 @@ pub fn Plan.new(city: City, accounts: Accounts, report: Report, wait_days: Size)
     route: city.route(truck.route).name,
   })
 
-  Plan { day, crews, blocked: report.work.blocked, entries: entries.values() }
+  Plan { day: report.next, crews, blocked: report.work.blocked, entries }
+}
+
+fn undecided_entries(city: City, accounts: Accounts, day: Date) -> List<Entry> {
+  claim lists_every_stop(result, city, accounts, day)
+  claim every entry in result { entry.decision is :not_needed }
+
+  city.stops.map((pickup, stop) => undecided_entry(pickup, stop, accounts[pickup], city, day))
 }
 
 fn undecided_entry(pickup: Pickup, stop: Stop, account: Account, city: City, day: Date) -> Entry {
+  claim describes(result, stop, account, city, day)
+  claim result.pickup == pickup and result.decision is :not_needed
+
   Entry {
     pickup,
     street: stop.street,
@@ -91,6 +95,123 @@ fn undecided_entry(pickup: Pickup, stop: Stop, account: Account, city: City, day
     is_due: stop.schedule.runs_on(day),
     next_regular: stop.schedule.next_after(day),
     decision: :not_needed,
+  }
+}
+
+fn decide(edit entries: List<Entry>, city: City, report: Report, wait_days: Size) {
+  proved require every entry in entries { entry.decision is :not_needed }
+  claim differ_only_in_decisions(entries, old entries)
+  claim every at, truck in report.trucks { load(entries, at) <= truck.capacity }
+  claim every entry in entries { is_justified(entry, city, report, wait_days) }
+  claim every entry in entries { had_its_turn(entry, entries, city, report, wait_days) }
+
+  jobs = jobs_for(entries, city, report, wait_days)
+  placements = planner.assign(jobs, report.trucks)
+  proof permutation_distinct(placements.map(placed => placed.job), jobs, job => job.position)
+  proof permutation_has_same_items(placements.map(placed => placed.job), jobs)
+  prove every placed in placements { is_job_of(placed.job, entries, city, report, wait_days) }
+  prove every position, entry in entries {
+    if is_needed(entry) {
+      any placed in placements { placed.job.position == position }
+    }
+  }
+
+  prove every later in 0..placements.size {
+    every earlier in 0..later {
+      placements[earlier].job.position != placements[later].job.position
+    }
+  }
+
+  write_back(edit entries, placements, report.trucks)
+  prove every placed in placements {
+    is_justified(entries[placed.job.position], city, report, wait_days)
+  }
+
+  prove every placed in placements {
+    had_its_turn(entries[placed.job.position], entries, city, report, wait_days)
+  }
+}
+
+fn jobs_for(entries: [Entry], city: City, report: Report, wait_days: Size) -> List<Job> {
+  claim every job in result { is_job_of(job, entries, city, report, wait_days) }
+  claim result.all_distinct(job => job.position)
+  claim every position, entry in entries {
+    if is_needed(entry) {
+      any job in result { job.position == position }
+    }
+  }
+
+  var jobs = List<Job>()
+  for position, entry in entries {
+    invariant every job in jobs {
+      job.position < position and is_job_of(job, entries, city, report, wait_days)
+    }
+
+    invariant jobs.all_distinct(job => job.position)
+    invariant every done in 0..position {
+      if is_needed(entries[done]) {
+        any job in jobs { job.position == done }
+      }
+    }
+
+    if not entry.is_due and entry.misses == 0 { continue }
+
+    route = city.stops[entry.pickup].route
+    jobs.push(Job {
+      position,
+      pickup: entry.pickup,
+      route,
+      near: city.route(route).near,
+      kg: entry.kg,
+      misses: entry.misses,
+      days_waited: time.days_between(entry.collected_on, report.next),
+      is_due: entry.is_due,
+      is_blocked: report.work.blocked.has(entry.pickup.street),
+      can_wait: entry.can_wait(report.next, wait_days),
+    })
+  }
+
+  jobs
+}
+
+fn write_back(edit entries: List<Entry>, placements: [Placement], trucks: [Truck]) {
+  proved require every entry in entries { entry.decision is :not_needed }
+  proved require every placed in placements {
+    entries.get(placed.job.position) is some(entry)
+      and entry.kg == placed.job.kg
+      and entry.misses == placed.job.misses
+  }
+
+  proved require every later in 0..placements.size {
+    every earlier in 0..later {
+      placements[earlier].job.position != placements[later].job.position
+    }
+  }
+
+  claim differ_only_in_decisions(entries, old entries)
+  claim has_decisions_of(entries, placements, trucks)
+  claim has_loads_of(entries, placements, trucks)
+
+  for next, placed in placements {
+    invariant differ_only_in_decisions(entries, old entries)
+    invariant every later in next..placements.size {
+      entries[placements[later].job.position].decision is :not_needed
+    }
+
+    invariant has_decisions_of(entries, placements[..next], trucks)
+    invariant has_loads_of(entries, placements[..next], trucks)
+
+    entries[placed.job.position].decision = decision_for(placed, trucks)
+  }
+}
+
+fn decision_for(placed: Placement, trucks: [Truck]) -> Decision {
+  claim is_decision_of(result, placed, trucks)
+
+  match placed.truck {
+    some(at) if trucks[at].is_regular_for(placed.job) => :regular(at)
+    some(at) => :added(at)
+    none => :held(reason_for(placed.job, trucks))
   }
 }
 
@@ -107,4 +228,114 @@ fn reason_for(job: Job, trucks: [Truck]) -> Reason {
   if not trucks.any(truck => truck.is_near(job)) { return :no_truck }
   if trucks.any(truck => truck.is_near(job) and job.kg <= truck.capacity) { return :no_room }
   :too_heavy
+}
+
+// The rest of this file defines the claims' terms. It shares no code with what's above.
+
+spec fn is_crew_of(crew: Crew, truck: Truck, city: City) -> Bool {
+  crew.truck == truck.name
+    and crew.waste == truck.waste
+    and crew.capacity == truck.capacity
+    and crew.route == city.routes.get(truck.route)?.name
+}
+
+spec fn describes(entry: Entry, stop: Stop, account: Account, city: City, day: Date) -> Bool {
+  entry.street == stop.street
+    and entry.route == city.routes.get(stop.route)?.name
+    and entry.collected_on == account.collected_on
+    and entry.misses == account.misses
+    and 0 <= entry.kg * 7 - stop.kg_per_week * time.days_between(account.collected_on, day) < 7
+    and entry.is_due == stop.schedule.runs_on(day)
+    and stop.schedule.is_next_after(entry.next_regular, day)
+}
+
+spec fn lists_every_stop(entries: [Entry], city: City, accounts: Accounts, day: Date) -> Bool {
+  entries.size == city.stops.size and every at, stop in city.stops.entry_list() {
+    entries[at].pickup == stop.key
+      and accounts.get(stop.key) is some(account)
+      and describes(entries[at], stop.value, account, city, day)
+  }
+}
+
+spec fn is_needed(entry: Entry) -> Bool { entry.is_due or entry.misses > 0 }
+
+spec fn may_wait(entry: Entry, day: Date, wait_days: Int) -> Bool {
+  entry.misses == 1 and not entry.is_due and time.days_between(day, entry.next_regular) <= wait_days
+}
+
+spec fn can_reach(truck: Truck, entry: Entry, city: City, report: Report) -> Bool {
+  truck.waste == entry.pickup.waste
+    and not report.work.blocked.has(entry.pickup.street)
+    and city.stops.get(entry.pickup) is some(stop)
+    and city.routes.get(stop.route) is some(route)
+    and route.near.has(truck.route)
+}
+
+spec fn is_regular(truck: Truck, entry: Entry, city: City) -> Bool {
+  entry.is_due and city.stops.get(entry.pickup)?.route == truck.route
+}
+
+spec fn is_justified(entry: Entry, city: City, report: Report, wait_days: Int) -> Bool {
+  is_blocked = report.work.blocked.has(entry.pickup.street)
+  waits = may_wait(entry, report.next, wait_days)
+  has_truck = any truck in report.trucks { can_reach(truck, entry, city, report) }
+  could_fit = any truck in report.trucks {
+    can_reach(truck, entry, city, report) and entry.kg <= truck.capacity
+  }
+
+  is_needed(entry) == (entry.decision is not :not_needed) and match entry.decision {
+    :regular(at) => report.trucks.get(at) is some(truck)
+      and can_reach(truck, entry, city, report)
+      and is_regular(truck, entry, city)
+    :added(at) => report.trucks.get(at) is some(truck)
+      and can_reach(truck, entry, city, report)
+      and not is_regular(truck, entry, city)
+      and not waits
+    :held(:blocked) => is_blocked
+    :held(:can_wait) => not is_blocked and waits
+    :held(:no_truck) => not is_blocked and not waits and not has_truck
+    :held(:too_heavy) => not waits and has_truck and not could_fit
+    :held(:no_room) => not waits and could_fit
+    :not_needed => true
+  }
+}
+
+spec fn load(entries: [Entry], at: Int) -> Int {
+  entries.sum(entry => if entry.decision is :regular(truck) | :added(truck) and truck == at {
+    entry.kg
+  } else {
+    0
+  })
+}
+
+// The part of a truck's load that has a right to go before a street with this many misses.
+spec fn load_ahead(entries: [Entry], at: Int, misses: Int, round: Round) -> Int {
+  entries.sum(entry => if goes_ahead(entry, at, misses, round) { entry.kg } else { 0 })
+}
+
+spec fn goes_ahead(entry: Entry, at: Int, misses: Int, round: Round) -> Bool {
+  match entry.decision {
+    :regular(truck) => truck == at and (round is :spare or entry.misses >= misses)
+    :added(truck) => truck == at and round is :spare and entry.misses >= misses
+    :held(_) | :not_needed => false
+  }
+}
+
+// A street is held back only if it fits on no truck that can reach it, behind what goes ahead of
+// it.
+spec fn had_its_turn(
+  entry: Entry,
+  entries: [Entry],
+  city: City,
+  report: Report,
+  wait_days: Int,
+) -> Bool {
+  every at, truck in report.trucks {
+    if entry.decision is :held(_)
+        and can_reach(truck, entry, city, report)
+        and not may_wait(entry, report.next, wait_days) {
+      round: Round = if is_regular(truck, entry, city) { :regular } else { :spare }
+      load_ahead(entries, at, entry.misses, round) + entry.kg > truck.capacity
+    }
+  }
 }

@@ -1,4 +1,4 @@
-import ./helpers { garbage, january, plan_for, recycling }
+import ./helpers { garbage, january, plan_for, recycling, town }
 
 fn Plan.of(self, pickup: Pickup) -> Entry {
   @entries.first_where(entry => entry.pickup == pickup) else panic("the town has it")
@@ -39,6 +39,20 @@ test "a street missed once waits for a regular day that's close" {
   expect plan_for(10, truck).of(garbage("Elm St")).decision == :held(:can_wait)
   expect plan_for(10, truck, wait_days: 0).of(garbage("Elm St")).decision == :added(0)
   expect plan_for(11, truck, wait_days: 7).of(garbage("Elm St")).decision == :regular(0)
+}
+
+test "a later street goes first if it was missed more often, or has waited longer" {
+  var accounts = Map<Pickup, Account>()
+  for pickup, _ in town().stops { accounts[pickup] = Account { collected_on: january(4) } }
+  accounts[garbage("Elm St")] = Account { collected_on: january(-2), misses: 1 }
+  accounts[garbage("Hill Rd")] = each(
+    Account { collected_on: january(-1), misses: 2 },
+    Account { collected_on: january(-3), misses: 1 },
+  )
+
+  plan = Plan(town(), accounts, Report.read("date 2027-01-05\ntruck 7 garbage 900 G1", town()), 1)
+  expect plan.of(garbage("Hill Rd")).decision == :added(0)
+  expect plan.of(garbage("Elm St")).decision == :held(:no_room)
 }
 
 test "a street missed twice doesn't wait" {

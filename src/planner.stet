@@ -5,6 +5,7 @@ pub data Truck { name: Text, waste: Waste, capacity: Kilograms, route: Key }
 
 // A street that is owed a pickup, or whose regular day it is, or both.
 pub data Job {
+  position: Size,  // among the plan's entries
   pickup: Pickup,
   route: Key,
   near: List<Key>,  // the routes whose trucks may add it
@@ -20,7 +21,7 @@ pub data Job {
 pub data Placement { job: Job, truck: Size? }
 
 // Trucks take their own route's streets first, and then fill what's spare.
-type Round = regular | spare
+pub type Round = regular | spare
 
 pub fn Truck.is_regular_for(self, job: Job) -> Bool { job.is_due and @route == job.route }
 
@@ -45,6 +46,11 @@ pub fn assign(jobs: [Job], trucks: [Truck]) -> List<Placement> {
   // A street goes only to a nearby truck of the right kind, and never while it's blocked.
   claim every placed in result {
     if placed.truck is some(at) { at < trucks.size and can_reach(trucks[at], placed.job) }
+  }
+
+  // A street that can wait isn't added to a truck.
+  claim every placed in result {
+    if placed.truck is some(at) and placed.job.can_wait { is_regular(trucks[at], placed.job) }
   }
 
   // A street that can't wait is left out only if it wouldn't fit on any truck that can reach it,
@@ -134,11 +140,11 @@ fn first_with_room(job: Job, room: [Int], trucks: [Truck], round: Round) -> Size
 
 // The rest of this file defines the claims' terms. It shares no code with the planner.
 
-spec fn can_reach(truck: Truck, job: Job) -> Bool {
+pub spec fn can_reach(truck: Truck, job: Job) -> Bool {
   truck.waste == job.pickup.waste and job.near.has(truck.route) and not job.is_blocked
 }
 
-spec fn is_regular(truck: Truck, job: Job) -> Bool { job.is_due and job.route == truck.route }
+pub spec fn is_regular(truck: Truck, job: Job) -> Bool { job.is_due and job.route == truck.route }
 
 spec fn is_candidate(truck: Truck, job: Job, round: Round) -> Bool {
   can_reach(truck, job)
@@ -153,11 +159,11 @@ spec fn goes_ahead(job: Job, truck: Truck, misses: Int, round: Round) -> Bool {
   }
 }
 
-spec fn load(plan: [Placement], at: Int) -> Int {
+pub spec fn load(plan: [Placement], at: Int) -> Int {
   plan.sum(placed => if placed.truck == at { placed.job.kg } else { 0 })
 }
 
-spec fn load_ahead(plan: [Placement], at: Int, truck: Truck, misses: Int, round: Round) -> Int {
+pub spec fn load_ahead(plan: [Placement], at: Int, truck: Truck, misses: Int, round: Round) -> Int {
   plan.sum(placed => {
     if placed.truck == at and goes_ahead(placed.job, truck, misses, round) {
       placed.job.kg
@@ -175,7 +181,7 @@ spec fn is_fair_to(placed: Placement, plan: [Placement], trucks: [Truck], round:
   }
 }
 
-spec fn is_fair(plan: [Placement], trucks: [Truck], round: Round) -> Bool {
+pub spec fn is_fair(plan: [Placement], trucks: [Truck], round: Round) -> Bool {
   every placed in plan { is_fair_to(placed, plan, trucks, round) }
 }
 
@@ -195,6 +201,10 @@ spec fn is_sound(plan: [Placement], room: [Int], trucks: [Truck]) -> Bool {
       0 <= room[at] and room[at] == truck.capacity - load(plan, at)
     })
     and every placed in plan {
-      if placed.truck is some(at) { at < trucks.size and can_reach(trucks[at], placed.job) }
+      if placed.truck is some(at) {
+        at < trucks.size
+          and can_reach(trucks[at], placed.job)
+          and (is_regular(trucks[at], placed.job) or not placed.job.can_wait)
+      }
     }
 }

@@ -8,6 +8,7 @@ fn truck(route: Str, capacity: Kilograms, waste: Waste = :garbage) -> Truck {
 // A street of route G1, which is near G2.
 fn owed(street: Str, kg: Size, misses: Size = 1) -> Job {
   Job {
+    position: 0,
     pickup: garbage(street),
     route: key_of("G1"),
     near: [key_of("G1"), key_of("G2")],
