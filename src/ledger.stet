@@ -1,12 +1,12 @@
 // The record that's kept from one evening to the next.
 import json { Json }
 import time { Date }
-import ./accounts { Account, Accounts, Day, close_day, has_to_stay }
+import ./accounts { Account, Accounts, Day, close_day, has_to_stay, misses_in }
 import ./calendar
-import ./city { City, Key, Pickup, key_of }
+import ./city { City, Key, Pickup, Stop, key_of }
 import ./plan { Plan }
 import ./problem { Problem }
-import ./report { Report, Work, problem_at }
+import ./report { Overlooked, Report, Work, problem_at }
 
 // How things stood after the report for `date`.
 pub data Evening { date: Date, accounts: Accounts, plan: Plan }
@@ -19,6 +19,35 @@ pub Ledger is Json { is_saved = true }
 pub data Choices { replace: Bool = false, wait_days: Size = 1 }
 
 pub fn record(take ledger: Ledger?, city: City, report: Report, choices: Choices) -> Ledger {
+  spec latest = (old ledger)?.latest
+  spec before = evening_before(old ledger, report.date, choices.replace)
+
+  // An owed street keeps its misses until a report says that it was collected. Only a correction
+  // for the same day or an earlier one is let off, and even that can't drop the street.
+  claim if succeeds and latest is some(was) {
+    every pickup, account in was.accounts {
+      if account.misses > 0 and not says_collected(before, city, report, pickup) {
+        result.latest.accounts.get(pickup) is some(now)
+          and (now.misses >= account.misses or (choices.replace and report.date <= was.date))
+      }
+    }
+  }
+
+  // The new evening follows from the one before it, which is kept unchanged for a correction.
+  claim if succeeds {
+    follows(before, result.latest, city, report) and identical(result.previous, before)
+  }
+
+  // So all that Plan.new claims is true of the plan that's saved.
+  claim if succeeds {
+    identical(result.latest.plan, Plan(city, result.latest.accounts, report, choices.wait_days))
+  }
+
+  // A day that's been entered isn't counted again.
+  claim if succeeds and latest is some(was) and report.date <= was.date and not choices.replace {
+    result.latest == was
+  }
+
   kept = take ledger else return ledger_after(none, city, report, choices.wait_days)
   if choices.replace {
     return ledger_after(kept.previous, city, report, choices.wait_days, replaced: kept.latest)
@@ -52,12 +81,37 @@ fn ledger_after(
   wait_days: Size,
   replaced: Evening? = none,
 ) -> Ledger {
+  claim if succeeds {
+    follows(old previous, result.latest, city, report) and identical(result.previous, old previous)
+  }
+
+  claim if succeeds {
+    identical(result.latest.plan, Plan(city, result.latest.accounts, report, wait_days))
+  }
+
+  claim if succeeds and replaced is some(was) {
+    every pickup, account in was.accounts {
+      if account.misses > 0 and not says_collected(old previous, city, report, pickup) {
+        result.latest.accounts.get(pickup) is some(now)
+          and (now.misses >= account.misses or report.date <= was.date)
+      }
+    }
+  }
+
   var start = copy previous else fresh_start(report.date)
   check_no_day_is_skipped(start.plan, city, report.date)
   if start.plan.day != report.date { start.plan = empty_plan(report.date, start.plan.blocked) }
 
   reopen_overlooked(edit start.accounts, city, report)
   day = finished_day(start, city, report)
+  prove every pickup: Pickup {
+    day.collected.has(pickup) == says_collected(previous, city, report, pickup)
+  }
+
+  prove every pickup: Pickup {
+    day.promised.has(pickup) == was_promised(previous, report.date, pickup)
+  }
+
   accounts = close_day(start.accounts, city.stops, day)
   if replaced is some(evening) { check_nothing_is_forgotten(evening, accounts, day) }
 
@@ -68,6 +122,15 @@ fn ledger_after(
 // A correction may take back the misses that the replaced report gave. But a report for a later day
 // says nothing about those, and nor does a street's removal from streets.csv.
 fn check_nothing_is_forgotten(replaced: Evening, accounts: Accounts, day: Day) {
+  claim if succeeds {
+    every pickup, was in replaced.accounts {
+      if was.misses > 0 and not day.collected.has(pickup) {
+        accounts.get(pickup) is some(now)
+          and (now.misses >= was.misses or day.date <= replaced.date)
+      }
+    }
+  }
+
   for pickup, was in replaced.accounts {
     if not was.is_owed() or day.collected.has(pickup) { continue }
 
@@ -92,6 +155,8 @@ fn empty_plan(day: Date, take blocked: Set<Key>) -> Plan {
 
 // Only a day with no pickups can go without a report. Any other would have to be guessed at.
 fn check_no_day_is_skipped(plan: Plan, city: City, date: Date) {
+  claim succeeds == skips_no_pickup(plan, city, date)
+
   if date == plan.day { return }
   if date < plan.day {
     fail Problem { message: "the last report said that the next working day is {plan.day}" }
@@ -106,7 +171,11 @@ fn check_no_day_is_skipped(plan: Plan, city: City, date: Date) {
 }
 
 fn reopen_overlooked(edit accounts: Accounts, city: City, report: Report) {
-  for overlooked in report.overlooked {
+  claim if succeeds { has_reopened(old accounts, accounts, report.overlooked) }
+
+  for at, overlooked in report.overlooked {
+    invariant has_reopened(old accounts, accounts, report.overlooked[..at])
+
     stop = city.stops[overlooked.pickup]
     edit account = accounts.get_or_insert(overlooked.pickup, Account.open(stop, report.date))
     if account.collected_on != overlooked.date {
@@ -122,6 +191,24 @@ fn reopen_overlooked(edit accounts: Accounts, city: City, report: Report) {
 }
 
 fn finished_day(start: Evening, city: City, report: Report) -> Day {
+  claim if succeeds { result.date == report.date and result.next == report.next }
+  claim if succeeds {
+    every pickup: Pickup { result.promised.has(pickup) == promises(start.plan, pickup) }
+  }
+
+  claim if succeeds {
+    every pickup: Pickup {
+      result.collected.has(pickup)
+        == (is_done(
+          report.work,
+          pickup,
+          is_on_done_truck(start.plan, report.work, pickup)
+            or (is_on_done_route(city, report.work, pickup)
+              and not start.plan.blocked.has(pickup.street)),
+        ))
+    }
+  }
+
   work = report.work
   promised = promised_by(start.plan)
   covered = done_by_trucks(start.plan, work).union(done_by_routes(start.plan, city, work))
@@ -143,6 +230,8 @@ fn finished_day(start: Evening, city: City, report: Report) -> Day {
 }
 
 fn promised_by(plan: Plan) -> Set<Pickup> {
+  claim every pickup: Pickup { result.has(pickup) == promises(plan, pickup) }
+
   Set.of(plan.entries.filter(entry => entry.is_promised()).map(entry => entry.pickup))
 }
 
@@ -162,6 +251,10 @@ fn collected(covered: Set<Pickup>, work: Work) -> Set<Pickup> {
 }
 
 fn done_by_trucks(plan: Plan, work: Work) -> Set<Pickup> {
+  claim if succeeds {
+    every pickup: Pickup { result.has(pickup) == is_on_done_truck(plan, work, pickup) }
+  }
+
   names = plan.crews.map(crew => key_of(crew.truck))
   for name, line in work.done_trucks {
     if not names.has(name) {
@@ -178,6 +271,13 @@ fn done_by_trucks(plan: Plan, work: Work) -> Set<Pickup> {
 }
 
 fn done_by_routes(plan: Plan, city: City, work: Work) -> Set<Pickup> {
+  claim if succeeds {
+    every pickup: Pickup {
+      result.has(pickup)
+        == (is_on_done_route(city, work, pickup) and not plan.blocked.has(pickup.street))
+    }
+  }
+
   // That crew's sheet may have told it to leave some of the route's streets.
   for crew in plan.crews {
     if work.done_routes.get(key_of(crew.route)) is some(line) {
@@ -191,4 +291,133 @@ fn done_by_routes(plan: Plan, city: City, work: Work) -> Set<Pickup> {
   }
 
   done
+}
+
+// The rest of this file defines the claims' terms.
+
+// The evening whose accounts and plan a report starts from.
+spec fn evening_before(ledger: Ledger?, date: Date, replace: Bool) -> Evening? {
+  kept = ledger else return none
+  if replace or date <= kept.latest.date { kept.previous } else { kept.latest }
+}
+
+spec fn is_on_done_truck(plan: Plan, work: Work, pickup: Pickup) -> Bool {
+  any entry in plan.entries {
+    entry.pickup == pickup
+      and entry.decision is :regular(at) | :added(at)
+      and plan.crews.get(at) is some(crew)
+      and work.done_trucks.has(key_of(crew.truck))
+  }
+}
+
+spec fn is_on_done_route(city: City, work: Work, pickup: Pickup) -> Bool {
+  city.stops.get(pickup) is some(stop) and work.done_routes.has(stop.route)
+}
+
+spec fn is_done(work: Work, pickup: Pickup, is_covered: Bool) -> Bool {
+  work.done.has(pickup)
+    or (is_covered and not work.missed.has(pickup) and not work.blocked.has(pickup.street))
+}
+
+// Whether the report says that this kind of waste was collected on this street.
+spec fn says_collected(before: Evening?, city: City, report: Report, pickup: Pickup) -> Bool {
+  by_truck = before is some(was)
+    and was.plan.day == report.date
+    and is_on_done_truck(was.plan, report.work, pickup)
+  was_blocked = before is some(was) and was.plan.blocked.has(pickup.street)
+  by_route = is_on_done_route(city, report.work, pickup) and not was_blocked
+  is_done(report.work, pickup, by_truck or by_route)
+}
+
+spec fn promises(plan: Plan, pickup: Pickup) -> Bool {
+  any entry in plan.entries {
+    entry.pickup == pickup and (entry.is_due or entry.decision is :regular(_) | :added(_))
+  }
+}
+
+spec fn was_promised(before: Evening?, date: Date, pickup: Pickup) -> Bool {
+  before is some(was) and was.plan.day == date and promises(was.plan, pickup)
+}
+
+spec fn skips_no_pickup(plan: Plan, city: City, date: Date) -> Bool {
+  date == plan.day
+    or (plan.day < date
+      and (every entry in plan.entries {
+        not entry.is_due and entry.decision is :held(_) | :not_needed
+      })
+      and every _, stop in city.stops {
+        every day in plan.day.day_number()..date.day_number() {
+          not stop.schedule.is_regular_day(day)
+        }
+      })
+}
+
+spec fn is_overlooked(lines: [Overlooked], pickup: Pickup) -> Bool {
+  any line in lines { line.pickup == pickup }
+}
+
+// A pickup that's taken back is a miss, and brings back the misses that it had wiped out.
+spec fn misses_reopened(account: Account?, is_taken_back: Bool) -> Int {
+  (account?.misses else 0) + if is_taken_back { 1 + (account?.earlier?.misses else 0) } else { 0 }
+}
+
+spec fn has_reopened(was: Accounts, now: Accounts, lines: [Overlooked]) -> Bool {
+  every pickup: Pickup {
+    if is_overlooked(lines, pickup) {
+      now.get(pickup) is some(account)
+        and account.misses == misses_reopened(was.get(pickup), true)
+        and account.earlier is none
+        and if was.get(pickup) is some(known) {
+          account.collected_on == known.earlier?.collected_on
+        }
+    } else {
+      now.get(pickup) == was.get(pickup)
+    }
+  }
+}
+
+spec fn account_in(evening: Evening?, pickup: Pickup) -> Account? {
+  was = evening else return none
+  was.accounts.get(pickup)
+}
+
+// A street's misses and last pickup after a report.
+spec fn is_right_account(
+  now: Account,
+  before: Evening?,
+  city: City,
+  report: Report,
+  pickup: Pickup,
+  stop: Stop,
+) -> Bool {
+  days_off = stop.schedule.regular_days_between(report.date, report.next)
+  if says_collected(before, city, report, pickup) {
+    return now.collected_on == report.date and now.misses == days_off
+  }
+
+  was = account_in(before, pickup)
+  is_taken_back = is_overlooked(report.overlooked, pickup)
+  is_missed = was_promised(before, report.date, pickup) or stop.schedule.runs_on(report.date)
+  now.misses == misses_reopened(was, is_taken_back) + days_off + (if is_missed { 1 } else { 0 })
+    and match was {
+      some(known) if is_taken_back => now.collected_on == known.earlier?.collected_on
+      some(known) => now.collected_on == known.collected_on
+      none => is_taken_back or stop.schedule.is_last_before(now.collected_on, report.date)
+    }
+}
+
+spec fn follows(before: Evening?, now: Evening, city: City, report: Report) -> Bool {
+  now.date == report.date
+    and (every pickup, stop in city.stops {
+      now.accounts.get(pickup) is some(account)
+        and is_right_account(account, before, city, report, pickup, stop)
+    })
+    and if before is some(was) {
+      skips_no_pickup(was.plan, city, report.date) and every pickup, account in was.accounts {
+        is_waiting = account.misses > 0 or was_promised(before, report.date, pickup)
+        if is_waiting and not says_collected(before, city, report, pickup) {
+          city.stops.has(pickup)
+        }
+      }
+    }
 }
