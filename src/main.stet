@@ -9,6 +9,9 @@ import ./problem { Problem }
 import ./report { Report }
 import ./store { Damaged }
 
+// Nothing is written except by one update of the ledger, which is all or nothing.
+claim never uses files except [files.read, store.update_ledger]
+
 // Remembers missed garbage and recycling pickups, and fits them into the trucks' spare capacity.
 data Options {
   dir: cli.File?,  // the folder with routes.csv and streets.csv, if it isn't this one
@@ -34,6 +37,17 @@ Options is cli.Cli { dir as "-d --dir FOLDER", command as "COMMAND" }
 EveningOptions is cli.Cli { wait_days as "--wait-days DAYS" }
 
 fn enter_evening(folder: Path, source: Path?, options: EveningOptions) -> Text {
+  claim store.update_ledger.calls.size <= 1
+
+  // Crews and residents are told of the same plan, and only once it has been saved.
+  claim before crews.supplements(told) {
+    last store.update_ledger returned kept and identical(told, kept.latest.plan)
+  }
+
+  claim before notice.for_residents(told) {
+    last store.update_ledger returned kept and identical(told, kept.latest.plan)
+  }
+
   city = store.read_city(folder)
   text = io.reader_or_stdin(source).read_all().into_text()
     else fail Problem { message: "the report isn't UTF-8 text" }
