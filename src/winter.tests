@@ -1,80 +1,104 @@
 // Runs generated winters through the ledger, beside a model that goes one day at a time. The model
 // learns each plan only from the printed papers, as crews and residents do.
+import ./calendar { in_words }
 import ./crews
-import ./helpers { january, town }
+import ./helpers { january }
 import ./ledger { Choices, Ledger }
 import ./notice
+import ./papers
 import ./report { Report }
-
-// The helpers' town, written out again. `first` is a regular day in January.
-table Line | waste: Str  | first: Int | period: Int | near: Str {
-  g1       | "garbage"   | 4          | 7           | "g1 g2"
-  g2       | "garbage"   | 5          | 7           | "g1 g2 g3"
-  g3       | "garbage"   | 6          | 7           | "g2 g3"
-  r1       | "recycling" | 4          | 14          | "r1"
-}
-
-table Bin     | street: Str | line: Line | kg_per_day: Int {
-  elm         | "Elm St"    | :g1        | 100
-  hill        | "Hill Rd"   | :g1        | 50
-  oak         | "Oak Ave"   | :g2        | 100
-  pine        | "Pine St"   | :g2        | 100
-  quay        | "Quay St"   | :g3        | 100
-  elm_bottles | "Elm St"    | :r1        | 20
-}
+import ./towns { Bin, Line, Town }
 
 type Hundreds = Int where 1 <= it <= 40
 type DaysOff = Int where 0 <= it <= 8
+type WaitDays = Int where 0 <= it <= 14
 type Luck = usual | also_usual | missed | blocked | done_anyway
 type Lorry { line: Line, capacity: Hundreds, finishes: Bool }
 
-// `luck` is for each bin on the day, and `fleet` is for the next working day.
-type Turn { luck: [Luck; 6], days_off: DaysOff, fleet: [Lorry?; 3] }
+// `luck` is for each bin on the day, and `done_routes` for each line that had no truck. `fleet` is
+// for the next working day.
+type Turn {
+  luck: [Luck; 8],
+  done_routes: [Bool; 5] = [false; 5],
+  days_off: DaysOff,
+  fleet: [Lorry?; 3],
+  wait_days: WaitDays = 1,
+}
 
-type Curb { kg: Int, misses: Int = 0, truck: Int? = none }
-type Model { day: Int, curbs: Map<Bin, Curb>, fleet: List<Lorry> = [], blocked: Set<Text> = Set() }
+// The model keeps every visit, and works out what's owed from those.
+type Visit = emptied(Int) | missed
+type Curb { visits: List<Visit>, truck: Int? = none }
 
-fn Bin.is_due(self, day: Int) -> Bool { (day - @line.first) % @line.period == 0 }
+type Model {
+  town: Town,
+  day: Int = 4,
+  curbs: Map<Bin, Curb> = Map(),
+  fleet: List<Lorry> = [],
+  blocked: Set<Text> = Set(),
+  wait_days: Int = 1,
+}
 
-fn Model.new() -> Model {
-  waiting = Bin.all.map(
-    bin => (bin, Curb { kg: bin.kg_per_day * (bin.line.period - (bin.line.first - 4)) })
-  )
-  Model { day: 4, curbs: Map.of_pairs(waiting) }
+fn Curb.last_pickup(self) -> (Size, Int) {
+  for at, visit in reverse @visits {
+    if visit is :emptied(day) { return (at, day) }
+  }
+
+  panic("a curb begins with a pickup")
+}
+
+fn Curb.emptied_on(self) -> Int { @last_pickup().1 }
+
+fn Curb.misses(self) -> Int { @visits.size - 1 - @last_pickup().0 }
+
+fn Model.is_due(self, bin: Bin) -> Bool { @town.is_due(bin, @day) }
+
+fn Model.kg(self, bin: Bin) -> Int {
+  (@town.row(bin).kg_per_week * (@day - @curbs[bin].emptied_on()) + 6) / 7
 }
 
 // Lives through the day and the days off after it, and returns the evening's report.
 fn Model.live(edit self, turn: Turn) -> Text {
   var lines: List<Text> = ["date {january(@day)}", "next {january(@day + turn.days_off + 1)}"]
+  was_blocked = copy @blocked
   @blocked =
-    Set.of(Bin.all.filter(bin => turn.luck[Int(bin)] == :blocked).map(bin => "{bin.street}"))
+    Set.of(@town.bins().filter(bin => turn.luck[Int(bin)] == :blocked).map(bin => "{bin.street}"))
   for street in @blocked { lines.push("blocked {street}") }
   for at, lorry in @fleet {
     if lorry.finishes { lines.push("done truck {at}") }
   }
 
-  for bin in Bin.all {
-    luck = turn.luck[Int(bin)]
-    edit curb = @curbs[bin]
-    is_promised = bin.is_due(@day) or curb.truck is not none
-    if luck == :done_anyway { lines.push("done {bin.line.waste} {bin.street}") }
-    if luck == :missed and is_promised { lines.push("missed {bin.line.waste} {bin.street}") }
+  done_routes = Line.all.filter(
+    line => turn.done_routes[Int(line)] and not @fleet.any(lorry => lorry.line == line)
+  )
+  for line in done_routes { lines.push("done route {line.name}") }
 
+  for bin in @town.bins() {
+    luck = turn.luck[Int(bin)]
+    is_due = @is_due(bin)
+    edit curb =
+      @curbs.get_or_insert(bin, Curb { visits: [:emptied(@town.regular_day(bin, @day, -1))] })
+    is_promised = is_due or curb.truck is not none
     truck_came = curb.truck is some(at) and @fleet[at].finishes
-    if luck == :done_anyway or (truck_came and luck != :missed and not @blocked.has(bin.street)) {
-      curb = Curb { kg: 0 }
-    } else if is_promised {
-      curb.misses += 1
+    route_came = done_routes.has(@town.line_of(bin)) and not was_blocked.has(bin.street)
+    if luck == :done_anyway { lines.push("done {bin.waste} {bin.street}") }
+    if luck == :missed and (is_promised or route_came or curb.misses() > 0) {
+      lines.push("missed {bin.waste} {bin.street}")
     }
 
-    curb.kg += bin.kg_per_day
+    if luck == :done_anyway
+        or ((truck_came or route_came) and luck != :missed and not @blocked.has(bin.street)) {
+      curb.visits.push(:emptied(@day))
+    } else if is_promised {
+      curb.visits.push(:missed)
+    }
+
     for day in @day + 1..=@day + turn.days_off {
-      curb.kg += bin.kg_per_day
-      if bin.is_due(day) { curb.misses += 1 }
+      if @town.is_due(bin, day) { curb.visits.push(:missed) }
     }
   }
 
   @day += turn.days_off + 1
+  @wait_days = turn.wait_days
   @fleet = turn.fleet.filter_map(lorry => lorry)
   for at, lorry in @fleet {
     lines.push("truck {at} {lorry.line.waste} {lorry.capacity * 100} {lorry.line.name}")
@@ -83,54 +107,73 @@ fn Model.live(edit self, turn: Turn) -> Text {
   lines.join("\n")
 }
 
-// Whether a street is in the indented list under a title.
-fn lists(paper: Str, title: Str, street: Str) -> Bool {
+// A street's row in the indented list under a title.
+fn row_under(paper: Str, title: Str, street: Str) -> Text? {
   var is_under_title = false
   for line in paper.lines() {
     if not line.starts_with("  ") { is_under_title = line.starts_with(title) }
-    if is_under_title and line.starts_with("  {street}") { return true }
+    if is_under_title and line.starts_with("  {street}") { return line }
   }
 
-  false
+  none
+}
+
+fn lists(paper: Str, title: Str, street: Str) -> Bool {
+  row_under(paper, title, street) is not none
 }
 
 fn Model.is_regular(self, bin: Bin, at: Int) -> Bool {
-  bin.is_due(@day) and @fleet[at].line == bin.line
+  @is_due(bin) and @fleet[at].line == @town.line_of(bin)
 }
 
 fn Model.read_sheets(edit self, paper: Str) {
   sheets = paper.split_text("\n\n").list()
-  for bin in Bin.all {
+  for bin in @town.bins() {
     var takers = List<Int>()
     for at, lorry in @fleet {
       is_on_route = @is_regular(bin, at) and not lists(sheets[at], "Leave out:", bin.street)
-      is_added = lorry.line.waste == bin.line.waste and lists(sheets[at], "Add:", bin.street)
+      is_added = lorry.line.waste == bin.waste and lists(sheets[at], "Add:", bin.street)
       if is_on_route or is_added { takers.push(at) }
     }
 
     expect takers.size <= 1
     @curbs[bin].truck = takers.first()
   }
+
+  for at, lorry in @fleet {
+    expect sheets[at].starts_with(
+      "TRUCK {at}, {lorry.line.waste}, route {lorry.line.name}, {in_words(january(@day))}\n"
+        + "Planned load: {@load(at, _ => true).with_commas()} of {(lorry.capacity * 100).with_commas()} kg\n"
+    )
+  }
 }
 
 fn Model.can_reach(self, bin: Bin, at: Int) -> Bool {
-  bin.line.near.contains(@fleet[at].line.name) and not @blocked.has(bin.street)
+  @town.are_near(@town.line_of(bin), @fleet[at].line) and not @blocked.has(bin.street)
 }
 
 fn Model.load(self, at: Int, counts: fn(Bin) -> Bool) -> Int {
-  Bin.all.sum(bin => if @curbs[bin].truck == at and counts(bin) { @curbs[bin].kg } else { 0 })
+  @town.bins().sum(bin => if @curbs[bin].truck == at and counts(bin) { @kg(bin) } else { 0 })
 }
 
 fn Model.check_trucks(self) {
   for at, lorry in @fleet {
     expect @load(at, _ => true) <= lorry.capacity * 100
     for bin, curb in @curbs {
-      is_needed =
-        bin.is_due(@day) or (curb.misses > 0 and not (curb.misses == 1 and bin.is_due(@day + 1)))
+      can_wait = curb.misses() == 1 and @town.regular_day(bin, @day) <= @day + @wait_days
+      is_needed = @is_due(bin) or (curb.misses() > 0 and not can_wait)
       if curb.truck == at { expect is_needed and @can_reach(bin, at) }
       if curb.truck is none and is_needed and @can_reach(bin, at) {
-        ahead = @load(at, other => @is_regular(other, at) or @curbs[other].misses >= curb.misses)
-        expect ahead + curb.kg > lorry.capacity * 100
+        ahead = @load(at, other => {
+          is_as_urgent = @curbs[other].misses() >= curb.misses()
+          if @is_regular(bin, at) {
+            @is_regular(other, at) and is_as_urgent
+          } else {
+            @is_regular(other, at) or is_as_urgent
+          }
+        })
+
+        expect ahead + @kg(bin) > lorry.capacity * 100
       }
     }
   }
@@ -138,39 +181,64 @@ fn Model.check_trucks(self) {
 
 fn Model.check_notice(self, paper: Str) {
   for bin, curb in @curbs {
-    part = paper.split_text("\n\n")
-        .first_where(text => text.starts_with(bin.line.waste.upper_ascii()))
+    part = paper.split_text("\n\n").first_where(text => text.starts_with(bin.waste.upper_ascii()))
       else panic("each kind of waste has a part")
-    keeps_in =
-      ["Keep", "We're running late", "We can't"].any(title => lists(part, title, bin.street))
-    as_usual = bin.is_due(@day) and part.contains("as usual") and not keeps_in
+    keep_in = ["Keep", "We're running late", "We can't"].filter_map(
+      title => row_under(part, title, bin.street)
+    )
+    as_usual = @is_due(bin) and part.contains("as usual") and keep_in.is_empty()
     expect (as_usual or lists(part, "We're catching up", bin.street)) == (curb.truck is not none)
-    expect keeps_in == (curb.truck is none and (curb.misses > 0 or bin.is_due(@day)))
+
+    is_held = curb.truck is none and (curb.misses() > 0 or @is_due(bin))
+    expect keep_in.size == if is_held { 1 } else { 0 }
+    expect lists(part, "We can't", bin.street) == (is_held and @blocked.has(bin.street))
+    expect keep_in.all(row => row.ends_with(" {in_words(january(@town.regular_day(bin, @day)))}"))
   }
 }
 
-fn run_winter(turns: [Turn]) -> Model {
-  city = town()
-  var model = Model(), kept: Ledger? = none
-  for turn in turns {
-    recorded = ledger.record(kept, city, Report.read(model.live(turn), city), Choices {})
-    plan = recorded.latest.plan
-    expect plan.entries.map(entry => (Int(entry.kg), Int(entry.misses)))
-      == model.curbs.map((_, curb) => (curb.kg, curb.misses))
+// The supervisor sees every street that's owed.
+fn Model.check_status(self, paper: Str) {
+  rows = paper.lines().map(line => line.words().list().join(" "))
+  for bin, curb in @curbs {
+    if curb.misses() == 0 { continue }
 
-    model.read_sheets(crews.supplements(plan))
-    model.check_trucks()
-    model.check_notice(notice.for_residents(plan))
+    start = "{bin.street} {bin.waste} {@town.line_of(bin).name} {january(curb.emptied_on())}"
+    expect rows.any(row => row.starts_with("{start} {curb.misses()} {@kg(bin).with_commas()} "))
+  }
+}
+
+fn Model.check(edit self, recorded: Ledger) {
+  plan = recorded.latest.plan
+  expect plan.entries.map(entry => (entry.collected_on, Int(entry.kg), Int(entry.misses)))
+    == @town.bins().map(bin => (january(@curbs[bin].emptied_on()), @kg(bin), @curbs[bin].misses()))
+
+  @read_sheets(crews.supplements(plan))
+  @check_trucks()
+  @check_notice(notice.for_residents(plan))
+  @check_status(papers.status(plan))
+}
+
+fn run_winter(town: Town, turns: [Turn]) -> Model {
+  city = town.city()
+  var model = Model { town }, kept: Ledger? = none
+  for turn in turns {
+    report = Report.read(model.live(turn), city)
+    recorded = ledger.record(kept, city, report, Choices { wait_days: turn.wait_days })
+    model.check(recorded)
     kept = recorded
   }
 
   model
 }
 
-test "the papers keep every rule through any winter" (turns: List<Turn>) { _ = run_winter(turns) }
+test "the papers keep every rule through any winter" (turns: List<Turn>) {
+  _ = run_winter(Town.sample(), turns)
+}
+
+test "and they do in any town" (town: Town, turns: List<Turn>) { _ = run_winter(town, turns) }
 
 test "the town catches up after a week of snow" {
-  var turns: List<Turn> = [Turn { luck: [:blocked; 6], days_off: 6, fleet: [none; 3] }]
+  var turns: List<Turn> = [Turn { luck: [:blocked; 8], days_off: 6, fleet: [none; 3] }]
   for day in 12..26 {
     line: Line = if day % 7 == 4 { :g1 } else if day % 7 == 6 { :g3 } else { :g2 }
     fleet: [Lorry?; 3] = [
@@ -178,9 +246,9 @@ test "the town catches up after a week of snow" {
       Lorry { line: :r1, capacity: 9, finishes: true },
       none,
     ]
-    turns.push(Turn { luck: [:usual; 6], days_off: 0, fleet })
+    turns.push(Turn { luck: [:usual; 8], days_off: 0, fleet })
   }
 
-  expect run_winter(turns[..1]).curbs.all((_, curb) => curb.misses == 1)
-  expect run_winter(turns).curbs.all((_, curb) => curb.misses == 0)
+  expect run_winter(Town.sample(), turns[..1]).curbs.all((_, curb) => curb.misses() == 1)
+  expect run_winter(Town.sample(), turns).curbs.all((_, curb) => curb.misses() == 0)
 }

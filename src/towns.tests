@@ -1,0 +1,109 @@
+// Towns for the generated winters. They have a calendar of their own, in days of January 2027, and
+// share nothing with the program but the text of its two files.
+import ./city { City }
+import ./helpers { january }
+
+pub table Line | waste: Str {
+  g1           | "garbage"
+  g2           | "garbage"
+  g3           | "garbage"
+  r1           | "recycling"
+  r2           | "recycling"
+}
+
+pub table Bin  | street: Str | waste: Str {
+  elm          | "Elm St"    | "garbage"
+  hill         | "Hill Rd"   | "garbage"
+  oak          | "Oak Ave"   | "garbage"
+  pine         | "Pine St"   | "garbage"
+  quay         | "Quay St"   | "garbage"
+  elm_bottles  | "Elm St"    | "recycling"
+  hill_bottles | "Hill Rd"   | "recycling"
+  yew_bottles  | "Yew Way"   | "recycling"
+}
+
+pub type Weekday = mon | tue | wed | thu | fri | sat | sun
+pub type SomeDay = Int where -400 <= it <= 400
+pub type Weight = Int where 1 <= it <= 1000
+
+// A position among the routes for one kind of waste, which wraps around.
+pub type Choice = Int where 0 <= it <= 2
+
+// Rows of routes.csv and streets.csv. A route runs once a week if its two days are the same.
+pub data Route { days: [Weekday; 2], near: Choice?, alternate_week: SomeDay? = none }
+pub data Row { route: Choice, kg_per_week: Weight }
+
+// These are in the order of Line and Bin.
+pub data Town { routes: [Route; 5], rows: [Row?; 8] }
+
+// The same as the helpers' town.
+pub fn Town.sample() -> Town {
+  Town {
+    routes: [
+      Route { days: [:mon; 2], near: 1 },
+      Route { days: [:tue; 2], near: 2 },
+      Route { days: [:wed; 2], near: none },
+      Route { days: [:mon; 2], near: none, alternate_week: 4 },
+      Route { days: [:sun; 2], near: none },
+    ],
+    rows: [
+      Row { route: 0, kg_per_week: 700 },
+      Row { route: 0, kg_per_week: 350 },
+      Row { route: 1, kg_per_week: 700 },
+      Row { route: 1, kg_per_week: 700 },
+      Row { route: 2, kg_per_week: 700 },
+      Row { route: 0, kg_per_week: 140 },
+      none,
+      none,
+    ],
+  }
+}
+
+fn chosen(waste: Str, choice: Choice) -> Line {
+  lines = Line.all.filter(line => line.waste == waste)
+  lines[choice % lines.size]
+}
+
+pub fn Town.bins(self) -> List<Bin> { Bin.all.filter(bin => @rows[Int(bin)] is not none) }
+
+pub fn Town.row(self, bin: Bin) -> Row { @rows[Int(bin)] else panic("the town has this bin") }
+
+pub fn Town.line_of(self, bin: Bin) -> Line { chosen(bin.waste, @row(bin).route) }
+
+fn Town.neighbor(self, line: Line) -> Line? { chosen(line.waste, try @routes[Int(line)].near) }
+
+pub fn Town.are_near(self, a: Line, b: Line) -> Bool {
+  a == b or @neighbor(a) == b or @neighbor(b) == a
+}
+
+// The 4th is a Monday.
+fn week_of(day: Int) -> Int { (day - 4).floor_div(7) }
+
+pub fn Town.is_due(self, bin: Bin, day: Int) -> Bool {
+  route = @routes[Int(@line_of(bin))]
+  route.days.has(Weekday.all[(day - 4).floor_mod(7)])
+    and (week_of(day) - week_of(route.alternate_week else day)) % 2 == 0
+}
+
+// The nearest regular day after `day`, or before it if `step` is -1.
+pub fn Town.regular_day(self, bin: Bin, day: Int, step: Int = 1) -> Int {
+  var found = day + step
+  while not @is_due(bin, found) { found += step }
+  found
+}
+
+pub fn Town.city(self) -> City {
+  var routes = "route,waste,days,near,alternate_week\n", streets = "street,route,kg_per_week\n"
+  for line in Line.all {
+    route = @routes[Int(line)]
+    days = route.days.map(day => "{day.name}").join(" ")
+    week = route.alternate_week.map(day => "{january(day)}") else ""
+    routes += "{line.name},{line.waste},{days},{@neighbor(line)?.name else ""},{week}\n"
+  }
+
+  for bin in @bins() {
+    streets += "{bin.street},{@line_of(bin).name},{@row(bin).kg_per_week}\n"
+  }
+
+  City.read(routes, streets)
+}
