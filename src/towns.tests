@@ -59,6 +59,16 @@ pub fn Town.sample() -> Town {
   }
 }
 
+// A change to one row of the city's files. A street with no row is removed.
+pub type Edit = route(Line, Route) | street(Bin, Row?)
+
+pub fn Town.apply(edit self, change: Edit) {
+  match change {
+    :route(line, route) => @routes[Int(line)] = route
+    :street(bin, row) => @rows[Int(bin)] = row
+  }
+}
+
 fn chosen(waste: Str, choice: Choice) -> Line {
   lines = Line.all.filter(line => line.waste == waste)
   lines[choice % lines.size]

@@ -6,8 +6,9 @@ import ./helpers { january }
 import ./ledger { Choices, Ledger }
 import ./notice
 import ./papers
+import ./problem { Problem }
 import ./report { Report }
-import ./towns { Bin, Line, Town }
+import ./towns { Bin, Edit, Line, Town }
 
 type Hundreds = Int where 1 <= it <= 40
 type DaysOff = Int where 0 <= it <= 8
@@ -15,9 +16,15 @@ type WaitDays = Int where 0 <= it <= 14
 type Luck = usual | also_usual | missed | blocked | done_anyway
 type Lorry { line: Line, capacity: Hundreds, finishes: Bool }
 
+// The day that's reported: the planned one, the first with pickups from then on, or the one after.
+type Timing = on_time | also_on_time | after_quiet_days | too_late
+
 // `luck` is for each bin on the day, and `done_routes` for each line that had no truck. `fleet` is
 // for the next working day.
 type Turn {
+  change: Edit? = none,
+  timing: Timing = :on_time,
+  overlooked: Bin? = none,
   luck: [Luck; 8],
   done_routes: [Bool; 5] = [false; 5],
   days_off: DaysOff,
@@ -27,11 +34,18 @@ type Turn {
 
 // The model keeps every visit, and works out what's owed from those.
 type Visit = emptied(Int) | missed
-type Curb { visits: List<Visit>, truck: Int? = none }
+
+type Curb {
+  visits: List<Visit>,
+  can_take_back: Bool = true,
+  is_promised: Bool = false,  // by the plan
+  truck: Int? = none,
+}
 
 type Model {
   town: Town,
   day: Int = 4,
+  has_begun: Bool = false,
   curbs: Map<Bin, Curb> = Map(),
   fleet: List<Lorry> = [],
   blocked: Set<Text> = Set(),
@@ -56,55 +70,115 @@ fn Model.kg(self, bin: Bin) -> Int {
   (@town.row(bin).kg_per_week * (@day - @curbs[bin].emptied_on()) + 6) / 7
 }
 
-// Lives through the day and the days off after it, and returns the evening's report.
-fn Model.live(edit self, turn: Turn) -> Text {
-  var lines: List<Text> = ["date {january(@day)}", "next {january(@day + turn.days_off + 1)}"]
+// What the supervisor types, and whether it has to be accepted.
+type Told { lines: List<Text> = [], is_valid: Bool = true }
+
+fn Model.has_pickups(self) -> Bool {
+  @town.bins().any(bin => @is_due(bin)) or @curbs.any((_, curb) => curb.is_promised)
+}
+
+// Lets days go by with no report, which is wrong if any of them had pickups.
+fn Model.skip_days(edit self, timing: Timing, edit told: Told) {
+  if timing is :on_time | :also_on_time { return }
+
+  planned = @day
+  while not @has_pickups() and @day < planned + 14 { @day += 1 }
+  if timing == :too_late {
+    if @has_begun and @has_pickups() { told.is_valid = false }
+    @day += 1
+  }
+
+  if @day != planned { @fleet = [] }
+}
+
+// A street that's new to the record has had its last two regular pickups.
+fn Model.add_new_streets(edit self) {
+  for bin in @town.bins() {
+    if @curbs.has(bin) { continue }
+    last = @town.regular_day(bin, @day, -1)
+    @curbs[bin] = Curb { visits: [:emptied(@town.regular_day(bin, last, -1)), :emptied(last)] }
+  }
+}
+
+fn Model.overlook(edit self, bin: Bin, edit told: Told) {
+  if not @town.bins().has(bin) or not @curbs[bin].can_take_back { return }
+
+  edit curb = @curbs[bin]
+  (at, day) = curb.last_pickup()
+  told.lines.push("overlooked {january(day)} {bin.waste} {bin.street}")
+  curb.visits[at] = :missed
+  curb.can_take_back = false
+}
+
+// The trucks go out. A street that has left the town's files can't be named in the report.
+fn Model.work(edit self, turn: Turn, edit told: Told) {
   was_blocked = copy @blocked
   @blocked =
     Set.of(@town.bins().filter(bin => turn.luck[Int(bin)] == :blocked).map(bin => "{bin.street}"))
-  for street in @blocked { lines.push("blocked {street}") }
+  for street in @blocked { told.lines.push("blocked {street}") }
   for at, lorry in @fleet {
-    if lorry.finishes { lines.push("done truck {at}") }
+    if lorry.finishes { told.lines.push("done truck {at}") }
   }
 
   done_routes = Line.all.filter(
     line => turn.done_routes[Int(line)] and not @fleet.any(lorry => lorry.line == line)
   )
-  for line in done_routes { lines.push("done route {line.name}") }
+  for line in done_routes { told.lines.push("done route {line.name}") }
 
-  for bin in @town.bins() {
-    luck = turn.luck[Int(bin)]
-    is_due = @is_due(bin)
-    edit curb =
-      @curbs.get_or_insert(bin, Curb { visits: [:emptied(@town.regular_day(bin, @day, -1))] })
-    is_promised = is_due or curb.truck is not none
-    truck_came = curb.truck is some(at) and @fleet[at].finishes
-    route_came = done_routes.has(@town.line_of(bin)) and not was_blocked.has(bin.street)
-    if luck == :done_anyway { lines.push("done {bin.waste} {bin.street}") }
+  for bin in @curbs.keys() {
+    is_listed = @town.bins().has(bin)
+    luck: Luck = if is_listed { turn.luck[Int(bin)] } else { :usual }
+    is_promised = @curbs[bin].is_promised or (is_listed and @is_due(bin))
+    edit curb = @curbs[bin]
+    truck_came = curb.truck is some(at) and @fleet.get(at)?.finishes == true
+    route_came =
+      is_listed and done_routes.has(@town.line_of(bin)) and not was_blocked.has(bin.street)
+    if luck == :done_anyway { told.lines.push("done {bin.waste} {bin.street}") }
     if luck == :missed and (is_promised or route_came or curb.misses() > 0) {
-      lines.push("missed {bin.waste} {bin.street}")
+      told.lines.push("missed {bin.waste} {bin.street}")
     }
 
     if luck == :done_anyway
         or ((truck_came or route_came) and luck != :missed and not @blocked.has(bin.street)) {
       curb.visits.push(:emptied(@day))
+      curb.can_take_back = true
     } else if is_promised {
       curb.visits.push(:missed)
     }
 
-    for day in @day + 1..=@day + turn.days_off {
-      if @town.is_due(bin, day) { curb.visits.push(:missed) }
+    if not is_listed and curb.misses() > 0 { told.is_valid = false }
+  }
+
+  bins = @town.bins()
+  @curbs.retain((bin, _) => bins.has(bin))
+}
+
+// Lives through the day and the days off after it.
+fn Model.live(edit self, turn: Turn) -> Told {
+  var told = Told {}
+  if turn.change is some(change) { @town.apply(change) }
+  @skip_days(turn.timing, edit told)
+  @add_new_streets()
+  if turn.overlooked is some(bin) { @overlook(bin, edit told) }
+  @work(turn, edit told)
+
+  next = @day + turn.days_off + 1
+  told.lines.append(["date {january(@day)}", "next {january(next)}"])
+  for bin in @town.bins() {
+    for day in @day + 1..next {
+      if @town.is_due(bin, day) { @curbs[bin].visits.push(:missed) }
     }
   }
 
-  @day += turn.days_off + 1
+  @day = next
+  @has_begun = true
   @wait_days = turn.wait_days
   @fleet = turn.fleet.filter_map(lorry => lorry)
   for at, lorry in @fleet {
-    lines.push("truck {at} {lorry.line.waste} {lorry.capacity * 100} {lorry.line.name}")
+    told.lines.push("truck {at} {lorry.line.waste} {lorry.capacity * 100} {lorry.line.name}")
   }
 
-  lines.join("\n")
+  told
 }
 
 // A street's row in the indented list under a title.
@@ -138,6 +212,7 @@ fn Model.read_sheets(edit self, paper: Str) {
 
     expect takers.size <= 1
     @curbs[bin].truck = takers.first()
+    @curbs[bin].is_promised = @is_due(bin) or not takers.is_empty()
   }
 
   for at, lorry in @fleet {
@@ -218,13 +293,25 @@ fn Model.check(edit self, recorded: Ledger) {
   @check_status(papers.status(plan))
 }
 
-fn run_winter(town: Town, turns: [Turn]) -> Model {
+// Returns none if the report is refused.
+fn enter(kept: Ledger?, town: Town, told: Told, choices: Choices) -> Ledger? {
   city = town.city()
+  report = Report.read(told.lines.join("\n"), city)
+  ledger.record(kept, city, report, choices) catch Problem(_) { return none }
+}
+
+// A turn that's refused is undone, along with its change to the town.
+fn run_winter(town: Town, turns: [Turn]) -> Model {
   var model = Model { town }, kept: Ledger? = none
   for turn in turns {
-    report = Report.read(model.live(turn), city)
-    recorded = ledger.record(kept, city, report, Choices { wait_days: turn.wait_days })
-    model.check(recorded)
+    var after = copy model
+    told = after.live(turn)
+    entered = enter(kept, after.town, told, Choices { wait_days: turn.wait_days })
+    expect (entered is not none) == told.is_valid
+
+    recorded = entered else continue
+    after.check(recorded)
+    model = after
     kept = recorded
   }
 
