@@ -91,6 +91,16 @@ test "a refused report changes nothing, and --replace corrects one" with scenari
   })
 }
 
+test "tomorrow's report with --replace doesn't wipe out today's misses" with scenarios {
+  in_town(() => {
+    _ = output_of("evening monday")
+    saved = read_file("catchup.json")
+    ran = run_command("evening snow --replace")
+    expect ran.exit_code == 1 and ran.stdout == "" and ran.stderr.contains("elm st is owed")
+    expect read_file("catchup.json") == saved
+  })
+}
+
 test "--wait-days and --dir reach the plan" with scenarios {
   in_town(() => {
     write_file("north/routes.csv", routes_csv)

@@ -1,5 +1,6 @@
 // Runs generated winters through the ledger, beside a model that goes one day at a time. The model
 // learns each plan only from the printed papers, as crews and residents do.
+import json
 import ./calendar { in_words }
 import ./crews
 import ./helpers { january }
@@ -19,9 +20,13 @@ type Lorry { line: Line, capacity: Hundreds, finishes: Bool }
 // The day that's reported: the planned one, the first with pickups from then on, or the one after.
 type Timing = on_time | also_on_time | after_quiet_days | too_late
 
+// A correction is another try at the latest evening, perhaps with another date.
+type Entering = once | twice | as_correction
+
 // `luck` is for each bin on the day, and `done_routes` for each line that had no truck. `fleet` is
 // for the next working day.
 type Turn {
+  entering: Entering = :once,
   change: Edit? = none,
   timing: Timing = :on_time,
   overlooked: Bin? = none,
@@ -45,7 +50,7 @@ type Curb {
 type Model {
   town: Town,
   day: Int = 4,
-  has_begun: Bool = false,
+  reported_on: Int? = none,
   curbs: Map<Bin, Curb> = Map(),
   fleet: List<Lorry> = [],
   blocked: Set<Text> = Set(),
@@ -71,7 +76,7 @@ fn Model.kg(self, bin: Bin) -> Int {
 }
 
 // What the supervisor types, and whether it has to be accepted.
-type Told { lines: List<Text> = [], is_valid: Bool = true }
+type Told { lines: List<Text> = [], collected: Set<Bin> = Set(), is_valid: Bool = true }
 
 fn Model.has_pickups(self) -> Bool {
   @town.bins().any(bin => @is_due(bin)) or @curbs.any((_, curb) => curb.is_promised)
@@ -84,7 +89,7 @@ fn Model.skip_days(edit self, timing: Timing, edit told: Told) {
   planned = @day
   while not @has_pickups() and @day < planned + 14 { @day += 1 }
   if timing == :too_late {
-    if @has_begun and @has_pickups() { told.is_valid = false }
+    if @reported_on is not none and @has_pickups() { told.is_valid = false }
     @day += 1
   }
 
@@ -142,6 +147,7 @@ fn Model.work(edit self, turn: Turn, edit told: Told) {
         or ((truck_came or route_came) and luck != :missed and not @blocked.has(bin.street)) {
       curb.visits.push(:emptied(@day))
       curb.can_take_back = true
+      told.collected.add(bin)
     } else if is_promised {
       curb.visits.push(:missed)
     }
@@ -170,8 +176,8 @@ fn Model.live(edit self, turn: Turn) -> Told {
     }
   }
 
+  @reported_on = @day
   @day = next
-  @has_begun = true
   @wait_days = turn.wait_days
   @fleet = turn.fleet.filter_map(lorry => lorry)
   for at, lorry in @fleet {
@@ -297,20 +303,39 @@ fn Model.check(edit self, recorded: Ledger) {
 fn enter(kept: Ledger?, town: Town, told: Told, choices: Choices) -> Ledger? {
   city = town.city()
   report = Report.read(told.lines.join("\n"), city)
-  ledger.record(kept, city, report, choices) catch Problem(_) { return none }
+  recorded = ledger.record(kept, city, report, choices) catch Problem(_) { return none }
+  json.decode_saved<Ledger>(json.encode(recorded))
+}
+
+// Whether putting `corrected` in this model's place would lose a miss that it has no say over.
+fn Model.is_forgotten_by(self, corrected: Model, told: Told) -> Bool {
+  is_later = (corrected.reported_on else 0) > (@reported_on else 0)
+  @curbs.any((bin, was) => {
+    if was.misses() == 0 or told.collected.has(bin) { return false }
+    now = corrected.curbs.get(bin) else return true
+    is_later and (now.misses() < was.misses() or now.emptied_on() > was.emptied_on())
+  })
 }
 
 // A turn that's refused is undone, along with its change to the town.
 fn run_winter(town: Town, turns: [Turn]) -> Model {
-  var model = Model { town }, kept: Ledger? = none
+  var before = Model { town }, model = Model { town }, kept: Ledger? = none
   for turn in turns {
-    var after = copy model
+    replace = turn.entering == :as_correction
+    var after = if replace { Model { ..before, town: model.town } } else { copy model }
     told = after.live(turn)
-    entered = enter(kept, after.town, told, Choices { wait_days: turn.wait_days })
-    expect (entered is not none) == told.is_valid
+    choices = Choices { replace, wait_days: turn.wait_days }
+    entered = enter(kept, after.town, told, choices)
+    expect (entered is not none)
+      == (told.is_valid and not (replace and model.is_forgotten_by(after, told)))
 
     recorded = entered else continue
     after.check(recorded)
+    if turn.entering != :once {
+      expect enter(recorded, after.town, told, choices) == recorded
+    }
+
+    if not replace { before = model }
     model = after
     kept = recorded
   }
