@@ -33,6 +33,15 @@ pub fn record(take ledger: Ledger?, city: City, report: Report, choices: Choices
     }
   }
 
+  // Nor can a later report that replaces this one pass for a pickup, and shrink what has built up.
+  claim if succeeds and choices.replace and latest is some(was) and report.date > was.date {
+    every pickup, account in was.accounts {
+      if account.misses > 0 and not says_collected(before, city, report, pickup) {
+        result.latest.accounts.get(pickup) is some(now) and now.collected_on <= account.collected_on
+      }
+    }
+  }
+
   // The new evening follows from the one before it, which is kept unchanged for a correction.
   claim if succeeds {
     follows(before, result.latest, city, report) and identical(result.previous, before)
@@ -93,7 +102,7 @@ fn ledger_after(
     every pickup, account in was.accounts {
       if account.misses > 0 and not says_collected(old previous, city, report, pickup) {
         result.latest.accounts.get(pickup) is some(now)
-          and (now.misses >= account.misses or report.date <= was.date)
+          and (owes_as_much(now, account) or report.date <= was.date)
       }
     }
   }
@@ -125,8 +134,7 @@ fn check_nothing_is_forgotten(replaced: Evening, accounts: Accounts, day: Day) {
   claim if succeeds {
     every pickup, was in replaced.accounts {
       if was.misses > 0 and not day.collected.has(pickup) {
-        accounts.get(pickup) is some(now)
-          and (now.misses >= was.misses or day.date <= replaced.date)
+        accounts.get(pickup) is some(now) and (owes_as_much(now, was) or day.date <= replaced.date)
       }
     }
   }
@@ -299,6 +307,10 @@ fn done_by_routes(plan: Plan, city: City, work: Work) -> Set<Pickup> {
 spec fn evening_before(ledger: Ledger?, date: Date, replace: Bool) -> Evening? {
   kept = ledger else return none
   if replace or date <= kept.latest.date { kept.previous } else { kept.latest }
+}
+
+spec fn owes_as_much(now: Account, was: Account) -> Bool {
+  now.misses >= was.misses and now.collected_on <= was.collected_on
 }
 
 spec fn is_on_done_truck(plan: Plan, work: Work, pickup: Pickup) -> Bool {
