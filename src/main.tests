@@ -133,6 +133,28 @@ test "a damaged record is reported, and never overwritten" with scenarios {
   })
 }
 
+test "a report that isn't UTF-8 is refused" with scenarios {
+  in_town(() => {
+    write_file("latin", concat(["date 2027-01-04\nblocked ", [0xc9], "lm St\n"]))
+    expect run_command("evening latin")
+      == CommandResult { exit_code: 1, stderr: "catchup: the report isn't UTF-8 text\n" }
+    expect read_file("catchup.json") is none
+  })
+}
+
+test "whatever fails, a first evening or a correction is recorded whole or not at all"
+    with scenarios {
+  in_town(() => {
+    if each(false, true) {
+      check_all_or_nothing("evening monday")
+    } else {
+      _ = output_of("evening monday")
+      _ = output_of("evening tuesday")
+      check_all_or_nothing("evening snow --replace")
+    }
+  })
+}
+
 test "wrong arguments and missing files have their own exit codes" with scenarios {
   in_town(() => {
     expect run_command("evening").exit_code == 2
