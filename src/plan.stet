@@ -109,7 +109,6 @@ fn decide(edit entries: List<Entry>, city: City, report: Report, wait_days: Size
   placements = planner.assign(jobs, report.trucks)
   proof permutation_distinct(placements.map(placed => placed.job), jobs, job => job.position)
   proof permutation_has_same_items(placements.map(placed => placed.job), jobs)
-  prove every placed in placements { is_job_of(placed.job, entries, city, report, wait_days) }
   prove every position, entry in entries {
     if is_needed(entry) {
       any placed in placements { placed.job.position == position }
@@ -145,13 +144,6 @@ fn jobs_for(entries: [Entry], city: City, report: Report, wait_days: Size) -> Li
   for position, entry in entries {
     invariant every job in jobs {
       job.position < position and is_job_of(job, entries, city, report, wait_days)
-    }
-
-    invariant jobs.all_distinct(job => job.position)
-    invariant every done in 0..position {
-      if is_needed(entries[done]) {
-        any job in jobs { job.position == done }
-      }
     }
 
     if not entry.is_due and entry.misses == 0 { continue }

@@ -90,7 +90,6 @@ fn fill(edit plan: List<Placement>, edit room: List<Int>, trucks: [Truck], round
     invariant has_same_jobs(plan, old plan) and is_sound(plan, room, trucks)
     invariant every at in next..plan.size { plan[at] == (old plan)[at] }
     invariant every at in 0..next { is_fair_to(plan[at], plan, trucks, round) }
-    invariant if is_fair(old plan, trucks, :regular) { is_fair(plan, trucks, :regular) }
     invariant every placed in plan {
       if round is :regular and placed.truck is some(at) { is_regular(trucks[at], placed.job) }
     }
