@@ -13,6 +13,9 @@
 - **What may `--replace` take back?** Here a correction for the same day, or an earlier one, is worked
   out afresh from the evening before and today's city files. So it can withdraw the misses that the
   replaced report gave: a holiday, an `overlooked` line, or a first report's wrong date or regular day.
+- **When does an edit to the city's files take effect?** Here, on the day that's reported next. So
+  `done route` settles the streets that the route has now, even an owed one that was moved to it after
+  the plan was made. `done truck` settles only what was on that truck's sheet.
 
 ## Rules that must always hold
 1. A missed street stays owed until that kind of waste is really collected there.

@@ -20,6 +20,7 @@ owed, a supplement for each crew, and a notice that tells residents when to put 
 
 It works in the current folder, or the one that `--dir` names, and keeps its record there in
 catchup.json. To correct the latest report, enter it again with `evening REPORT --replace`.
+A replacement with a later date is refused if it would forget a street that's owed.
 
 It exits with 1 if it refuses the input, and then nothing has changed. 2 is a wrong command line, 3 a
 file that couldn't be read or saved, and 4 lost output. It's always safe to run a command again.
@@ -67,19 +68,43 @@ A street that was missed just once waits for its regular day, if that's the day 
 planned. `evening REPORT --wait-days 3` widens that for one evening, and 0 turns it off.
 
 ## What's proved, and what's only tested
-Proved of the planner, for any streets and trucks that it's given:
-- No truck gets more than its capacity, and no street is lost or given out twice.
+The proofs begin once the city's files, the report and the record have been read. They end at the new
+record and its plan, before those are turned into JSON or text.
+
+Proved of every evening that's accepted:
+- An owed street keeps its misses until a report says that its kind of waste was collected there: by
+  name, or by a finished truck or route that covered it, when it wasn't missed or blocked. The one
+  exception is `--replace` for the same day or an earlier one. That starts again from the evening
+  before, and so can take back the misses that the replaced report gave.
+- The count of misses is exact. A regular or planned pickup that didn't happen adds one, and so does
+  each regular day of a holiday. A pickup clears them, and `overlooked` brings them back with one more.
+- Between one evening and the next, no day with a regular or planned pickup is skipped.
+
+Proved of the plan that an evening makes:
+- Each street and kind of waste is listed once, with its misses and the weight that has built up since
+  its last pickup. No truck gets more than its capacity.
 - A street goes only to a nearby truck of the right kind, and never while it's blocked.
 - A street that isn't waiting for its regular day is left out only if it wouldn't fit on any truck that
   can reach it, even with all the less-missed catch-up work taken off. One missed twice never waits.
 - A street loses its regular truck only to streets of its own route that were missed at least as often.
+  That's proved of the planner. Of the plan, it's proved for a street that gets no truck at all.
+- A street that's due or owed has a truck, or else a reason that's true.
+- The advice that's chosen for a street is to put its bins out exactly when it has a truck.
+- `evening` makes the supplements and the notice from one plan, and only after saving has succeeded.
 
-Proved of closing a day:
-- An owed street keeps its misses and its last pickup date unless that kind of waste was collected
-  there, and a promised pickup that wasn't collected leaves the street owed.
-- A missed or blocked street isn't counted as collected just because its truck or route was done.
+Proved of the calendar: a route runs on just the weekdays and weeks that it was given, and its next
+day, its last day and the count of days in a holiday agree with that.
 
-Only tested: reading the files and reports, the calendar, working out which streets were promised and
-which a truck covered, passing the record to the planner, and everything that's printed. Generated
-winters compare the record, supplements and notice with a separate model. Saving is tested against
-crashes, power cuts and runs at the same time. A city of 25,000 streets takes under a second an evening.
+Checked on every call, with a proof that the check can't be bypassed. A report is refused if it would:
+- drop an owed street from the city, even with `--replace`
+- replace an earlier day's report, and leave a street that it didn't collect with fewer misses or a
+  later last pickup
+- change a day that has been entered, without `--replace`
+
+Only tested: that a valid report is accepted, reading the files and reports, matching names, which
+routes are near each other, how ties are broken, passing the options on, saving, and the text that's
+printed. Generated winters in generated towns compare the record, the refusals, the status, the
+supplements and the notice with a separate model. They have every kind of report line, `--replace`,
+`--wait-days`, repeated reports, skipped days and edits to the city's rows, but never rename or remove
+a route. Saving is tested against crashes, power cuts and runs at the same time. A city of 25,000
+streets takes under a second an evening.
