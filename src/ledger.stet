@@ -393,7 +393,7 @@ spec fn account_in(evening: Evening?, pickup: Pickup) -> Account? {
   was.accounts.get(pickup)
 }
 
-// A street's misses and last pickup after a report.
+// A street's misses and last pickup after a report, and the misses that `overlooked` would restore.
 spec fn is_right_account(
   now: Account,
   before: Evening?,
@@ -402,20 +402,24 @@ spec fn is_right_account(
   pickup: Pickup,
   stop: Stop,
 ) -> Bool {
-  days_off = stop.schedule.regular_days_between(report.date, report.next)
-  if says_collected(before, city, report, pickup) {
-    return now.collected_on == report.date and now.misses == days_off
-  }
-
   was = account_in(before, pickup)
   is_taken_back = is_overlooked(report.overlooked, pickup)
+  owed = misses_reopened(was, is_taken_back)
+  days_off = stop.schedule.regular_days_between(report.date, report.next)
+  if says_collected(before, city, report, pickup) {
+    return now.collected_on == report.date
+      and now.misses == days_off
+      and now.earlier?.misses == owed
+  }
+
   is_missed = was_promised(before, report.date, pickup) or stop.schedule.runs_on(report.date)
-  now.misses == misses_reopened(was, is_taken_back) + days_off + (if is_missed { 1 } else { 0 })
-    and match was {
-      some(known) if is_taken_back => now.collected_on == known.earlier?.collected_on
-      some(known) => now.collected_on == known.collected_on
-      none => is_taken_back or stop.schedule.is_last_before(now.collected_on, report.date)
-    }
+  now.misses == owed + days_off + (if is_missed { 1 } else { 0 }) and match was {
+    some(known) if is_taken_back =>
+      now.collected_on == known.earlier?.collected_on and now.earlier is none
+    some(known) => now.collected_on == known.collected_on and now.earlier == known.earlier
+    none if is_taken_back => now.earlier is none
+    none => stop.schedule.is_last_before(now.collected_on, report.date) and now.earlier?.misses == 0
+  }
 }
 
 spec fn follows(before: Evening?, now: Evening, city: City, report: Report) -> Bool {
