@@ -86,8 +86,8 @@ Proved of the plan that an evening makes:
 - A street goes only to a nearby truck of the right kind, and never while it's blocked.
 - A street that isn't waiting for its regular day is left out only if it wouldn't fit on any truck that
   can reach it, even with all the less-missed catch-up work taken off. One missed twice never waits.
-- A street loses its regular truck only to streets of its own route that were missed at least as often.
-  That's proved of the planner. Of the plan, it's proved for a street that gets no truck at all.
+- A street goes without a truck on its regular day only if it's blocked, or wouldn't fit on its route's
+  trucks behind that route's streets that were missed at least as often.
 - A street that's due or owed has a truck, or else a reason that's true.
 - The advice that's chosen for a street is to put its bins out exactly when it has a truck.
 - `evening` makes the supplements and the notice from one plan, and only after saving has succeeded.
