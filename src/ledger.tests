@@ -169,3 +169,29 @@ test "a line that doesn't match the day's plan is refused" {
   )
   expect complaint([monday, (5, line)]) == "the report, line 2: {message}"
 }
+
+// Returns the refusal, or else what's owed once the city has been edited and another day entered.
+fn continuing(reports: [(Int, Str)], day: Int, lines: Str, city: City) -> Text {
+  report = Report.read("date {january(day)}\n{lines}", city)
+  ledger = record(after(reports), city, report, Choices {}) catch e { return e.message }
+  owed_in(ledger)
+}
+
+fn with_street(row: Str, changed: Str) -> City {
+  City.read(routes_csv, streets_csv.replace(row, changed))
+}
+
+test "a street that's moved or removed keeps its miss, even if the weekend wasn't planned for" {
+  friday: (Int, Str) = (1, each("next 2027-01-04", ""))
+  moved = with_street("Hill Rd,G1", "Hill Rd,G3")
+  expect replacing([friday, monday], 4, monday.1, moved) == "Elm St garbage 1, Hill Rd garbage 1"
+  expect continuing([friday], 4, monday.1, moved) == "Elm St garbage 1, Hill Rd garbage 1"
+  expect continuing([friday], 4, monday.1, with_street("Hill Rd,G1,350\n", ""))
+    == "hill rd is still owed a garbage pickup, so it has to stay in streets.csv"
+}
+
+test "changing a route's day doesn't let the old one go without a report" {
+  changed = City.read(routes_csv.replace("Mon", "Thu"), streets_csv)
+  expect continuing([(1, "")], 5, "done route G2", changed)
+    == "2027-01-04 had pickups, so its report has to be entered first"
+}
