@@ -4,7 +4,7 @@ import time { Date }
 import ./accounts { Account, Accounts, Day, close_day, has_to_stay, misses_in }
 import ./calendar
 import ./city { City, Key, Pickup, Stop, key_of }
-import ./plan { Plan }
+import ./plan { Entry, Plan }
 import ./problem { Problem }
 import ./report { Overlooked, Report, Work, problem_at }
 
@@ -201,7 +201,7 @@ fn reopen_overlooked(edit accounts: Accounts, city: City, report: Report) {
 fn finished_day(start: Evening, city: City, report: Report) -> Day {
   claim if succeeds { result.date == report.date and result.next == report.next }
   claim if succeeds {
-    every pickup: Pickup { result.promised.has(pickup) == promises(start.plan, pickup) }
+    every pickup: Pickup { result.promised.has(pickup) == promises(start.plan, report.date, pickup) }
   }
 
   claim if succeeds {
@@ -238,7 +238,7 @@ fn finished_day(start: Evening, city: City, report: Report) -> Day {
 }
 
 fn promised_by(plan: Plan) -> Set<Pickup> {
-  claim every pickup: Pickup { result.has(pickup) == promises(plan, pickup) }
+  claim every pickup: Pickup { result.has(pickup) == promises(plan, plan.day, pickup) }
 
   Set.of(plan.entries.filter(entry => entry.is_promised()).map(entry => entry.pickup))
 }
@@ -341,22 +341,24 @@ spec fn says_collected(before: Evening?, city: City, report: Report, pickup: Pic
   is_done(report.work, pickup, by_truck or by_route)
 }
 
-spec fn promises(plan: Plan, pickup: Pickup) -> Bool {
-  any entry in plan.entries {
-    entry.pickup == pickup and (entry.is_due or entry.decision is :regular(_) | :added(_))
-  }
+// The day on which a plan leads a street to expect its next pickup.
+spec fn expected_on(entry: Entry, plan: Plan) -> Date {
+  if entry.is_due or entry.decision is :regular(_) | :added(_) { return plan.day }
+  entry.next_regular
+}
+
+spec fn promises(plan: Plan, date: Date, pickup: Pickup) -> Bool {
+  any entry in plan.entries { entry.pickup == pickup and expected_on(entry, plan) == date }
 }
 
 spec fn was_promised(before: Evening?, date: Date, pickup: Pickup) -> Bool {
-  before is some(was) and was.plan.day == date and promises(was.plan, pickup)
+  before is some(was) and promises(was.plan, date, pickup)
 }
 
 spec fn skips_no_pickup(plan: Plan, city: City, date: Date) -> Bool {
   date == plan.day
     or (plan.day < date
-      and (every entry in plan.entries {
-        not entry.is_due and entry.decision is :held(_) | :not_needed
-      })
+      and (every entry in plan.entries { date <= expected_on(entry, plan) })
       and every _, stop in city.stops {
         every day in plan.day.day_number()..date.day_number() {
           not stop.schedule.is_regular_day(day)

@@ -43,7 +43,7 @@ type Visit = emptied(Int) | missed
 type Curb {
   visits: List<Visit>,
   can_take_back: Bool = true,
-  is_promised: Bool = false,  // by the plan
+  promised_on: Int? = none,  // by the plan
   truck: Int? = none,
 }
 
@@ -79,7 +79,7 @@ fn Model.kg(self, bin: Bin) -> Int {
 type Told { lines: List<Text> = [], collected: Set<Bin> = Set(), is_valid: Bool = true }
 
 fn Model.has_pickups(self) -> Bool {
-  @town.bins().any(bin => @is_due(bin)) or @curbs.any((_, curb) => curb.is_promised)
+  @town.bins().any(bin => @is_due(bin)) or @curbs.any((_, curb) => curb.promised_on == @day)
 }
 
 // Lets days go by with no report, which is wrong if any of them had pickups.
@@ -133,7 +133,7 @@ fn Model.work(edit self, turn: Turn, edit told: Told) {
   for bin in @curbs.keys() {
     is_listed = @town.bins().has(bin)
     luck: Luck = if is_listed { turn.luck[Int(bin)] } else { :usual }
-    is_promised = @curbs[bin].is_promised or (is_listed and @is_due(bin))
+    is_promised = @curbs[bin].promised_on == @day or (is_listed and @is_due(bin))
     edit curb = @curbs[bin]
     truck_came = curb.truck is some(at) and @fleet.get(at)?.finishes == true
     route_came =
@@ -218,7 +218,11 @@ fn Model.read_sheets(edit self, paper: Str) {
 
     expect takers.size <= 1
     @curbs[bin].truck = takers.first()
-    @curbs[bin].is_promised = @is_due(bin) or not takers.is_empty()
+    @curbs[bin].promised_on = if @is_due(bin) or not takers.is_empty() {
+      @day
+    } else {
+      @town.regular_day(bin, @day)
+    }
   }
 
   for at, lorry in @fleet {
