@@ -51,3 +51,4 @@
 - Built-up waste is rounded up to a whole kg. Typed weights run from 1 to 1,000,000 kg, and years from
   1 to 9998.
 - Editing the city's files doesn't change a plan that's been made, until a report is entered or replaced.
+  That includes the next regular day that it gave each street, if no report comes before that day.

@@ -109,7 +109,9 @@ fn ledger_after(
 
   var start = copy previous else fresh_start(report.date)
   check_no_day_is_skipped(start.plan, city, report.date)
-  if start.plan.day != report.date { start.plan = empty_plan(report.date, start.plan.blocked) }
+
+  // The trucks of a day that was skipped had nothing to collect.
+  if start.plan.day != report.date { start.plan.crews = [] }
 
   reopen_overlooked(edit start.accounts, city, report)
   day = finished_day(start, city, report)
@@ -154,11 +156,8 @@ fn check_nothing_is_forgotten(replaced: Evening, accounts: Accounts, day: Day) {
 }
 
 fn fresh_start(day: Date) -> Evening {
-  Evening { date: calendar.add_days(day, -1), accounts: Map(), plan: empty_plan(day, Set()) }
-}
-
-fn empty_plan(day: Date, take blocked: Set<Key>) -> Plan {
-  Plan { day, crews: [], blocked, entries: [] }
+  plan = Plan { day, crews: [], blocked: Set(), entries: [] }
+  Evening { date: calendar.add_days(day, -1), accounts: Map(), plan }
 }
 
 // Only a day with no pickups can go without a report. Any other would have to be guessed at.
@@ -170,10 +169,11 @@ fn check_no_day_is_skipped(plan: Plan, city: City, date: Date) {
     fail Problem { message: "the last report said that the next working day is {plan.day}" }
   }
 
-  var busy_days =
+  // An edit to the city's files can add a regular day, but can't withdraw one that was promised.
+  promised_days = plan.entries.map(entry => plan.promised_day(entry))
+  regular_days =
     city.stops.map((_, stop) => stop.schedule.next_after(calendar.add_days(plan.day, -1)))
-  if plan.entries.any(entry => entry.is_promised()) { busy_days.push(plan.day) }
-  if busy_days.min() is some(first) and first < date {
+  if (promised_days + regular_days).min() is some(first) and first < date {
     fail Problem { message: "{first} had pickups, so its report has to be entered first" }
   }
 }
@@ -201,7 +201,9 @@ fn reopen_overlooked(edit accounts: Accounts, city: City, report: Report) {
 fn finished_day(start: Evening, city: City, report: Report) -> Day {
   claim if succeeds { result.date == report.date and result.next == report.next }
   claim if succeeds {
-    every pickup: Pickup { result.promised.has(pickup) == promises(start.plan, report.date, pickup) }
+    every pickup: Pickup {
+      result.promised.has(pickup) == promises(start.plan, report.date, pickup)
+    }
   }
 
   claim if succeeds {
@@ -218,7 +220,7 @@ fn finished_day(start: Evening, city: City, report: Report) -> Day {
   }
 
   work = report.work
-  promised = promised_by(start.plan)
+  promised = promised_by(start.plan, report.date)
   covered = done_by_trucks(start.plan, work).union(done_by_routes(start.plan, city, work))
 
   // A line that would change nothing is probably about another street or another day.
@@ -237,10 +239,10 @@ fn finished_day(start: Evening, city: City, report: Report) -> Day {
   Day { date: report.date, next: report.next, promised, collected: collected(covered, work) }
 }
 
-fn promised_by(plan: Plan) -> Set<Pickup> {
-  claim every pickup: Pickup { result.has(pickup) == promises(plan, plan.day, pickup) }
+fn promised_by(plan: Plan, date: Date) -> Set<Pickup> {
+  claim every pickup: Pickup { result.has(pickup) == promises(plan, date, pickup) }
 
-  Set.of(plan.entries.filter(entry => entry.is_promised()).map(entry => entry.pickup))
+  Set.of(plan.entries.filter(entry => plan.promised_day(entry) == date).map(entry => entry.pickup))
 }
 
 // `covered` is what the finished trucks and routes were meant to collect.

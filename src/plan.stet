@@ -38,7 +38,10 @@ pub fn Entry.truck(self) -> Size? {
   }
 }
 
-pub fn Entry.is_promised(self) -> Bool { @is_due or @truck() is not none }
+// The day of a street's next pickup, as far as this plan knows.
+pub fn Plan.promised_day(self, entry: Entry) -> Date {
+  if entry.is_due or entry.truck() is not none { @day } else { entry.next_regular }
+}
 
 // Plans the day after a report. A street that was missed just once waits for its regular day if
 // that's at most `wait_days` later.
