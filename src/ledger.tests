@@ -195,3 +195,22 @@ test "changing a route's day doesn't let the old one go without a report" {
   expect continuing([(1, "")], 5, "done route G2", changed)
     == "2027-01-04 had pickups, so its report has to be entered first"
 }
+
+test "a finished route doesn't settle a street that was moved to it after the plan" {
+  snow: (Int, Str) = (4, "done route R1")
+  moved = with_street("Hill Rd,G1", "Hill Rd,G2")
+  expect continuing([snow], 5, "done route G2", moved)
+    == "Hill Rd was on route G1 in the last plan, so it needs a line of its own: "
+      + "done garbage Hill Rd, or missed garbage Hill Rd"
+  expect continuing([snow], 5, "done route G2\ndone garbage Hill Rd", moved) == "Elm St garbage 1"
+  expect continuing([snow], 5, "done route G2\nmissed garbage Hill Rd", moved)
+    == "Elm St garbage 1, Hill Rd garbage 1"
+  expect continuing([snow], 5, "done route G2\ndone route G1", moved) == ""
+}
+
+test "a route's new name doesn't settle a street that its crew was told to leave out" {
+  crowded: (Int, Str) = (4, "done route G1\ndone route R1\ntruck 7 garbage 700 G2")
+  renamed = City.read(routes_csv.replace("G2", "North"), streets_csv.replace("G2", "North"))
+  expect continuing([crowded], 5, "done route North", renamed).contains("was on route G2")
+  expect continuing([crowded], 5, "done truck 7", renamed) == "Pine St garbage 1"
+}
