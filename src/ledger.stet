@@ -214,7 +214,7 @@ fn finished_day(start: Evening, city: City, report: Report) -> Day {
           pickup,
           is_on_done_truck(start.plan, report.work, pickup)
             or (is_on_done_route(city, report.work, pickup)
-              and not start.plan.blocked.has(pickup.street)),
+              and was_on_done_route(start.plan, report.work, pickup)),
         ))
     }
   }
@@ -328,6 +328,13 @@ spec fn is_on_done_route(city: City, work: Work, pickup: Pickup) -> Bool {
   city.stops.get(pickup) is some(stop) and work.done_routes.has(stop.route)
 }
 
+// Whether the finished routes would have covered this street, as things stood in the plan.
+spec fn was_on_done_route(plan: Plan, work: Work, pickup: Pickup) -> Bool {
+  not plan.blocked.has(pickup.street) and every entry in plan.entries {
+    if entry.pickup == pickup { work.done_routes.has(key_of(entry.route)) }
+  }
+}
+
 spec fn is_done(work: Work, pickup: Pickup, is_covered: Bool) -> Bool {
   work.done.has(pickup)
     or (is_covered and not work.missed.has(pickup) and not work.blocked.has(pickup.street))
@@ -338,8 +345,8 @@ spec fn says_collected(before: Evening?, city: City, report: Report, pickup: Pic
   by_truck = before is some(was)
     and was.plan.day == report.date
     and is_on_done_truck(was.plan, report.work, pickup)
-  was_blocked = before is some(was) and was.plan.blocked.has(pickup.street)
-  by_route = is_on_done_route(city, report.work, pickup) and not was_blocked
+  by_route = is_on_done_route(city, report.work, pickup)
+    and if before is some(was) { was_on_done_route(was.plan, report.work, pickup) }
   is_done(report.work, pickup, by_truck or by_route)
 }
 

@@ -30,7 +30,13 @@ pub type Weight = Int where 1 <= it <= 1000
 pub type Choice = Int where 0 <= it <= 2
 
 // Rows of routes.csv and streets.csv. A route runs once a week if its two days are the same.
-pub data Route { days: [Weekday; 2], near: Choice?, alternate_week: SomeDay? = none }
+pub data Route {
+  days: [Weekday; 2],
+  near: Choice?,
+  alternate_week: SomeDay? = none,
+  is_renamed: Bool = false,
+}
+
 pub data Row { route: Choice, kg_per_week: Weight }
 
 // These are in the order of Line and Bin.
@@ -80,6 +86,10 @@ pub fn Town.row(self, bin: Bin) -> Row { @rows[Int(bin)] else panic("the town ha
 
 pub fn Town.line_of(self, bin: Bin) -> Line { chosen(bin.waste, @row(bin).route) }
 
+pub fn Town.name_of(self, line: Line) -> Text {
+  if @routes[Int(line)].is_renamed { "new-{line.name}" } else { "{line.name}" }
+}
+
 fn Town.neighbor(self, line: Line) -> Line? { chosen(line.waste, try @routes[Int(line)].near) }
 
 pub fn Town.are_near(self, a: Line, b: Line) -> Bool {
@@ -108,11 +118,12 @@ pub fn Town.city(self) -> City {
     route = @routes[Int(line)]
     days = route.days.map(day => "{day.name}").join(" ")
     week = route.alternate_week.map(day => "{january(day)}") else ""
-    routes += "{line.name},{line.waste},{days},{@neighbor(line)?.name else ""},{week}\n"
+    near = @neighbor(line).map(other => @name_of(other)) else ""
+    routes += "{@name_of(line)},{line.waste},{days},{near},{week}\n"
   }
 
   for bin in @bins() {
-    streets += "{bin.street},{@line_of(bin).name},{@row(bin).kg_per_week}\n"
+    streets += "{bin.street},{@name_of(@line_of(bin))},{@row(bin).kg_per_week}\n"
   }
 
   City.read(routes, streets)

@@ -44,6 +44,7 @@ type Curb {
   visits: List<Visit>,
   can_take_back: Bool = true,
   promised_on: Int? = none,  // by the plan
+  route: Text? = none,       // its name in the plan
   truck: Int? = none,
 }
 
@@ -53,6 +54,7 @@ type Model {
   reported_on: Int? = none,
   curbs: Map<Bin, Curb> = Map(),
   fleet: List<Lorry> = [],
+  fleet_routes: List<Text> = [],  // their names in the plan
   blocked: Set<Text> = Set(),
   wait_days: Int = 1,
 }
@@ -93,7 +95,10 @@ fn Model.skip_days(edit self, timing: Timing, edit told: Told) {
     @day += 1
   }
 
-  if @day != planned { @fleet = [] }
+  if @day != planned {
+    @fleet = []
+    @fleet_routes = []
+  }
 }
 
 // A street that's new to the record has had its last two regular pickups.
@@ -126,9 +131,10 @@ fn Model.work(edit self, turn: Turn, edit told: Told) {
   }
 
   done_routes = Line.all.filter(
-    line => turn.done_routes[Int(line)] and not @fleet.any(lorry => lorry.line == line)
+    line => turn.done_routes[Int(line)] and not @fleet_routes.has(@town.name_of(line))
   )
-  for line in done_routes { told.lines.push("done route {line.name}") }
+  done_names = done_routes.map(line => @town.name_of(line))
+  for name in done_names { told.lines.push("done route {name}") }
 
   for bin in @curbs.keys() {
     is_listed = @town.bins().has(bin)
@@ -148,6 +154,10 @@ fn Model.work(edit self, turn: Turn, edit told: Told) {
       curb.visits.push(:emptied(@day))
       curb.can_take_back = true
       told.collected.add(bin)
+
+      // A route's crew can't be taken to have gone to a street that it has gained since the plan.
+      is_guess = curb.route is some(name) and not done_names.has(name)
+      if is_guess and not truck_came and luck != :done_anyway { told.is_valid = false }
     } else if is_promised {
       curb.visits.push(:missed)
     }
@@ -180,8 +190,9 @@ fn Model.live(edit self, turn: Turn) -> Told {
   @day = next
   @wait_days = turn.wait_days
   @fleet = turn.fleet.filter_map(lorry => lorry)
+  @fleet_routes = @fleet.map(lorry => @town.name_of(lorry.line))
   for at, lorry in @fleet {
-    told.lines.push("truck {at} {lorry.line.waste} {lorry.capacity * 100} {lorry.line.name}")
+    told.lines.push("truck {at} {lorry.line.waste} {lorry.capacity * 100} {@fleet_routes[at]}")
   }
 
   told
@@ -217,6 +228,7 @@ fn Model.read_sheets(edit self, paper: Str) {
     }
 
     expect takers.size <= 1
+    @curbs[bin].route = @town.name_of(@town.line_of(bin))
     @curbs[bin].truck = takers.first()
     @curbs[bin].promised_on = if @is_due(bin) or not takers.is_empty() {
       @day
@@ -227,7 +239,7 @@ fn Model.read_sheets(edit self, paper: Str) {
 
   for at, lorry in @fleet {
     expect sheets[at].starts_with(
-      "TRUCK {at}, {lorry.line.waste}, route {lorry.line.name}, {in_words(january(@day))}\n"
+      "TRUCK {at}, {lorry.line.waste}, route {@fleet_routes[at]}, {in_words(january(@day))}\n"
         + "Planned load: {@load(at, _ => true).with_commas()} of {(lorry.capacity * 100).with_commas()} kg\n"
     )
   }
@@ -287,7 +299,8 @@ fn Model.check_status(self, paper: Str) {
   for bin, curb in @curbs {
     if curb.misses() == 0 { continue }
 
-    start = "{bin.street} {bin.waste} {@town.line_of(bin).name} {january(curb.emptied_on())}"
+    route = @town.name_of(@town.line_of(bin))
+    start = "{bin.street} {bin.waste} {route} {january(curb.emptied_on())}"
     expect rows.any(row => row.starts_with("{start} {curb.misses()} {@kg(bin).with_commas()} "))
   }
 }
