@@ -13,9 +13,8 @@
 - **What may `--replace` take back?** Here a correction for the same day, or an earlier one, is worked
   out afresh from the evening before and today's city files. So it can withdraw the misses that the
   replaced report gave: a holiday, an `overlooked` line, or a first report's wrong date or regular day.
-- **When does an edit to the city's files take effect?** Here, on the day that's reported next. So
-  `done route` settles the streets that the route has now, even an owed one that was moved to it after
-  the plan was made. `done truck` settles only what was on that truck's sheet.
+- **When does an edit to the city's files take effect?** Here, on the day that's reported next, though
+  the last plan's promises still count. `done truck` settles only what was on that truck's sheet.
 
 ## Rules that must always hold
 1. A missed street stays owed until that kind of waste is really collected there.
@@ -41,6 +40,8 @@
 - A route's streets that have no truck on their regular day may go to nearby trucks, after the owed ones.
 - `done WASTE STREET` counts even if the street is also listed as blocked. `done route` leaves out the
   streets that were blocked the evening before, too.
+- `done route` is refused if it would settle a street that the last plan had on another route, or
+  under another name for it, unless that route is done too. The street needs its own `done` or `missed`.
 - `missed` is refused for a street that's neither owed nor expected that day.
 - A pickup is all or nothing. A street that's too heavy for any nearby truck is shown as such, and
   stays owed until a larger truck is entered or it's reported as done.

@@ -221,7 +221,10 @@ fn finished_day(start: Evening, city: City, report: Report) -> Day {
 
   work = report.work
   promised = promised_by(start.plan, report.date)
-  covered = done_by_trucks(start.plan, work).union(done_by_routes(start.plan, city, work))
+  by_trucks = done_by_trucks(start.plan, work)
+  covered = by_trucks.union(done_by_routes(start.plan, city, work))
+  done = collected(covered, work)
+  check_moved_streets(start.plan, work, done.difference(by_trucks))
 
   // A line that would change nothing is probably about another street or another day.
   for pickup, line in work.missed {
@@ -236,7 +239,28 @@ fn finished_day(start: Evening, city: City, report: Report) -> Day {
     }
   }
 
-  Day { date: report.date, next: report.next, promised, collected: collected(covered, work) }
+  Day { date: report.date, next: report.next, promised, collected: done }
+}
+
+// If a street has changed routes since the plan, only the supervisor knows whether its new route's
+// crew went there. `settled` is what would count as collected, though no finished truck had it.
+fn check_moved_streets(plan: Plan, work: Work, settled: Set<Pickup>) {
+  claim fails == any entry in plan.entries {
+    settled.has(entry.pickup)
+      and not work.done.has(entry.pickup)
+      and not work.done_routes.has(key_of(entry.route))
+  }
+
+  for entry in plan.entries {
+    if not settled.has(entry.pickup) or work.done.has(entry.pickup) { continue }
+    if work.done_routes.has(key_of(entry.route)) { continue }
+
+    moved = "{entry.street} was on route {entry.route} in the last plan"
+    named = "{entry.pickup.waste.name} {entry.street}"
+    fail Problem {
+      message: "{moved}, so it needs a line of its own: done {named}, or missed {named}",
+    }
+  }
 }
 
 fn promised_by(plan: Plan, date: Date) -> Set<Pickup> {

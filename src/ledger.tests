@@ -204,7 +204,7 @@ test "a finished route doesn't settle a street that was moved to it after the pl
       + "done garbage Hill Rd, or missed garbage Hill Rd"
   expect continuing([snow], 5, "done route G2\ndone garbage Hill Rd", moved) == "Elm St garbage 1"
   expect continuing([snow], 5, "done route G2\nmissed garbage Hill Rd", moved)
-    == "Elm St garbage 1, Hill Rd garbage 1"
+    == "Elm St garbage 1, Hill Rd garbage 2"
   expect continuing([snow], 5, "done route G2\ndone route G1", moved) == ""
 }
 
