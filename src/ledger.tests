@@ -214,3 +214,12 @@ test "a route's new name doesn't settle a street that its crew was told to leave
   expect continuing([crowded], 5, "done route North", renamed).contains("was on route G2")
   expect continuing([crowded], 5, "done truck 7", renamed) == "Pine St garbage 1"
 }
+
+test "an owed street can't shed its miss by moving to another route in a correction" {
+  moved = with_street("Hill Rd,G1", "Hill Rd,G3")
+  refusal = "changing its route now would forget that hill rd is owed a garbage pickup. "
+    + "Change it after this correction"
+  expect replacing([monday], 4, monday.1, moved) == refusal
+  expect replacing([(1, ""), (2, "next 2027-01-05")], 2, "next 2027-01-05", moved) == refusal
+  expect replacing([monday, (5, "")], 5, "done truck 7", moved) == "Hill Rd garbage 1"
+}
