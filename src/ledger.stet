@@ -23,21 +23,24 @@ pub fn record(take ledger: Ledger?, city: City, report: Report, choices: Choices
   spec before = evening_before(old ledger, report.date, choices.replace)
 
   // An owed street keeps its misses until a report says that it was collected. Only a correction
-  // for the same day or an earlier one is let off, and even that can't drop the street.
+  // for the same day or an earlier one is let off, and not if it drops or moves the street.
   claim if succeeds and latest is some(was) {
     every pickup, account in was.accounts {
       if account.misses > 0 and not says_collected(before, city, report, pickup) {
         result.latest.accounts.get(pickup) is some(now)
-          and (now.misses >= account.misses or (choices.replace and report.date <= was.date))
+          and (now.misses >= account.misses
+            or (choices.replace and may_correct(was, city, report.date, pickup)))
       }
     }
   }
 
-  // Nor can a later report that replaces this one pass for a pickup, and shrink what has built up.
-  claim if succeeds and choices.replace and latest is some(was) and report.date > was.date {
+  // Nor can any other replacement pass for a pickup, and shrink what has built up.
+  claim if succeeds and choices.replace and latest is some(was) {
     every pickup, account in was.accounts {
       if account.misses > 0 and not says_collected(before, city, report, pickup) {
-        result.latest.accounts.get(pickup) is some(now) and now.collected_on <= account.collected_on
+        result.latest.accounts.get(pickup) is some(now)
+          and (now.collected_on <= account.collected_on
+            or may_correct(was, city, report.date, pickup))
       }
     }
   }
@@ -102,7 +105,7 @@ fn ledger_after(
     every pickup, account in was.accounts {
       if account.misses > 0 and not says_collected(old previous, city, report, pickup) {
         result.latest.accounts.get(pickup) is some(now)
-          and (owes_as_much(now, account) or report.date <= was.date)
+          and (owes_as_much(now, account) or may_correct(was, city, report.date, pickup))
       }
     }
   }
@@ -333,6 +336,17 @@ fn done_by_routes(plan: Plan, city: City, work: Work) -> Set<Pickup> {
 spec fn evening_before(ledger: Ledger?, date: Date, replace: Bool) -> Evening? {
   kept = ledger else return none
   if replace or date <= kept.latest.date { kept.previous } else { kept.latest }
+}
+
+// Whether a report that replaces this evening's may take back the misses that it gave a street.
+spec fn may_correct(replaced: Evening, city: City, date: Date, pickup: Pickup) -> Bool {
+  date <= replaced.date and not has_moved(replaced.plan, city, pickup)
+}
+
+spec fn has_moved(plan: Plan, city: City, pickup: Pickup) -> Bool {
+  any entry in plan.entries {
+    entry.pickup == pickup and city.stops.get(pickup)?.route != key_of(entry.route)
+  }
 }
 
 spec fn owes_as_much(now: Account, was: Account) -> Bool {

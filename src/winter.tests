@@ -330,7 +330,8 @@ fn Model.is_forgotten_by(self, corrected: Model, told: Told) -> Bool {
   @curbs.any((bin, was) => {
     if was.misses() == 0 or told.collected.has(bin) { return false }
     now = corrected.curbs.get(bin) else return true
-    is_later and (now.misses() < was.misses() or now.emptied_on() > was.emptied_on())
+    has_moved = was.route != corrected.town.name_of(corrected.town.line_of(bin))
+    (is_later or has_moved) and (now.misses() < was.misses() or now.emptied_on() > was.emptied_on())
   })
 }
 
