@@ -32,8 +32,8 @@
   its plan's trucks are then dropped. Only the latest report can be replaced.
 - A second, different report for the same date is refused without `--replace`.
 - `--replace` with a later date is refused if an owed street that it doesn't report as collected would
-  lose a miss, or get a later last pickup. To redo a first report that was dated too early, remove
-  catchup.json.
+  lose a miss, or get a later last pickup. So is any `--replace` that would do that to a street whose
+  route has changed in streets.csv. To redo a first report in spite of this, remove catchup.json.
 - A street that's blocked or crowded out on its regular day gets a miss. Other days of waiting don't
   add one.
 - Three misses go before two, and so on. A full tie goes by the order of streets.csv.

@@ -20,7 +20,7 @@ owed, a supplement for each crew, and a notice that tells residents when to put 
 
 It works in the current folder, or the one that `--dir` names, and keeps its record there in
 catchup.json. To correct the latest report, enter it again with `evening REPORT --replace`.
-A replacement with a later date is refused if it would forget a street that's owed.
+It's refused if a later date, or an edit to streets.csv, would make it forget a street that's owed.
 
 It exits with 1 if it refuses the input, and then nothing has changed. 2 is a wrong command line, 3 a
 file that couldn't be read or saved, and 4 lost output. It's always safe to run a command again.

@@ -127,35 +127,49 @@ fn ledger_after(
   }
 
   accounts = close_day(start.accounts, city.stops, day)
-  if replaced is some(evening) { check_nothing_is_forgotten(evening, accounts, day) }
+  if replaced is some(evening) { check_nothing_is_forgotten(evening, accounts, city, day) }
 
   plan = Plan(city, accounts, report, wait_days)
   Ledger { latest: Evening { date: report.date, accounts, plan }, previous }
 }
 
 // A correction may take back the misses that the replaced report gave. But a report for a later day
-// says nothing about those, and nor does a street's removal from streets.csv.
-fn check_nothing_is_forgotten(replaced: Evening, accounts: Accounts, day: Day) {
+// says nothing about those, and nor does an edit to streets.csv.
+fn check_nothing_is_forgotten(replaced: Evening, accounts: Accounts, city: City, day: Day) {
   claim if succeeds {
     every pickup, was in replaced.accounts {
       if was.misses > 0 and not day.collected.has(pickup) {
-        accounts.get(pickup) is some(now) and (owes_as_much(now, was) or day.date <= replaced.date)
+        accounts.get(pickup) is some(now)
+          and (owes_as_much(now, was) or may_correct(replaced, city, day.date, pickup))
       }
     }
   }
 
+  moved = moved_since(replaced.plan, city)
   for pickup, was in replaced.accounts {
     if not was.is_owed() or day.collected.has(pickup) { continue }
 
     now = accounts.get(pickup) else fail has_to_stay(pickup)
-    if day.date > replaced.date
-        and (now.misses < was.misses or now.collected_on > was.collected_on) {
-      owed = "{pickup.street} is owed a {pickup.waste.name} pickup"
+    if now.misses >= was.misses and now.collected_on <= was.collected_on { continue }
+
+    harm = "would forget that {pickup.street} is owed a {pickup.waste.name} pickup"
+    if day.date > replaced.date {
       fail Problem {
-        message: "replacing the report for {replaced.date} would forget that {owed}. Enter a new day without --replace",
+        message: "replacing the report for {replaced.date} {harm}. Enter a new day without --replace",
       }
     }
+
+    if moved.has(pickup) {
+      fail Problem { message: "changing its route now {harm}. Change it after this correction" }
+    }
   }
+}
+
+fn moved_since(plan: Plan, city: City) -> Set<Pickup> {
+  claim every pickup: Pickup { result.has(pickup) == has_moved(plan, city, pickup) }
+
+  moved = plan.entries.filter(entry => city.stops.get(entry.pickup)?.route != key_of(entry.route))
+  Set.of(moved.map(entry => entry.pickup))
 }
 
 fn fresh_start(day: Date) -> Evening {
