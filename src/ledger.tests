@@ -223,3 +223,10 @@ test "an owed street can't shed its miss by moving to another route in a correct
   expect replacing([(1, ""), (2, "next 2027-01-05")], 2, "next 2027-01-05", moved) == refusal
   expect replacing([monday, (5, "")], 5, "done truck 7", moved) == "Hill Rd garbage 1"
 }
+
+test "a street that its route missed is owed, even if it wasn't the route's day" {
+  late = "done route G1\ndone route G2\nmissed garbage Elm St"
+  expect owed([(5, late)]) == "Elm St garbage 1"
+  expect owed([(4, "done route R1"), (5, late)]) == "Elm St garbage 1"
+  expect owed([(1, ""), (2, "done route G1\nmissed garbage Elm St")]) == "Elm St garbage 1"
+}
