@@ -22,6 +22,15 @@ pub fn record(take ledger: Ledger?, city: City, report: Report, choices: Choices
   spec latest = (old ledger)?.latest
   spec before = evening_before(old ledger, report.date, choices.replace)
 
+  // A street that's reported as missed is owed. No report that's read has it as done too.
+  claim if succeeds {
+    every pickup, _ in city.stops {
+      if report.work.missed.has(pickup) and not report.work.done.has(pickup) {
+        misses_in(result.latest.accounts, pickup) > 0
+      }
+    }
+  }
+
   // An owed street keeps its misses until a report says that it was collected. Only a correction
   // for the same day or an earlier one is let off, and not if it drops or moves the street.
   claim if succeeds and latest is some(was) {

@@ -158,7 +158,7 @@ fn Model.work(edit self, turn: Turn, edit told: Told) {
       // A route's crew can't be taken to have gone to a street that it has gained since the plan.
       is_guess = curb.route is some(name) and not done_names.has(name)
       if is_guess and not truck_came and luck != :done_anyway { told.is_valid = false }
-    } else if is_promised {
+    } else if is_promised or (luck == :missed and route_came and curb.misses() == 0) {
       curb.visits.push(:missed)
     }
 
