@@ -42,7 +42,8 @@
   streets that were blocked the evening before, too.
 - `done route` is refused if it would settle a street that the last plan had on another route, or
   under another name for it, unless that route is done too. The street needs its own `done` or `missed`.
-- `missed` is refused for a street that's neither owed nor expected that day.
+- `missed` is refused for a street that's neither owed nor expected that day. Any other is owed
+  afterward, even if its route went out on another day than its own.
 - A pickup is all or nothing. A street that's too heavy for any nearby truck is shown as such, and
   stays owed until a larger truck is entered or it's reported as done.
 - A street that's owed, or was promised for the day and not collected, can't be renamed or removed in

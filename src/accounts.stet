@@ -17,6 +17,7 @@ pub data Day {
   next: Date,
   promised: Set<Pickup>,  // by the plan for that day
   collected: Set<Pickup>,
+  missed: Set<Pickup> = Set(),  // those that the report names
 } where date < next
 
 pub fn Account.is_owed(self) -> Bool { @misses > 0 }
@@ -72,7 +73,8 @@ fn Account.after(self, day: Day, pickup: Pickup, stop: Stop) -> Account {
     return Account { collected_on: day.date, misses: days_off, earlier }
   }
 
-  was_missed = day.promised.has(pickup) or stop.schedule.runs_on(day.date)
+  was_promised = day.promised.has(pickup) or stop.schedule.runs_on(day.date)
+  was_missed = was_promised or (day.missed.has(pickup) and not @is_owed())
   Account { ..self, misses: @misses + days_off + if was_missed { 1 } else { 0 } }
 }
 
@@ -184,10 +186,12 @@ pub spec fn misses_in(accounts: Accounts, pickup: Pickup) -> Int {
 }
 
 // A day is missed if it was a regular day or in the plan. Regular days with no trucks out are too.
+// On any other day, a street that's named as missed has at least one miss.
 spec fn misses_after(before: Int, day: Day, pickup: Pickup, stop: Stop) -> Int {
   days_off = stop.schedule.regular_days_between(day.date, day.next)
   if day.collected.has(pickup) { return days_off }
   if day.promised.has(pickup) or stop.schedule.runs_on(day.date) { return before + 1 + days_off }
+  if day.missed.has(pickup) { return max(before, 1) + days_off }
   before + days_off
 }
 

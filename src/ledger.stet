@@ -227,6 +227,10 @@ fn reopen_overlooked(edit accounts: Accounts, city: City, report: Report) {
 fn finished_day(start: Evening, city: City, report: Report) -> Day {
   claim if succeeds { result.date == report.date and result.next == report.next }
   claim if succeeds {
+    every pickup: Pickup { result.missed.has(pickup) == report.work.missed.has(pickup) }
+  }
+
+  claim if succeeds {
     every pickup: Pickup {
       result.promised.has(pickup) == promises(start.plan, report.date, pickup)
     }
@@ -265,7 +269,13 @@ fn finished_day(start: Evening, city: City, report: Report) -> Day {
     }
   }
 
-  Day { date: report.date, next: report.next, promised, collected: done }
+  Day {
+    date: report.date,
+    next: report.next,
+    promised,
+    collected: done,
+    missed: Set.of(work.missed.keys()),
+  }
 }
 
 // If a street has changed routes since the plan, only the supervisor knows whether its new route's
@@ -484,7 +494,9 @@ spec fn is_right_account(
       and now.earlier?.misses == owed
   }
 
-  is_missed = was_promised(before, report.date, pickup) or stop.schedule.runs_on(report.date)
+  is_missed = was_promised(before, report.date, pickup)
+    or stop.schedule.runs_on(report.date)
+    or (report.work.missed.has(pickup) and owed == 0)
   now.misses == owed + days_off + (if is_missed { 1 } else { 0 }) and match was {
     some(known) if is_taken_back =>
       now.collected_on == known.earlier?.collected_on and now.earlier is none
