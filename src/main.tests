@@ -187,3 +187,12 @@ test "two commands at once act as if one ran after the other" (
     check_concurrent(first.arguments, second.arguments)
   })
 }
+
+test "a blocked street gets no truck, whatever kind of space its name was pasted with"
+    with scenarios {
+  in_town(() => {
+    space = each("\u{a0}", "\u{a0} ", "\u{202f}", "\u{3000}")
+    write_file("streets.csv", streets_csv.replace("Elm St,G1", "Elm{space}St,G1"))
+    expect output_of("evening -", input: "{monday}blocked Elm St").contains("800  blocked\n")
+  })
+}
