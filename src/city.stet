@@ -23,7 +23,7 @@ pub data Stop { street: Text, route: Key, schedule: Schedule, kg_per_week: Kilog
 // Both are in the order of their files.
 pub type City { pub readonly routes: Map<Key, Route>, pub readonly stops: Map<Pickup, Stop> }
 
-pub fn key_of(name: Str) -> Key { Key(unicode.name_key(name.words().list().join(" "))) }
+pub fn key_of(name: Str) -> Key { Key(unicode.name_key(unicode.words(name).join(" "))) }
 
 pub fn read_waste(word: Str) -> Waste? { Waste.from_name(word.lower_ascii()) }
 

@@ -196,3 +196,20 @@ test "a blocked street gets no truck, whatever kind of space its name was pasted
     expect output_of("evening -", input: "{monday}blocked Elm St").contains("800  blocked\n")
   })
 }
+
+test "a record that has no-break spaces in its keys is carried on" with scenarios {
+  in_town(() => {
+    _ = output_of("evening -", input: "{monday}blocked Hill Rd")
+    report = "{tuesday}done route G1"
+    before = read_file("catchup.json")
+    printed = output_of("evening -", input: report)
+    (saved, command) =
+      each((before, "evening -"), (read_file("catchup.json"), "evening - --replace"))
+    record = saved else panic("an evening was entered")
+    write_file(
+      "catchup.json",
+      record.replace("elm st", "elm\u{a0}st").replace("hill rd", "hill\u{a0}rd"),
+    )
+    expect output_of(command, input: report) == printed
+  })
+}

@@ -1,8 +1,9 @@
 // The files in the supervisor's folder.
 import io
 import json
-import ./city { City }
-import ./ledger { Ledger }
+import ./accounts { Accounts }
+import ./city { City, Key, Pickup, key_of }
+import ./ledger { Evening, Ledger }
 import ./plan { Plan }
 import ./problem { Problem }
 
@@ -34,5 +35,25 @@ pub fn update_ledger(folder: Path, change: fn(take Ledger?) -> Ledger fails Prob
 }
 
 fn decode(saved: [u8]) -> Ledger {
-  json.decode_saved<Ledger>(saved) catch e { fail Damaged { reason: "{e}" } }
+  var ledger = json.decode_saved<Ledger>(saved) catch e { fail Damaged { reason: "{e}" } }
+  refresh_keys(edit ledger.latest)
+  if edit ledger.previous is some(previous) { refresh_keys(edit previous) }
+  ledger
 }
+
+// An earlier version's record may have keys with no-break spaces and the like in them.
+fn refresh_keys(edit evening: Evening) {
+  var refreshed: Accounts = Map()
+  for pickup, account in evening.accounts {
+    // If two streets turn out to be one, it keeps the higher count of misses.
+    edit kept =
+      refreshed.get_or_insert(Pickup { ..pickup, street: current(pickup.street) }, account)
+    if account.misses > kept.misses { kept = account }
+  }
+
+  evening.accounts = refreshed
+  evening.plan.blocked = Set.of(evening.plan.blocked.map(street => current(street)))
+  for edit entry in evening.plan.entries { entry.pickup.street = current(entry.pickup.street) }
+}
+
+fn current(key: Key) -> Key { key_of(Text(key)) }
