@@ -68,3 +68,12 @@ test "no line makes the reader panic" (word: Text, rest: Text) {
     "date 2027-01-04\n{each("", "done ", "missed ", "blocked ", "truck ")}{word} {rest}"
   )
 }
+
+// These are all of Unicode's line breaks but LF.
+test "a comment can't swallow what an editor shows as the next line" {
+  line_break = each("\r", "\u{b}", "\u{c}", "\u{85}", "\u{2028}", "\u{2029}")
+  expect complaint("date 2027-01-04\ndone route G1\n# Ice.{line_break}missed garbage Elm St")
+    == "the report, line 3: there's a character that can't be printed"
+}
+
+expect complaint("\t#\tIce.\r\r\ndate\t2027-01-04\r") == "none"
