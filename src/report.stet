@@ -44,6 +44,11 @@ pub fn problem_at(line: Line, message: Str) -> Problem { at_line("the report", l
 pub fn Report.read(text: Str, city: City) -> Report {
   var draft = Draft {}
   for index, line in text.trim_prefix("\u{feff}").lines() {
+    // Even in a comment, since a stray line break there would hide the line after it.
+    if not line.trim().split('\t').all(part => is_printable(part)) {
+      fail problem_at(index + 1, "there's a character that can't be printed")
+    }
+
     if line.is_blank() or line.trim().starts_with("#") { continue }
     draft.add(line.words().list(), index + 1, city) catch e {
       fail problem_at(index + 1, e.message)
@@ -67,10 +72,6 @@ pub fn Report.read(text: Str, city: City) -> Report {
 }
 
 fn Draft.add(edit self, words: [Str], line: Line, city: City) {
-  if not words.all(word => is_printable(word)) {
-    fail Mistake { message: "there's a character that can't be printed" }
-  }
-
   match words.map(word => word.lower_ascii()) {
     ["date", date] => set_date(edit @date, date)
     ["next", date] => set_date(edit @next, date)
