@@ -213,3 +213,16 @@ test "a record that has no-break spaces in its keys is carried on" with scenario
     expect output_of(command, input: report) == printed
   })
 }
+
+test "a record that's good JSON but contradicts itself is reported as damaged" with scenarios {
+  in_town(() => {
+    _ = output_of("evening monday")
+    saved = read_file("catchup.json") else panic("an evening was entered")
+    (was, now) = each((`"added":0`, `"added":1`), ("2026-12-28", "2028-12-28"))
+    write_file("catchup.json", saved.replace(was, now))
+    expect run_command(each("evening tuesday", "status")) == CommandResult {
+      exit_code: 3,
+      stderr: "catchup: catchup.json can't be read: its trucks, dates or counts don't agree\n",
+    }
+  })
+}
