@@ -7,8 +7,11 @@ import ./problem { Problem, at_line }
 
 pub type Waste = garbage | recycling
 
-// A weight that someone typed. A thousand tonnes is far beyond any street or truck.
-pub type Kilograms = Int where 1 <= it <= 1_000_000
+// A thousand tonnes is far beyond any street or truck.
+pub const max_kg = 1_000_000
+
+// A weight that someone typed.
+pub type Kilograms = Int where 1 <= it <= max_kg
 
 // A name without the case and spacing that it was typed in. Names are compared only in this form.
 pub type Key = distinct Text

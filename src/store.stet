@@ -1,10 +1,11 @@
 // The files in the supervisor's folder.
 import io
 import json
-import ./accounts { Accounts }
-import ./city { City, Key, Pickup, key_of }
+import time { Date }
+import ./accounts { Account, Accounts }
+import ./city { City, Key, Pickup, key_of, max_kg }
 import ./ledger { Evening, Ledger }
-import ./plan { Plan }
+import ./plan { Entry, Plan }
 import ./problem { Problem }
 
 pub data Damaged { reason: Text }
@@ -34,11 +35,34 @@ pub fn update_ledger(folder: Path, change: fn(take Ledger?) -> Ledger fails Prob
   changed else panic("an update that succeeds has called its function")
 }
 
-fn decode(saved: [u8]) -> Ledger {
+pub fn decode(saved: [u8]) -> Ledger {
   var ledger = json.decode_saved<Ledger>(saved) catch e { fail Damaged { reason: "{e}" } }
+  if not is_consistent(ledger.latest) or (ledger.previous is some(was) and not is_consistent(was)) {
+    fail Damaged { reason: "its trucks, dates or counts don't agree" }
+  }
+
   refresh_keys(edit ledger.latest)
   if edit ledger.previous is some(previous) { refresh_keys(edit previous) }
   ledger
+}
+
+fn is_consistent(evening: Evening) -> Bool {
+  evening.date < evening.plan.day
+    and evening.accounts.all((_, account) => is_possible_account(account, evening.plan.day))
+    and evening.plan.entries.all(entry => is_possible_entry(entry, evening.plan))
+}
+
+// Pickups are in order, and a street is missed at most once on each day between them.
+fn is_possible_account(account: Account, day: Date) -> Bool {
+  if account.misses >= time.days_between(account.collected_on, day) { return false }
+
+  earlier = account.earlier else return true
+  earlier.misses < time.days_between(earlier.collected_on, account.collected_on)
+}
+
+fn is_possible_entry(entry: Entry, plan: Plan) -> Bool {
+  if entry.truck() is some(at) and at >= plan.crews.size { return false }
+  entry.kg <= max_kg * time.days_between(entry.collected_on, plan.day)
 }
 
 // An earlier version's record may have keys with no-break spaces and the like in them.

@@ -9,6 +9,7 @@ import ./notice
 import ./papers
 import ./problem { Problem }
 import ./report { Report }
+import ./store
 import ./towns { Bin, Edit, Line, Town }
 
 type Hundreds = Int where 1 <= it <= 40
@@ -321,7 +322,7 @@ fn enter(kept: Ledger?, town: Town, told: Told, choices: Choices) -> Ledger? {
   city = town.city()
   report = Report.read(told.lines.join("\n"), city)
   recorded = ledger.record(kept, city, report, choices) catch Problem(_) { return none }
-  json.decode_saved<Ledger>(json.encode(recorded))
+  store.decode(json.encode(recorded))
 }
 
 // Whether putting `corrected` in this model's place would lose a miss that it has no say over.
