@@ -24,6 +24,9 @@ pub fn read_plan(folder: Path) -> Plan {
 
 // Saves and returns what `change` makes of the ledger. Other runs wait their turn.
 pub fn update_ledger(folder: Path, change: fn(take Ledger?) -> Ledger fails Problem) -> Ledger {
+  // A save that failed never passes for one that worked.
+  claim if succeeds { io.update returned _ }
+
   var changed: Ledger? = none
   io.update("{folder}/catchup.json", saved => {
     ledger = change(if saved is some(bytes) { decode(bytes) } else { none })
