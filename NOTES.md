@@ -2,17 +2,24 @@
 
 ## Open questions
 - **Does a failed catch-up count as a second miss?** Here it does. A miss is any day on which a
-  pickup was promised, by the calendar or by a plan, and didn't happen.
+  pickup was promised, by the calendar or by a plan, and didn't happen. `overlooked` counts one too,
+  even if the pickup that it takes back was never planned.
 - **Does a street missed twice take the place of another route's regular pickup?** Here it doesn't,
   even if that pickup was missed once itself. Catch-up work only "fits" in what a truck has left
   after the streets whose regular day it is.
+- **Should streets be moved between trucks to make room for one missed twice?** Here each takes the
+  first truck with room. So a light street can use up the only truck that could hold a heavy one, which
+  is then left out while one missed once gets the space that remains. Listing small trucks first helps.
 - **When can a street wait for its regular day?** Here, when it was missed just once and that day
   comes right after the one being planned. The supervisor can change how soon it has to come.
 - **Does a street stay blocked?** Here each evening's report lists all the blocked streets afresh,
   so that a forgotten line can't keep the trucks away for good.
 - **What may `--replace` take back?** Here a correction for the same day, or an earlier one, is worked
   out afresh from the evening before and today's city files. So it can withdraw the misses that the
-  replaced report gave: a holiday, an `overlooked` line, or a first report's wrong date or regular day.
+  replaced report gave: a wrong date, a holiday or an `overlooked` line. A change to a route's days in
+  routes.csv is taken to mend a mistake, so it too can withdraw those of a first report or a holiday.
+- **Should a report be replaceable once the crews have gone out?** Here it is, since the program doesn't
+  know the time. `done truck` then settles what's on the new sheet, even if the crew had the old one.
 - **When does an edit to the city's files take effect?** Here, on the day that's reported next, though
   the last plan's promises still count. `done truck` settles only what was on that truck's sheet.
 
@@ -39,7 +46,7 @@
 - Three misses go before two, and so on. A full tie goes by the order of streets.csv.
 - A route's streets that have no truck on their regular day may go to nearby trucks, after the owed ones.
 - `done WASTE STREET` counts even if the street is also listed as blocked. `done route` leaves out the
-  streets that were blocked the evening before, too.
+  streets that were blocked in the report before, too, even if that was several days ago.
 - `done route` is refused if it would settle a street that the last plan had on another route, or
   under another name for it, unless that route is done too. The street needs its own `done` or `missed`.
 - `missed` is refused for a street that's neither owed nor expected that day. Any other is owed

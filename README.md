@@ -21,6 +21,8 @@ owed, a supplement for each crew, and a notice that tells residents when to put 
 It works in the current folder, or the one that `--dir` names, and keeps its record there in
 catchup.json. To correct the latest report, enter it again with `evening REPORT --replace`.
 It's refused if a later date, or an edit to streets.csv, would make it forget a street that's owed.
+A correction plans the next day afresh, so hand out its new supplements. If the crews have already
+worked from the old ones, report each street that differs with a `done` or `missed` line of its own.
 
 It exits with 1 if it refuses the input, and then nothing has changed. 2 is a wrong command line, 3 a
 file that couldn't be read or saved, and 4 lost output. It's always safe to run a command again.
@@ -72,13 +74,16 @@ The proofs begin once the city's files, the report and the record have been read
 record and its plan, before those are turned into JSON or text.
 
 Proved of every evening that's accepted:
+- A street that's reported as missed is owed.
 - An owed street keeps its misses until a report says that its kind of waste was collected there: by
-  name, or by a finished truck or route that covered it, when it wasn't missed or blocked. The one
-  exception is `--replace` for the same day or an earlier one. That starts again from the evening
-  before, and so can take back the misses that the replaced report gave.
+  name, or by a finished truck or route that had it in the last plan, when it wasn't missed or blocked.
+  The one exception is `--replace` for the same day or an earlier one. That starts again from the
+  evening before, and so can take back the misses that the replaced report gave.
 - The count of misses is exact. A regular or planned pickup that didn't happen adds one, and so does
-  each regular day of a holiday. A pickup clears them, and `overlooked` brings them back with one more.
-- Between one evening and the next, no day with a regular or planned pickup is skipped.
+  each regular day of a holiday. On any other day, `missed` adds one only to a street that had none.
+  A pickup clears them, and `overlooked` brings them back with one more.
+- Between one evening and the next, no day with a regular or planned pickup is skipped, even if the
+  city's files have been edited since the plan.
 
 Proved of the plan that an evening makes:
 - Each street and kind of waste is listed once, with its misses and the weight that has built up since
@@ -86,6 +91,7 @@ Proved of the plan that an evening makes:
 - A street goes only to a nearby truck of the right kind, and never while it's blocked.
 - A street that isn't waiting for its regular day is left out only if it wouldn't fit on any truck that
   can reach it, even with all the less-missed catch-up work taken off. One missed twice never waits.
+  Moving other streets between trucks might still have made room for it.
 - A street goes without a truck on its regular day only if it's blocked, or wouldn't fit on its route's
   trucks behind that route's streets that were missed at least as often.
 - A street that's due or owed has a truck, or else a reason that's true.
@@ -97,14 +103,15 @@ day, its last day and the count of days in a holiday agree with that.
 
 Checked on every call, with a proof that the check can't be bypassed. A report is refused if it would:
 - drop an owed street from the city, even with `--replace`
-- replace an earlier day's report, and leave a street that it didn't collect with fewer misses or a
-  later last pickup
+- leave a street that it didn't collect with fewer misses or a later last pickup, by replacing an
+  earlier day's report, or by replacing any report after that street's route has changed
+- settle a street by `done route` alone, though its route in the last plan isn't done
 - change a day that has been entered, without `--replace`
 
 Only tested: that a valid report is accepted, reading the files and reports, matching names, which
 routes are near each other, how ties are broken, passing the options on, saving, and the text that's
 printed. Generated winters in generated towns compare the record, the refusals, the status, the
 supplements and the notice with a separate model. They have every kind of report line, `--replace`,
-`--wait-days`, repeated reports, skipped days and edits to the city's rows, but never rename or remove
-a route. Saving is tested against crashes, power cuts and runs at the same time. A city of 25,000
-streets takes under a second an evening.
+`--wait-days`, repeated reports, skipped days, renamed routes and edits to the city's rows, but never
+remove a route. Saving is tested against crashes, power cuts and runs at the same time, and reading
+against damaged records. A city of 25,000 streets takes under a second an evening.
