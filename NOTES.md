@@ -1,27 +1,8 @@
 # Notes
 
 ## Open questions
-- **Does a failed catch-up count as a second miss?** Here it does. A miss is any day on which a
-  pickup was promised, by the calendar or by a plan, and didn't happen. `overlooked` counts one too,
-  even if the pickup that it takes back was never planned.
-- **Does a street missed twice take the place of another route's regular pickup?** Here it doesn't,
-  even if that pickup was missed once itself. Catch-up work only "fits" in what a truck has left
-  after the streets whose regular day it is.
-- **Should streets be moved between trucks to make room for one missed twice?** Here each takes the
-  first truck with room. So a light street can use up the only truck that could hold a heavy one, which
-  is then left out while one missed once gets the space that remains. Listing small trucks first helps.
-- **When can a street wait for its regular day?** Here, when it was missed just once and that day
-  comes right after the one being planned. The supervisor can change how soon it has to come.
-- **Does a street stay blocked?** Here each evening's report lists all the blocked streets afresh,
-  so that a forgotten line can't keep the trucks away for good.
-- **What may `--replace` take back?** Here a correction for the same day, or an earlier one, is worked
-  out afresh from the evening before and today's city files. So it can withdraw the misses that the
-  replaced report gave: a wrong date, a holiday or an `overlooked` line. A change to a route's days in
-  routes.csv is taken to mend a mistake, so it too can withdraw those of a first report or a holiday.
 - **Should a report be replaceable once the crews have gone out?** Here it is, since the program doesn't
   know the time. `done truck` then settles what's on the new sheet, even if the crew had the old one.
-- **When does an edit to the city's files take effect?** Here, on the day that's reported next, though
-  the last plan's promises still count. `done truck` settles only what was on that truck's sheet.
 
 ## Rules that must always hold
 1. A missed street stays owed until that kind of waste is really collected there.
@@ -33,6 +14,24 @@
 6. An evening is recorded whole or not at all, and entering it twice doesn't count it twice.
 
 ## Other rules
+- A miss is any day on which a pickup was promised, by the calendar or by a plan, and didn't happen, so
+  a failed catch-up is a second miss. `overlooked` counts one too, even if the pickup that it takes
+  back was never planned.
+- Catch-up work never displaces a regular pickup, however often it was missed. It only "fits" in what
+  a truck has left after the streets whose regular day it is.
+- Streets aren't moved between trucks to make room. So a light street can use up the only truck that
+  could hold a heavy one, which is then left out while one missed less often gets the space that
+  remains. Listing small trucks first helps.
+- A street waits for its regular day only if it was missed just once and that day comes right after
+  the one being planned. The supervisor can change how soon it has to come.
+- Each evening's report lists all the blocked streets afresh, so that a forgotten line can't keep the
+  trucks away for good.
+- A correction for the same day, or an earlier one, is worked out afresh from the evening before and
+  today's city files. So it can withdraw the misses that the replaced report gave: a wrong date, a
+  holiday or an `overlooked` line. A change to a route's days in routes.csv is taken to mend a mistake,
+  so it too can withdraw those of a first report or a holiday.
+- An edit to the city's files takes effect on the day that's reported next, though the last plan's
+  promises still count. `done truck` settles only what was on that truck's sheet.
 - A street that's new to the record is taken to have had its last regular pickup. To start in the
   middle of a backlog, date the first report on the first bad day, or use `overlooked`.
 - Reports go in date order. A day can be skipped only if it had no regular or planned pickups, and
