@@ -226,3 +226,46 @@ test "a record that's good JSON but contradicts itself is reported as damaged" w
     }
   })
 }
+
+// The README's town, where Monday's correction puts Mill Lane on truck 7 in place of Elm St.
+fn after_late_correction(scene: fn()) {
+  in_town(() => {
+    write_file("streets.csv", example_streets)
+    expect output_of("evening -", input: snowy_monday).contains("Add:\n  Elm St ")
+    expect output_of("evening - --replace", input: corrected_monday).contains("Add:\n  Mill Lane ")
+    scene()
+  })
+}
+
+const example_streets: Str = """
+  street,route,kg_per_week
+  Elm St,G1,700
+  Hill Rd,G1,350
+  Mill Lane,G1,560
+  Church St,G1,420
+  Oak Ave,G2,700
+  Pine St,G2,700
+  Quay St,G3,840
+  Elm St,R1,140
+  Hill Rd,R1,70
+  Oak Ave,R1,140
+  """
+
+const snowy_monday: Str = "date 2027-01-04\ndone route R1\ndone garbage Church St\nblocked Hill Rd\ntruck 7 garbage 2400 G2\n"
+const corrected_monday: Str = snowy_monday + "done garbage Elm St\n"
+
+const finished_tuesday: Str =
+  "date 2027-01-05\ndone truck 7\ntruck 7 garbage 1800 G3\ntruck 9 garbage 1400 G1\n"
+
+test "a finished truck doesn't settle a street that only a correction gave it" with scenarios {
+  after_late_correction(() => {
+    saved = read_file("catchup.json")
+    expect run_command("evening -", input: finished_tuesday) == CommandResult {
+      exit_code: 1,
+      stderr: "catchup: a correction put Mill Lane on truck 7, so say which sheets the crews had: "
+        + "add the line sheets new, or sheets old\n",
+    }
+
+    expect read_file("catchup.json") == saved
+  })
+}
