@@ -8,6 +8,9 @@ import ./problem { Problem, at_line }
 // The number of the line that names something, for a message about it.
 type Line = Int
 
+// Whether the crews had the latest plan's sheets, or those of a plan that a correction replaced.
+pub type Sheets = new | old
+
 // What happened on the day.
 pub data Work {
   done_trucks: Map<Key, Line> = Map(),
@@ -15,6 +18,7 @@ pub data Work {
   done: Set<Pickup> = Set(),
   missed: Map<Pickup, Line> = Map(),
   blocked: Set<Key> = Set(),  // these streets are also out of reach on the next day
+  sheets: Sheets? = none,
 }
 
 // A pickup on an earlier day that was recorded as done, but wasn't.
@@ -92,6 +96,13 @@ fn Draft.add(edit self, words: [Str], line: Line, city: City) {
       @overlooked.push(Overlooked { pickup, date: read_date(date), line })
     }
     ["blocked", _, ..] => @work.blocked.add(find_street(words[1..], city))
+    ["sheets", word] if Sheets.from_name(word) is some(sheets) => {
+      if @work.sheets is not none {
+        fail Mistake { message: "an earlier line says which sheets the crews had" }
+      }
+
+      @work.sheets = sheets
+    }
     ["truck", name, _, _, _] => {
       if @trucks.has(key_of(name)) { fail Mistake { message: "truck {words[1]} is listed twice" } }
       @trucks[key_of(name)] = read_truck(words[1], words[2], words[3], words[4], city)
@@ -107,8 +118,9 @@ table expected_form(first_word: Str) -> Str {
   "missed"     => "missed WASTE STREET"
   "overlooked" => "overlooked YYYY-MM-DD WASTE STREET"
   "blocked"    => "blocked STREET"
+  "sheets"     => "sheets new or sheets old"
   "truck"      => "truck NAME WASTE KG ROUTE"
-  else         => "a line that begins with date, next, done, missed, overlooked, blocked or truck"
+  else         => "a line that begins with date, next, done, missed, overlooked, blocked, sheets or truck"
 }
 
 fn done_and_missed() -> Mistake { Mistake { message: "this street is both done and missed" } }

@@ -13,6 +13,7 @@ test "every kind of line is read, whatever its case and spacing" {
     blocked Hill Rd
     truck North garbage 2000 g2
     overlooked 2026-12-30 garbage Quay St
+    SHEETS  Old
     """
   expect Report.read("\u{feff}{text.replace("\n", "\r\n")}", town()) == Report {
     date: january(4),
@@ -23,6 +24,7 @@ test "every kind of line is read, whatever its case and spacing" {
       done: Set.of([garbage("Oak Ave")]),
       missed: Map.of_pairs([(recycling("Elm St"), 8)]),
       blocked: Set.of([key_of("Hill Rd")]),
+      sheets: :old,
     },
     overlooked: [Overlooked { pickup: garbage("Quay St"), date: january(-1), line: 11 }],
     trucks: [Truck { name: "North", waste: :garbage, capacity: 2000, route: key_of("G2") }],
@@ -50,12 +52,20 @@ test "a mistake is named with its line" {
     ("blocked Elm", "there's no street Elm"),
     ("blocked", "expected blocked STREET"),
     ("blocked \u{1b}", "there's a character that can't be printed"),
+    ("sheets", "expected sheets new or sheets old"),
+    ("sheets both", "expected sheets new or sheets old"),
+    ("sheets new 7", "expected sheets new or sheets old"),
     ("truck A garbage 9 G2", "truck A is listed twice"),
     ("truck b garbage -9 G2", "a truck's capacity is a whole number of kg from 1 to 1000000"),
     ("truck b recycling 9 G2", "a recycling truck can't work on route G2"),
     ("truck b garbage 9", "expected truck NAME WASTE KG ROUTE"),
   )
   expect complaint("{start}\n{line}") == "the report, line 5: {message}"
+}
+
+test "a report says only once which sheets the crews had" {
+  expect complaint("date 2027-01-04\nsheets new\nsheets {each("new", "old")}")
+    == "the report, line 3: an earlier line says which sheets the crews had"
 }
 
 expect complaint("") == "the report needs a line such as: date 2027-01-04"
