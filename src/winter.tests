@@ -17,6 +17,7 @@ type DaysOff = Int where 0 <= it <= 8
 type WaitDays = Int where 0 <= it <= 14
 type Luck = usual | also_usual | missed | blocked | done_anyway
 type Lorry { line: Line, capacity: Hundreds, finishes: Bool }
+type Answer = new | old
 
 // The day that's reported: the planned one, the first with pickups from then on, or the one after.
 type Timing = on_time | also_on_time | after_quiet_days | too_late
@@ -33,6 +34,7 @@ type Turn {
   overlooked: Bin? = none,
   luck: [Luck; 8],
   done_routes: [Bool; 5] = [false; 5],
+  sheets: Answer? = none,
   days_off: DaysOff,
   fleet: [Lorry?; 3],
   wait_days: WaitDays = 1,
@@ -49,6 +51,8 @@ type Curb {
   truck: Int? = none,
 }
 
+type Sheet { truck: Int, bins: List<Bin> }
+
 type Model {
   town: Town,
   day: Int = 4,
@@ -56,6 +60,7 @@ type Model {
   curbs: Map<Bin, Curb> = Map(),
   fleet: List<Lorry> = [],
   fleet_routes: List<Text> = [],  // their names in the plan
+  handed_out: List<Sheet> = [],   // by the latest report and all that it replaced
   blocked: Set<Text> = Set(),
   wait_days: Int = 1,
 }
@@ -131,6 +136,8 @@ fn Model.work(edit self, turn: Turn, edit told: Told) {
     if lorry.finishes { told.lines.push("done truck {at}") }
   }
 
+  if turn.sheets is some(answer) { told.lines.push("sheets {answer.name}") }
+
   done_routes = Line.all.filter(
     line => turn.done_routes[Int(line)] and not @fleet_routes.has(@town.name_of(line))
   )
@@ -142,7 +149,9 @@ fn Model.work(edit self, turn: Turn, edit told: Told) {
     luck: Luck = if is_listed { turn.luck[Int(bin)] } else { :usual }
     is_promised = @curbs[bin].promised_on == @day or (is_listed and @is_due(bin))
     edit curb = @curbs[bin]
-    truck_came = curb.truck is some(at) and @fleet.get(at)?.finishes == true
+    truck_finished = curb.truck is some(at) and @fleet.get(at)?.finishes == true
+    is_in_doubt = @handed_out.any(sheet => curb.truck == sheet.truck and not sheet.bins.has(bin))
+    truck_came = truck_finished and (not is_in_doubt or turn.sheets == :new)
     route_came =
       is_listed and done_routes.has(@town.line_of(bin)) and not was_blocked.has(bin.street)
     if luck == :done_anyway { told.lines.push("done {bin.waste} {bin.street}") }
@@ -150,8 +159,12 @@ fn Model.work(edit self, turn: Turn, edit told: Told) {
       told.lines.push("missed {bin.waste} {bin.street}")
     }
 
-    if luck == :done_anyway
-        or ((truck_came or route_came) and luck != :missed and not @blocked.has(bin.street)) {
+    is_left = luck == :missed or @blocked.has(bin.street)
+    if truck_finished and is_in_doubt and turn.sheets is none {
+      if not is_left and luck != :done_anyway { told.is_valid = false }
+    }
+
+    if luck == :done_anyway or ((truck_came or route_came) and not is_left) {
       curb.visits.push(:emptied(@day))
       curb.can_take_back = true
       told.collected.add(bin)
@@ -239,6 +252,7 @@ fn Model.read_sheets(edit self, paper: Str) {
   }
 
   for at, lorry in @fleet {
+    @handed_out.push(Sheet { truck: at, bins: @town.bins().filter(bin => @curbs[bin].truck == at) })
     expect sheets[at].starts_with(
       "TRUCK {at}, {lorry.line.waste}, route {@fleet_routes[at]}, {in_words(january(@day))}\n"
         + "Planned load: {@load(at, _ => true).with_commas()} of {(lorry.capacity * 100).with_commas()} kg\n"
@@ -349,9 +363,12 @@ fn run_winter(town: Town, turns: [Turn]) -> Model {
       == (told.is_valid and not (replace and model.is_forgotten_by(after, told)))
 
     recorded = entered else continue
+    after.handed_out = if replace { model.handed_out } else { [] }
     after.check(recorded)
     if turn.entering != :once {
       expect enter(recorded, after.town, told, choices) == recorded
+      expect enter(recorded, after.town, told, Choices { ..choices, replace: not replace })
+        == recorded
     }
 
     if not replace { before = model }
