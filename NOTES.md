@@ -1,8 +1,10 @@
 # Notes
 
 ## Open questions
-- **Should a report be replaceable once the crews have gone out?** Here it is, since the program doesn't
-  know the time. `done truck` then settles what's on the new sheet, even if the crew had the old one.
+- **Should `done route` be in doubt after a correction too?** Here only `done truck` is. `done route`
+  still settles a street that's in doubt, even with `sheets old`, though it's no excuse for leaving out
+  the `sheets` line. It's also accepted for a route whose truck a correction took away, and then settles
+  the streets that the old sheet told that crew to leave out, unless they're listed as missed.
 
 ## Rules that must always hold
 1. A missed street stays owed until that kind of waste is really collected there.
@@ -11,7 +13,10 @@
    blocked.
 4. Among reachable streets that fit, those missed twice go before those missed once.
 5. Residents are told to put their bins out for a catch-up only if a crew has been told to come.
-6. An evening is recorded whole or not at all, and entering it twice doesn't count it twice.
+6. An evening is recorded whole or not at all, and entering it twice doesn't count it twice. A report
+   that's refused changes nothing.
+7. Without `sheets new`, `done truck` settles only streets that were on every sheet that the truck was
+   given by that evening's report and its corrections.
 
 ## Other rules
 - A miss is any day on which a pickup was promised, by the calendar or by a plan, and didn't happen, so
@@ -48,6 +53,11 @@
   streets that were blocked in the report before, too, even if that was several days ago.
 - `done route` is refused if it would settle a street that the last plan had on another route, or
   under another name for it, unless that route is done too. The street needs its own `done` or `missed`.
+- A replaced plan brings doubt whatever day it was for, and even if its truck of that name had another
+  route, another kind of waste or nothing to collect. A truck that no replaced plan had brings none.
+- Entering a correction again doesn't clear the doubt, and nor does replacing the following day's
+  report. It doesn't carry on to later plans, and a record from before `sheets` lines has none.
+- The refusal for want of a `sheets` line names the first street in the plan's order that needs one.
 - `missed` is refused for a street that's neither owed nor expected that day. Any other is owed
   afterward, even if its route went out on another day than its own.
 - A pickup is all or nothing. A street that's too heavy for any nearby truck is shown as such, and

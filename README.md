@@ -22,7 +22,7 @@ It works in the current folder, or the one that `--dir` names, and keeps its rec
 catchup.json. To correct the latest report, enter it again with `evening REPORT --replace`.
 It's refused if a later date, or an edit to streets.csv, would make it forget a street that's owed.
 A correction plans the next day afresh, so hand out its new supplements. If the crews have already
-worked from the old ones, report each street that differs with a `done` or `missed` line of its own.
+gone out, see [After a correction](#after-a-correction).
 
 It exits with 1 if it refuses the input, and then nothing has changed. 2 is a wrong command line, 3 a
 file that couldn't be read or saved, and 4 lost output. It's always safe to run a command again.
@@ -54,11 +54,28 @@ Keep two files in the folder, like those in example/. You can edit them between 
 | `done garbage Elm St` | This street was collected, planned or not. |
 | `missed garbage Elm St` | Its truck or route was done, but this street wasn't. |
 | `blocked Hill Rd` | Trucks couldn't get there, and can't on the next day. Repeat it while that lasts. |
+| `sheets new` or `sheets old` | Whether the crews had the latest sheets, or ones that a correction replaced. |
 | `overlooked 2026-12-28 garbage Elm St` | That street's last recorded pickup didn't really happen. |
 | `next 2027-01-06` | The next working day, if it isn't tomorrow. Regular days before it are missed. |
 | `truck 7 garbage 2400 G2` | A truck for the next day: its name, kind, planned capacity in kg and route. |
 
 For an extra catch-up truck, name any route in the area where it should work.
+
+### After a correction
+A pickup is *in doubt* if the latest plan has it on a truck, and a plan that was replaced that evening
+had a truck of that name without it. Only you know which sheets the crews had, so a report is refused
+if `done truck` would settle such a pickup, until you add one of these lines:
+
+- `sheets new`: they had the latest sheets, so `done truck` settles all that's on them.
+- `sheets old`: `done truck` doesn't settle a pickup that's in doubt. It gets a miss, unless it's
+  reported as done.
+
+You aren't asked about a street that has its own `done`, `missed` or `blocked` line. Where nothing is
+in doubt, a `sheets` line changes nothing.
+
+`done truck` never settles a street that was only on an old sheet, even with `sheets old`. If the crew
+collected it, give it its own `done` line. The same goes for the streets of a truck that a correction
+took out of the plan.
 
 ## How it plans
 A street's waste builds up evenly from its last pickup. Each truck first takes its own route's streets,
@@ -79,6 +96,10 @@ Proved of every evening that's accepted:
   name, or by a finished truck or route that had it in the last plan, when it wasn't missed or blocked.
   The one exception is `--replace` for the same day or an earlier one. That starts again from the
   evening before, and so can take back the misses that the replaced report gave.
+- Without `sheets new`, `done truck` settles only streets that were on every sheet that the truck was
+  given by that evening's report and its corrections. A report with no `sheets` line never relies on
+  `done truck` for a pickup that's in doubt. Repeating a correction keeps the doubt, and a new evening's
+  plan starts with none.
 - The count of misses is exact. A regular or planned pickup that didn't happen adds one, and so does
   each regular day of a holiday. On any other day, `missed` adds one only to a street that had none.
   A pickup clears them, and `overlooked` brings them back with one more.

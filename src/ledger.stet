@@ -7,9 +7,11 @@ import ./city { City, Key, Pickup, Stop, key_of }
 import ./plan { Entry, Plan }
 import ./problem { Problem }
 import ./report { Overlooked, Report, Work, problem_at }
+import ./sheets { OldSheets, lacked, leaves_off, truck_of, with_sheets_of }
 
-// How things stood after the report for `date`.
-pub data Evening { date: Date, accounts: Accounts, plan: Plan }
+// How things stood after the report for `date`. The crews may have had `old_sheets`, from the plans
+// that this evening's corrections replaced.
+pub data Evening { date: Date, accounts: Accounts, plan: Plan, old_sheets: OldSheets = Map() }
 
 // The evening before the latest is kept so that the latest can be entered again.
 pub data Ledger { latest: Evening, previous: Evening? }
@@ -64,6 +66,34 @@ pub fn record(take ledger: Ledger?, city: City, report: Report, choices: Choices
     identical(result.latest.plan, Plan(city, result.latest.accounts, report, choices.wait_days))
   }
 
+  // Without `sheets new`, trucks alone settle a street only if one of them had it on every sheet.
+  claim if succeeds and report.work.sheets != :new and before is some(was) {
+    every pickup, _ in city.stops {
+      if was.accounts.get(pickup) is some(account)
+          and result.latest.accounts.get(pickup)?.collected_on != account.collected_on
+          and not is_overlooked(report.overlooked, pickup)
+          and not report.work.done.has(pickup)
+          and not is_on_done_route(city, report.work, pickup) {
+        any crew in was.plan.crews {
+          report.work.done_trucks.has(key_of(crew.truck))
+            and not was_left_off(was, key_of(crew.truck), pickup)
+        }
+      }
+    }
+  }
+
+  // No correction or repeat forgets a sheet that a truck was given, and a new evening has only its
+  // own.
+  claim if succeeds {
+    every truck: Key, pickup: Pickup {
+      was_left_off(result.latest, truck, pickup)
+        == (leaves_off(result.latest.plan, truck, pickup)
+          or (latest is some(was)
+            and (choices.replace or report.date <= was.date)
+            and was_left_off(was, truck, pickup)))
+    }
+  }
+
   // A day that's been entered isn't counted again.
   claim if succeeds and latest is some(was) and report.date <= was.date and not choices.replace {
     result.latest == was
@@ -83,10 +113,11 @@ pub fn record(take ledger: Ledger?, city: City, report: Report, choices: Choices
   }
 
   // The same report again is harmless. A different one may be a copy whose date wasn't changed.
-  again = ledger_after(kept.previous, city, report, choices.wait_days) catch _ {
+  var again = ledger_after(kept.previous, city, report, choices.wait_days) catch _ {
     fail already_entered(report.date)
   }
 
+  again.latest.old_sheets = kept.latest.old_sheets
   if again.latest != kept.latest { fail already_entered(report.date) }
   again
 }
@@ -119,6 +150,14 @@ fn ledger_after(
     }
   }
 
+  claim if succeeds {
+    every truck: Key, pickup: Pickup {
+      was_left_off(result.latest, truck, pickup)
+        == (leaves_off(result.latest.plan, truck, pickup)
+          or (replaced is some(was) and was_left_off(was, truck, pickup)))
+    }
+  }
+
   var start = copy previous else fresh_start(report.date)
   check_no_day_is_skipped(start.plan, city, report.date)
 
@@ -139,7 +178,14 @@ fn ledger_after(
   if replaced is some(evening) { check_nothing_is_forgotten(evening, accounts, city, day) }
 
   plan = Plan(city, accounts, report, wait_days)
-  Ledger { latest: Evening { date: report.date, accounts, plan }, previous }
+  old_sheets = if replaced is some(evening) { sheets_replaced_by(plan, evening) } else { Map() }
+  Ledger { latest: Evening { date: report.date, accounts, plan, old_sheets }, previous }
+}
+
+// A plan that comes out the same adds nothing, so that repeating a correction changes nothing.
+fn sheets_replaced_by(plan: Plan, replaced: Evening) -> OldSheets {
+  if plan == replaced.plan { return replaced.old_sheets }
+  with_sheets_of(replaced.plan, replaced.old_sheets)
 }
 
 // A correction may take back the misses that the replaced report gave. But a report for a later day
@@ -226,6 +272,7 @@ fn reopen_overlooked(edit accounts: Accounts, city: City, report: Report) {
 
 fn finished_day(start: Evening, city: City, report: Report) -> Day {
   claim if succeeds { result.date == report.date and result.next == report.next }
+  claim if succeeds { not has_to_ask(start, report.work) }
   claim if succeeds {
     every pickup: Pickup { result.missed.has(pickup) == report.work.missed.has(pickup) }
   }
@@ -242,7 +289,7 @@ fn finished_day(start: Evening, city: City, report: Report) -> Day {
         == (is_done(
           report.work,
           pickup,
-          is_on_done_truck(start.plan, report.work, pickup)
+          is_on_done_truck(start, report.work, pickup)
             or (is_on_done_route(city, report.work, pickup)
               and was_on_done_route(start.plan, report.work, pickup)),
         ))
@@ -251,10 +298,11 @@ fn finished_day(start: Evening, city: City, report: Report) -> Day {
 
   work = report.work
   promised = promised_by(start.plan, report.date)
-  by_trucks = done_by_trucks(start.plan, work)
+  by_trucks = done_by_trucks(start, work)
   covered = by_trucks.union(done_by_routes(start.plan, city, work))
   done = collected(covered, work)
   check_moved_streets(start.plan, work, done.difference(by_trucks))
+  check_sheets_are_known(start, work)
 
   // A line that would change nothing is probably about another street or another day.
   for pickup, line in work.missed {
@@ -299,6 +347,29 @@ fn check_moved_streets(plan: Plan, work: Work, settled: Set<Pickup>) {
   }
 }
 
+// Only the supervisor knows whether the crews went out before a correction, so nothing is assumed.
+fn check_sheets_are_known(start: Evening, work: Work) {
+  claim fails == has_to_ask(start, work)
+
+  if work.sheets is not none { return }
+
+  names = start.plan.crews.map(crew => key_of(crew.truck))
+  for entry in start.plan.entries {
+    at = entry.truck() else continue
+    pickup = entry.pickup
+    if not work.done_trucks.has(names[at]) { continue }
+    if not lacked(start.old_sheets, names[at], pickup) { continue }
+    if work.done.has(pickup) or work.missed.has(pickup) or work.blocked.has(pickup.street) {
+      continue
+    }
+
+    doubt = "a correction put {entry.street} on truck {start.plan.crews[at].truck}"
+    fail Problem {
+      message: "{doubt}, so say which sheets the crews had: add the line sheets new, or sheets old",
+    }
+  }
+}
+
 fn promised_by(plan: Plan, date: Date) -> Set<Pickup> {
   claim every pickup: Pickup { result.has(pickup) == promises(plan, date, pickup) }
 
@@ -320,12 +391,12 @@ fn collected(covered: Set<Pickup>, work: Work) -> Set<Pickup> {
   reached.union(work.done)
 }
 
-fn done_by_trucks(plan: Plan, work: Work) -> Set<Pickup> {
+fn done_by_trucks(start: Evening, work: Work) -> Set<Pickup> {
   claim if succeeds {
-    every pickup: Pickup { result.has(pickup) == is_on_done_truck(plan, work, pickup) }
+    every pickup: Pickup { result.has(pickup) == is_on_done_truck(start, work, pickup) }
   }
 
-  names = plan.crews.map(crew => key_of(crew.truck))
+  names = start.plan.crews.map(crew => key_of(crew.truck))
   for name, line in work.done_trucks {
     if not names.has(name) {
       fail problem_at(line, "the plan for this day has no truck {name}")
@@ -333,8 +404,10 @@ fn done_by_trucks(plan: Plan, work: Work) -> Set<Pickup> {
   }
 
   var done = Set<Pickup>()
-  for entry in plan.entries {
-    if entry.truck() is some(at) and work.done_trucks.has(names[at]) { done.add(entry.pickup) }
+  for entry in start.plan.entries {
+    at = entry.truck() else continue
+    was_sent = work.sheets == :new or not lacked(start.old_sheets, names[at], entry.pickup)
+    if was_sent and work.done_trucks.has(names[at]) { done.add(entry.pickup) }
   }
 
   done
@@ -386,12 +459,28 @@ spec fn owes_as_much(now: Account, was: Account) -> Bool {
   now.misses >= was.misses and now.collected_on <= was.collected_on
 }
 
-spec fn is_on_done_truck(plan: Plan, work: Work, pickup: Pickup) -> Bool {
-  any entry in plan.entries {
+// Whether any sheet that this truck was given on this evening, old or new, lacked this pickup.
+spec fn was_left_off(evening: Evening, truck: Key, pickup: Pickup) -> Bool {
+  lacked(evening.old_sheets, truck, pickup) or leaves_off(evening.plan, truck, pickup)
+}
+
+// Without `sheets new`, the pickup has to have been on every sheet that the truck was given.
+spec fn is_on_done_truck(evening: Evening, work: Work, pickup: Pickup) -> Bool {
+  any entry in evening.plan.entries {
     entry.pickup == pickup
-      and entry.decision is :regular(at) | :added(at)
-      and plan.crews.get(at) is some(crew)
-      and work.done_trucks.has(key_of(crew.truck))
+      and truck_of(entry, evening.plan) is some(truck)
+      and work.done_trucks.has(truck)
+      and (work.sheets == :new or not was_left_off(evening, truck, pickup))
+  }
+}
+
+// Whether a report with no `sheets` line relies on `done truck` for a pickup that's in doubt.
+spec fn has_to_ask(evening: Evening, work: Work) -> Bool {
+  work.sheets is none and any entry in evening.plan.entries {
+    truck_of(entry, evening.plan) is some(truck)
+      and was_left_off(evening, truck, entry.pickup)
+      and is_done(work, entry.pickup, work.done_trucks.has(truck))
+      and not work.done.has(entry.pickup)
   }
 }
 
@@ -415,7 +504,7 @@ spec fn is_done(work: Work, pickup: Pickup, is_covered: Bool) -> Bool {
 spec fn says_collected(before: Evening?, city: City, report: Report, pickup: Pickup) -> Bool {
   by_truck = before is some(was)
     and was.plan.day == report.date
-    and is_on_done_truck(was.plan, report.work, pickup)
+    and is_on_done_truck(was, report.work, pickup)
   by_route = is_on_done_route(city, report.work, pickup)
     and if before is some(was) { was_on_done_route(was.plan, report.work, pickup) }
   is_done(report.work, pickup, by_truck or by_route)
@@ -512,6 +601,7 @@ spec fn follows(before: Evening?, now: Evening, city: City, report: Report) -> B
       now.accounts.get(pickup) is some(account)
         and is_right_account(account, before, city, report, pickup, stop)
     })
+    and not (before is some(was) and was.plan.day == report.date and has_to_ask(was, report.work))
     and if before is some(was) {
       skips_no_pickup(was.plan, city, report.date) and every pickup, account in was.accounts {
         is_waiting = account.misses > 0 or was_promised(before, report.date, pickup)

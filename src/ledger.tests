@@ -230,3 +230,95 @@ test "a street that its route missed is owed, even if it wasn't the route's day"
   expect owed([(4, "done route R1"), (5, late)]) == "Elm St garbage 1"
   expect owed([(1, ""), (2, "done route G1\nmissed garbage Elm St")]) == "Elm St garbage 1"
 }
+
+// Monday's report is entered with the first of these fleets, and corrected with each of the others.
+// On G2, a truck of 1,400 kg takes only that route, 1,800 adds Hill Rd, and 2,200 adds Elm St.
+fn corrected(fleets: [Str]) -> Ledger {
+  var ledger = after([(4, "done route R1\n{fleets[0]}")])
+  for fleet in fleets[1..] {
+    ledger = enter(ledger, 4, "done route R1\n{fleet}", Choices { replace: true })
+  }
+
+  ledger
+}
+
+// Returns the refusal, or else what's owed after Tuesday's report.
+fn tuesday_after(fleets: [Str], lines: Str) -> Text {
+  ledger = enter(corrected(fleets), 5, lines) catch e { return e.message }
+  owed_in(ledger)
+}
+
+const with_elm: Str = "truck 7 garbage 2200 G2"
+const with_hill: Str = "truck 7 garbage 1800 G2"
+
+fn asks_about(street: Str, truck: Str = "7") -> Text {
+  "a correction put {street} on truck {truck}, so say which sheets the crews had: "
+    + "add the line sheets new, or sheets old"
+}
+
+test "a street in doubt is settled by the new sheets, or by a line of its own" {
+  (lines, outcome): (Str, Text) = each(
+    ("", asks_about("Hill Rd")),
+    ("sheets new", "Elm St garbage 1"),
+    ("sheets old", "Elm St garbage 1, Hill Rd garbage 2"),
+    ("sheets old\ndone garbage Elm St", "Hill Rd garbage 2"),
+    ("sheets old\ndone garbage Hill Rd", "Elm St garbage 1"),
+    ("done garbage Hill Rd", "Elm St garbage 1"),
+    ("missed garbage Hill Rd", "Elm St garbage 1, Hill Rd garbage 2"),
+    ("blocked Hill Rd", "Elm St garbage 1, Hill Rd garbage 2"),
+    ("done route G1", asks_about("Hill Rd")),
+    ("sheets old\ndone route G1", ""),
+  )
+  expect tuesday_after([with_elm, with_hill], "done truck 7\n{lines}") == outcome
+}
+
+test "a truck that didn't finish raises no question" {
+  expect tuesday_after([with_elm, with_hill], "")
+    == "Elm St garbage 1, Hill Rd garbage 2, Oak Ave garbage 1, Pine St garbage 1"
+}
+
+test "every replaced plan with a truck of that name counts, whatever day it was for" {
+  fleets: List<Str> = each(
+    [with_elm, with_hill, with_hill],
+    [with_hill, with_elm, with_hill],
+    [with_elm, "", with_hill],
+    ["next 2027-01-06\ntruck 7 garbage 1 G3", with_hill],
+    ["truck 7 recycling 900 R1", with_hill],
+    ["{with_elm}\ntruck 8 garbage 400 G1", with_hill],
+  )
+  expect tuesday_after(fleets, "done truck 7") == asks_about("Hill Rd")
+}
+
+test "the question names the plan's first street that needs an answer" {
+  fleets: [Str] = ["truck NORTH garbage 700 G2", "truck North garbage 9000 G2"]
+  expect tuesday_after(fleets, "done truck north") == asks_about("Elm St", "North")
+  expect tuesday_after(fleets, "done truck north\nblocked Elm St\ndone garbage Hill Rd")
+    == asks_about("Pine St", "North")
+}
+
+test "where nothing is in doubt, a sheets line changes nothing" {
+  fleets: List<Str> = each(
+    [with_hill],
+    [with_hill, with_hill],
+    ["truck 8 garbage 2200 G2", with_hill],
+    ["truck 7 garbage 9000 G2", with_hill],
+  )
+  expect enter(corrected(fleets), 5, "done truck 7\n{each("", "sheets old", "sheets new")}").latest
+    == enter(corrected([with_hill]), 5, "done truck 7").latest
+}
+
+test "entering a correction again leaves the record as it was" {
+  ledger = corrected([with_elm, with_hill])
+  expect enter(ledger, 4, "done route R1\n{with_hill}", Choices { replace: each(false, true) })
+    == ledger
+}
+
+test "the doubt lasts while the next report can be replaced, and no longer" {
+  tuesday = enter(corrected([with_elm, with_hill]), 5, "sheets old\ndone truck 7\n{with_hill}")
+  expect enter(tuesday, 5, "done truck 7", Choices { replace: true }) fails Problem {
+    message: asks_about("Hill Rd"),
+  }
+
+  // Wednesday's truck has Elm St and Hill Rd, and no room for Quay St.
+  expect owed_in(enter(tuesday, 6, "done truck 7")) == "Quay St garbage 1"
+}

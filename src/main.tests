@@ -269,3 +269,43 @@ test "a finished truck doesn't settle a street that only a correction gave it" w
     expect read_file("catchup.json") == saved
   })
 }
+
+test "the supervisor says which sheets the crews had, and can change the answer" with scenarios {
+  after_late_correction(() => {
+    _ = output_of("evening -", input: corrected_monday)
+    expect run_command("evening -", input: finished_tuesday).exit_code == 1
+
+    on_old_sheets = output_of("evening -", input: "sheets old\n{finished_tuesday}")
+    expect on_old_sheets.starts_with("""
+      PLAN for Wednesday 6 January 2027
+      Owed: 3 pickups, 1,330 kg. Of those, planned: 2 pickups, 1,170 kg.
+
+      Street     Waste      Route  Collected   Missed   kg  Plan
+      Mill Lane  garbage    G1     2026-12-28       2  720  added to truck 9
+      Hill Rd    garbage    G1     2026-12-28       1  450  added to truck 9
+      Hill Rd    recycling  R1     2026-12-21       1  160  no truck nearby
+
+      """)
+    expect output_of("evening - --replace", input: "sheets new\n{finished_tuesday}").starts_with("""
+      PLAN for Wednesday 6 January 2027
+      Owed: 2 pickups, 610 kg. Of those, planned: 1 pickup, 450 kg.
+
+      Street   Waste      Route  Collected   Missed   kg  Plan
+      Hill Rd  garbage    G1     2026-12-28       1  450  added to truck 9
+      Hill Rd  recycling  R1     2026-12-21       1  160  no truck nearby
+
+      """)
+    expect output_of("evening - --replace", input: "{finished_tuesday}missed garbage Mill Lane")
+      == on_old_sheets
+  })
+}
+
+test "a record from before old sheets were kept has nothing in doubt" with scenarios {
+  after_late_correction(() => {
+    saved = read_file("catchup.json") else panic("an evening was entered")
+    (without_sheets, rest) = saved.cut_text(`,"old_sheets":`)
+    expect rest is not none
+    write_file("catchup.json", "{without_sheets}}}")
+    expect not output_of("evening -", input: finished_tuesday).contains("Mill Lane")
+  })
+}
