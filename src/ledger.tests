@@ -103,13 +103,13 @@ fn replacing(reports: [(Int, Str)], day: Int, lines: Str, city: City = town()) -
 
 test "the next day's report can't wipe out the first one's misses by --replace" {
   expect replacing([monday], each(5, 11), "")
-    == "replacing the report for 2027-01-04 would forget that elm st is owed a garbage pickup. "
+    == "replacing the report for 2027-01-04 would forget that Elm St is owed a garbage pickup. "
       + "Enter a new day without --replace"
 }
 
 test "nor can it wipe out an overlooked pickup" {
   reports: [(Int, Str)] = [(6, "done route G3"), (7, "overlooked 2027-01-06 garbage Quay St")]
-  expect replacing(reports, 8, "").contains("would forget that quay st is owed")
+  expect replacing(reports, 8, "").contains("would forget that Quay St is owed")
   expect replacing(reports, 8, reports[1].1) == "Quay St garbage 1"
 }
 
@@ -129,7 +129,7 @@ test "a correction can take back a holiday, an overlooked line or a wrong regula
 
 test "an owed street can't leave the city by way of a correction" {
   renamed = City.read(routes_csv, streets_csv.replace("Hill Rd", "High Rd"))
-  refusal = "hill rd is still owed a garbage pickup, so it has to stay in streets.csv"
+  refusal = "Hill Rd is still owed a garbage pickup, so it has to stay in streets.csv"
   expect replacing([monday], 4, monday.1, renamed) == refusal
   expect replacing([(1, ""), (2, "next 2027-01-05")], 2, "next 2027-01-05", renamed) == refusal
 
@@ -187,7 +187,7 @@ test "a street that's moved or removed keeps its miss, even if the weekend wasn'
   expect replacing([friday, monday], 4, monday.1, moved) == "Elm St garbage 1, Hill Rd garbage 1"
   expect continuing([friday], 4, monday.1, moved) == "Elm St garbage 1, Hill Rd garbage 1"
   expect continuing([friday], 4, monday.1, with_street("Hill Rd,G1,350\n", ""))
-    == "hill rd is still owed a garbage pickup, so it has to stay in streets.csv"
+    == "Hill Rd is still owed a garbage pickup, so it has to stay in streets.csv"
 }
 
 test "changing a route's day doesn't let the old one go without a report" {
@@ -217,7 +217,7 @@ test "a route's new name doesn't settle a street that its crew was told to leave
 
 test "an owed street can't shed its miss by moving to another route in a correction" {
   moved = with_street("Hill Rd,G1", "Hill Rd,G3")
-  refusal = "changing its route now would forget that hill rd is owed a garbage pickup. "
+  refusal = "changing its route now would forget that Hill Rd is owed a garbage pickup. "
     + "Change it after this correction"
   expect replacing([monday], 4, monday.1, moved) == refusal
   expect replacing([(1, ""), (2, "next 2027-01-05")], 2, "next 2027-01-05", moved) == refusal

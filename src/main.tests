@@ -96,7 +96,7 @@ test "tomorrow's report with --replace doesn't wipe out today's misses" with sce
     _ = output_of("evening monday")
     saved = read_file("catchup.json")
     ran = run_command("evening snow --replace")
-    expect ran.exit_code == 1 and ran.stdout == "" and ran.stderr.contains("elm st is owed")
+    expect ran.exit_code == 1 and ran.stdout == "" and ran.stderr.contains("Elm St is owed")
     expect read_file("catchup.json") == saved
   })
 }
@@ -307,5 +307,16 @@ test "a record from before old sheets were kept has nothing in doubt" with scena
     expect rest is not none
     write_file("catchup.json", "{without_sheets}}}")
     expect not output_of("evening -", input: finished_tuesday).contains("Mill Lane")
+  })
+}
+
+test "a refusal spells a street that has left streets.csv as the last plan did" with scenarios {
+  in_town(() => {
+    _ = output_of("evening monday")
+    write_file("streets.csv", streets_csv.replace("Elm St,G1,700\n", ""))
+    expect run_command("evening snow") == CommandResult {
+      exit_code: 1,
+      stderr: "catchup: Elm St is still owed a garbage pickup, so it has to stay in streets.csv\n",
+    }
   })
 }
