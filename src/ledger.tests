@@ -161,6 +161,7 @@ test "a report can't go back in time" {
 test "a line that doesn't match the day's plan is refused" {
   (line, message) = each(
     ("done truck 8", "the plan for this day has no truck 8"),
+    ("done truck North", "the plan for this day has no truck North"),
     ("done route G2", "route G2 had a truck, so write: done truck 7"),
     (
       "missed garbage Quay St",

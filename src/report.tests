@@ -63,6 +63,15 @@ test "a mistake is named with its line" {
   expect complaint("{start}\n{line}") == "the report, line 5: {message}"
 }
 
+test "a mistake spells a street as streets.csv does, or else as it was typed" {
+  verb = each("done", "missed", "overlooked 2026-12-30")
+  street = each("oak ave", "OAK  AVE")
+  expect complaint("{verb} recycling {street}")
+    == "the report, line 1: Oak Ave has no recycling route"
+  expect complaint("{verb} garbage ASH st") == "the report, line 1: there's no street ASH st"
+  expect complaint("blocked ASH st") == "the report, line 1: there's no street ASH st"
+}
+
 test "a report says only once which sheets the crews had" {
   expect complaint("date 2027-01-04\nsheets new\nsheets {each("new", "old")}")
     == "the report, line 3: an earlier line says which sheets the crews had"

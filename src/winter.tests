@@ -331,11 +331,22 @@ fn Model.check(edit self, recorded: Ledger) {
   @check_status(papers.status(plan))
 }
 
+// Wherever a refusal names a street, it's spelled as in the town's files.
+fn check_spelling(refusal: Str) {
+  for bin in Bin.all {
+    expect refusal.count(bin.street) == refusal.lower_ascii().count(bin.street.lower_ascii())
+  }
+}
+
 // Returns none if the report is refused.
 fn enter(kept: Ledger?, town: Town, told: Told, choices: Choices) -> Ledger? {
   city = town.city()
   report = Report.read(told.lines.join("\n"), city)
-  recorded = ledger.record(kept, city, report, choices) catch Problem(_) { return none }
+  recorded = ledger.record(kept, city, report, choices) catch Problem(problem) {
+    check_spelling(problem.message)
+    return none
+  }
+
   store.decode(json.encode(recorded))
 }
 
