@@ -66,6 +66,8 @@
   streets.csv, even with `--replace`.
 - Routes are near each other if either one's row says so, and have to collect the same kind of waste.
 - Names are matched without regard to case or spacing. A street has one route for each kind of waste.
+- A refusal spells a street as streets.csv or the last plan does. A report's line that names no street
+  in streets.csv, or no truck in the plan, is quoted as it was typed.
 - Built-up waste is rounded up to a whole kg. Typed weights run from 1 to 1,000,000 kg, and years from
   1 to 9998.
 - Editing the city's files doesn't change a plan that's been made, until a report is entered or replaced.

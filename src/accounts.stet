@@ -1,7 +1,6 @@
 // What the city owes each street, and how a day's work changes that.
 import time { Date }
 import ./city { Kilograms, Pickup, Stop }
-import ./problem { Problem }
 
 // `misses` counts the promised pickups that haven't happened since `collected_on`.
 pub data Account { collected_on: Date, misses: Size = 0, earlier: Earlier? = none }
@@ -78,11 +77,8 @@ fn Account.after(self, day: Day, pickup: Pickup, stop: Stop) -> Account {
   Account { ..self, misses: @misses + days_off + if was_missed { 1 } else { 0 } }
 }
 
-pub fn has_to_stay(pickup: Pickup) -> Problem {
-  Problem {
-    message: "{pickup.street} is still owed a {pickup.waste.name} pickup, so it has to stay in streets.csv",
-  }
-}
+// A pickup that has left the city's files, though it's still waiting.
+pub data StillOwed { pickup: Pickup }
 
 // Returns an account for each stop, as it stands on the morning of `day.next`.
 pub fn close_day(accounts: Accounts, stops: Map<Pickup, Stop>, day: Day) -> Accounts {
@@ -143,7 +139,7 @@ pub fn close_day(accounts: Accounts, stops: Map<Pickup, Stop>, day: Day) -> Acco
   for pickup, account in accounts {
     is_waiting = account.is_owed() or day.promised.has(pickup)
     if is_waiting and not stops.has(pickup) and not day.collected.has(pickup) {
-      fail has_to_stay(pickup)
+      fail StillOwed { pickup }
     }
   }
 

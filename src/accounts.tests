@@ -47,9 +47,7 @@ test "an owed street can leave the city only once it's collected" {
   accounts = after_days([day(4, 5)])
   var stops = copy town().stops
   _ = stops.swap_remove(garbage("Hill Rd"))
-  expect close_day(accounts, stops, day(5, 6)) fails Problem {
-    message: "hill rd is still owed a garbage pickup, so it has to stay in streets.csv",
-  }
+  expect close_day(accounts, stops, day(5, 6)) fails StillOwed { pickup: garbage("Hill Rd") }
 
   expect close_day(accounts, stops, day(5, 6, collected: [garbage("Hill Rd")])).size == 5
 }
@@ -58,7 +56,9 @@ test "a street can't leave the city on the day that it's missed" {
   var stops = copy town().stops
   _ = stops.swap_remove(garbage("Oak Ave"))
   accounts = after_days([day(4, 5)])
-  expect close_day(accounts, stops, day(5, 6, promised: [garbage("Oak Ave")])) fails Problem { .. }
+  expect close_day(accounts, stops, day(5, 6, promised: [garbage("Oak Ave")])) fails StillOwed {
+    pickup: garbage("Oak Ave"),
+  }
 }
 
 test "taking a pickup back keeps the misses from before and after it" {

@@ -13,7 +13,8 @@ pub const max_kg = 1_000_000
 // A weight that someone typed.
 pub type Kilograms = Int where 1 <= it <= max_kg
 
-// A name without the case and spacing that it was typed in. Names are compared only in this form.
+// A name without the case and spacing that it was typed in. Names are compared only in this form,
+// and never shown in it.
 pub type Key = distinct Text
 
 // One kind of waste on one street. This is the thing that's collected, missed and owed.

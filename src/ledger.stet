@@ -1,7 +1,7 @@
 // The record that's kept from one evening to the next.
 import json { Json }
 import time { Date }
-import ./accounts { Account, Accounts, Day, close_day, has_to_stay, misses_in }
+import ./accounts { Account, Accounts, Day, close_day, misses_in }
 import ./calendar
 import ./city { City, Key, Pickup, Stop, key_of }
 import ./plan { Entry, Plan }
@@ -174,7 +174,13 @@ fn ledger_after(
     day.promised.has(pickup) == was_promised(previous, report.date, pickup)
   }
 
-  accounts = close_day(start.accounts, city.stops, day)
+  accounts = close_day(start.accounts, city.stops, day) catch e {
+    fail has_to_stay(
+      e.pickup,
+      replaced?.plan.street_name(e.pickup) else start.plan.street_name(e.pickup),
+    )
+  }
+
   if replaced is some(evening) { check_nothing_is_forgotten(evening, accounts, city, day) }
 
   plan = Plan(city, accounts, report, wait_days)
@@ -204,10 +210,10 @@ fn check_nothing_is_forgotten(replaced: Evening, accounts: Accounts, city: City,
   for pickup, was in replaced.accounts {
     if not was.is_owed() or day.collected.has(pickup) { continue }
 
-    now = accounts.get(pickup) else fail has_to_stay(pickup)
+    now = accounts.get(pickup) else fail has_to_stay(pickup, replaced.plan.street_name(pickup))
     if now.misses >= was.misses and now.collected_on <= was.collected_on { continue }
 
-    harm = "would forget that {pickup.street} is owed a {pickup.waste.name} pickup"
+    harm = "would forget that {city.stops[pickup].street} is owed a {pickup.waste.name} pickup"
     if day.date > replaced.date {
       fail Problem {
         message: "replacing the report for {replaced.date} {harm}. Enter a new day without --replace",
@@ -217,6 +223,14 @@ fn check_nothing_is_forgotten(replaced: Evening, accounts: Accounts, city: City,
     if moved.has(pickup) {
       fail Problem { message: "changing its route now {harm}. Change it after this correction" }
     }
+  }
+}
+
+// Every account has a name in its evening's plan, unless the record was edited by hand.
+fn has_to_stay(pickup: Pickup, name: Str?) -> Problem {
+  street = name else Str(pickup.street)
+  Problem {
+    message: "{street} is still owed a {pickup.waste.name} pickup, so it has to stay in streets.csv",
   }
 }
 
@@ -397,9 +411,9 @@ fn done_by_trucks(start: Evening, work: Work) -> Set<Pickup> {
   }
 
   names = start.plan.crews.map(crew => key_of(crew.truck))
-  for name, line in work.done_trucks {
+  for name, typed in work.done_trucks {
     if not names.has(name) {
-      fail problem_at(line, "the plan for this day has no truck {name}")
+      fail problem_at(typed.line, "the plan for this day has no truck {typed.name}")
     }
   }
 

@@ -138,6 +138,19 @@ test "an owed street can't leave the city by way of a correction" {
     == "High Rd garbage 1"
 }
 
+test "a street that has left the city is spelled as in the last plan that had it" {
+  shouted = with_street("Hill Rd", "HILL RD")
+  removed = with_street("Hill Rd,G1,350\n", "")
+  (city, name) = each((shouted, "HILL RD"), (removed, "Hill Rd"))
+  finished = Report.read("date 2027-01-05\ndone truck 7", city)
+  ledger = record(after([(4, "truck 7 garbage 9000 G2")]), city, finished, Choices {})
+  expect record(ledger, removed, Report.read("date 2027-01-05", removed), Choices {
+    replace: true,
+  }) fails Problem {
+    message: "{name} is still owed a garbage pickup, so it has to stay in streets.csv",
+  }
+}
+
 test "trucks that were planned for a skipped day can't be reported as done" {
   expect complaint([(1, "truck 7 garbage 9000 G1"), (4, "done truck 7")])
     == "the report, line 2: the plan for this day has no truck 7"

@@ -43,6 +43,10 @@ pub fn Plan.promised_day(self, entry: Entry) -> Date {
   if entry.is_due or entry.truck() is not none { @day } else { entry.next_regular }
 }
 
+pub fn Plan.street_name(self, pickup: Pickup) -> Str? {
+  @entries.first_where(entry => entry.pickup == pickup)?.street
+}
+
 // Plans the day after a report. A street that was missed just once waits for its regular day if
 // that's at most `wait_days` later.
 pub fn Plan.new(city: City, accounts: Accounts, report: Report, wait_days: Size) -> Plan {

@@ -8,12 +8,15 @@ import ./problem { Problem, at_line }
 // The number of the line that names something, for a message about it.
 type Line = Int
 
+// A name as it was typed.
+pub data Mention { name: Text, line: Line }
+
 // Whether the crews had the latest plan's sheets, or those of a plan that a correction replaced.
 pub type Sheets = new | old
 
 // What happened on the day.
 pub data Work {
-  done_trucks: Map<Key, Line> = Map(),
+  done_trucks: Map<Key, Mention> = Map(),
   done_routes: Map<Key, Line> = Map(),
   done: Set<Pickup> = Set(),
   missed: Map<Pickup, Line> = Map(),
@@ -79,7 +82,7 @@ fn Draft.add(edit self, words: [Str], line: Line, city: City) {
   match words.map(word => word.lower_ascii()) {
     ["date", date] => set_date(edit @date, date)
     ["next", date] => set_date(edit @next, date)
-    ["done", "truck", name] => @work.done_trucks[key_of(name)] = line
+    ["done", "truck", name] => @work.done_trucks[key_of(name)] = Mention { name: words[2], line }
     ["done", "route", _] => @work.done_routes[find_route(words[2], city)] = line
     ["done", _, _, ..] => {
       pickup = find_pickup(words[1], words[2..], city)
@@ -95,7 +98,7 @@ fn Draft.add(edit self, words: [Str], line: Line, city: City) {
       pickup = find_pickup(words[2], words[3..], city)
       @overlooked.push(Overlooked { pickup, date: read_date(date), line })
     }
-    ["blocked", _, ..] => @work.blocked.add(find_street(words[1..], city))
+    ["blocked", _, ..] => @work.blocked.add(key_of(find_street(words[1..], city)))
     ["sheets", word] if Sheets.from_name(word) is some(sheets) => {
       if @work.sheets is not none {
         fail Mistake { message: "an earlier line says which sheets the crews had" }
@@ -146,20 +149,23 @@ fn find_route(name: Str, city: City) -> Key {
   key_of(name)
 }
 
-fn find_street(words: [Str], city: City) -> Key {
+// Returns the street's name as streets.csv spells it.
+fn find_street(words: [Str], city: City) -> Text {
   name = words.join(" ")
   street = key_of(name)
-  if not Waste.all.any(waste => city.stops.has(Pickup { street, waste })) {
-    fail Mistake { message: "there's no street {name}" }
+  for waste in Waste.all {
+    if city.stops.get(Pickup { street, waste }) is some(stop) { return stop.street }
   }
 
-  street
+  fail Mistake { message: "there's no street {name}" }
 }
 
-fn find_pickup(waste: Str, street: [Str], city: City) -> Pickup {
-  pickup = Pickup { waste: find_waste(waste), street: find_street(street, city) }
+fn find_pickup(waste_word: Str, words: [Str], city: City) -> Pickup {
+  waste = find_waste(waste_word)
+  street = find_street(words, city)
+  pickup = Pickup { street: key_of(street), waste }
   if not city.stops.has(pickup) {
-    fail Mistake { message: "{street.join(" ")} has no {pickup.waste.name} route" }
+    fail Mistake { message: "{street} has no {waste.name} route" }
   }
 
   pickup

@@ -19,7 +19,7 @@ test "every kind of line is read, whatever its case and spacing" {
     date: january(4),
     next: january(6),
     work: Work {
-      done_trucks: Map.of_pairs([(key_of("north"), 5)]),
+      done_trucks: Map.of_pairs([(key_of("north"), Mention { name: "North", line: 5 })]),
       done_routes: Map.of_pairs([(key_of("R1"), 6)]),
       done: Set.of([garbage("Oak Ave")]),
       missed: Map.of_pairs([(recycling("Elm St"), 8)]),
