@@ -29,13 +29,22 @@ each_route() {
 
 start=$(date +%s)
 { printf 'date 2027-01-04\nnext 2027-01-11\n'; each_route 0 'truck %s %s 11000 %s'; } > report
-"$PROGRAM" evening report > out
+
+# The trucks are first entered as too small, so the correction leaves part of each sheet in doubt.
+sed 's/ 11000 / 7000 /' report | "$PROGRAM" evening - > out
+"$PROGRAM" evening report --replace > out
 grep -q '^Owed: 50,000 pickups' out
+
+code=0
+{ echo 'date 2027-01-11'; each_route 0 'done truck %s'; } \
+  | "$PROGRAM" evening - 2> refusal || code=$?
+[ "$code" = 1 ]
+grep -q 'sheets new, or sheets old' refusal
 
 for day in 11 12 13 14 15 18 19 20 21 22; do
   next=$((day % 7 == 1 ? day + 3 : day + 1))
   {
-    printf 'date 2027-01-%s\nnext 2027-01-%s\n' "$day" "$next"
+    printf 'date 2027-01-%s\nnext 2027-01-%s\nsheets new\n' "$day" "$next"
     sed -n 's/^TRUCK \([^,]*\),.*/done truck \1/p' out
     each_route $(((next - 4) % 7)) 'truck %s %s 11000 %s'
   } > report
@@ -46,4 +55,4 @@ done
 
 grep -q '^Owed: 0 pickups' out
 for command in status streets crews notice; do "$PROGRAM" "$command" > out; done
-echo "11 evenings took $(($(date +%s) - start)) s"
+echo "11 evenings and a correction took $(($(date +%s) - start)) s"
