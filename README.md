@@ -49,7 +49,7 @@ Keep two files in the folder, like those in example/. You can edit them between 
 | Line | Meaning |
 |-|-|
 | `date 2027-01-04` | The day that's just ended. Whatever isn't reported as done wasn't collected. |
-| `done truck 7` | It collected all that was planned for it, apart from missed and blocked streets. |
+| `done truck 7` | It collected all that was planned for it, apart from missed and blocked streets, and those in doubt (below). |
 | `done route R1` | The same for a whole route that had no truck in the plan, as on the first day. |
 | `done garbage Elm St` | This street was collected, planned or not. |
 | `missed garbage Elm St` | Its truck or route was done, but this street wasn't. |
@@ -97,9 +97,8 @@ Proved of every evening that's accepted:
   The one exception is `--replace` for the same day or an earlier one. That starts again from the
   evening before, and so can take back the misses that the replaced report gave.
 - Without `sheets new`, `done truck` settles only streets that were on every sheet that the truck was
-  given by that evening's report and its corrections. A report with no `sheets` line never relies on
-  `done truck` for a pickup that's in doubt. Repeating a correction keeps the doubt, and a new evening's
-  plan starts with none.
+  given by that evening's report and its corrections. Repeating a correction keeps the doubt, and a
+  new evening's plan starts with none. Plans that an earlier version replaced aren't known.
 - The count of misses is exact. A regular or planned pickup that didn't happen adds one, and so does
   each regular day of a holiday. On any other day, `missed` adds one only to a street that had none.
   A pickup clears them, and `overlooked` brings them back with one more.
@@ -127,12 +126,15 @@ Checked on every call, with a proof that the check can't be bypassed. A report i
 - leave a street that it didn't collect with fewer misses or a later last pickup, by replacing an
   earlier day's report, or by replacing any report after that street's route has changed
 - settle a street by `done route` alone, though its route in the last plan isn't done
+- settle a pickup that's in doubt by `done truck`, with no `sheets` line and no `done` line of its own
 - change a day that has been entered, without `--replace`
 
 Only tested: that a valid report is accepted, reading the files and reports, matching names, which
 routes are near each other, how ties are broken, passing the options on, saving, and the text that's
-printed. Generated winters in generated towns compare the record, the refusals, the status, the
-supplements and the notice with a separate model. They have every kind of report line, `--replace`,
-`--wait-days`, repeated reports, skipped days, renamed routes and edits to the city's rows, but never
-remove a route. Saving is tested against crashes, power cuts and runs at the same time, and reading
-against damaged records. A city of 25,000 streets takes under a second an evening.
+printed, including which street a refusal names and how it's spelled.
+
+Generated winters in generated towns compare the record, the refusals, the status, the supplements and
+the notice with a separate model. They have every kind of report line, `--replace`, `--wait-days`,
+repeated reports, skipped days, renamed routes and edits to the city's rows, but never remove a route.
+Saving is tested against crashes, power cuts and runs at the same time, and reading against damaged
+records. A city of 25,000 streets takes under a second an evening.
