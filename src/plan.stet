@@ -122,6 +122,7 @@ fn decide(edit entries: List<Entry>, city: City, report: Report, wait_days: Size
     }
   }
 
+  // No entry is decided twice.
   prove every later in 0..placements.size {
     every earlier in 0..later {
       placements[earlier].job.position != placements[later].job.position
