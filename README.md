@@ -49,12 +49,12 @@ Keep two files in the folder, like those in example/. You can edit them between 
 | Line | Meaning |
 |-|-|
 | `date 2027-01-04` | The day that's just ended. Whatever isn't reported as done wasn't collected. |
-| `done truck 7` | It collected all that was planned for it, apart from missed and blocked streets, and those in doubt (below). |
+| `done truck 7` | It collected all that was planned for it, apart from missed and blocked streets. |
 | `done route R1` | The same for a whole route that had no truck in the plan, as on the first day. |
 | `done garbage Elm St` | This street was collected, planned or not. |
 | `missed garbage Elm St` | Its truck or route was done, but this street wasn't. |
 | `blocked Hill Rd` | Trucks couldn't get there, and can't on the next day. Repeat it while that lasts. |
-| `sheets new` or `sheets old` | Whether the crews had the latest sheets, or ones that a correction replaced. |
+| `sheets new` or `sheets old` | Whether the crews had the latest sheets, or ones that a correction replaced. See below. |
 | `overlooked 2026-12-28 garbage Elm St` | That street's last recorded pickup didn't really happen. |
 | `next 2027-01-06` | The next working day, if it isn't tomorrow. Regular days before it are missed. |
 | `truck 7 garbage 2400 G2` | A truck for the next day: its name, kind, planned capacity in kg and route. |
