@@ -1,10 +1,7 @@
 # Notes
 
 ## Open questions
-- **Should `done route` be in doubt after a correction too?** Here only `done truck` is. `done route`
-  still settles a street that's in doubt, even with `sheets old`, though it's no excuse for leaving out
-  the `sheets` line. It's also accepted for a route whose truck a correction took away, and then settles
-  the streets that the old sheet told that crew to leave out, unless they're listed as missed.
+None.
 
 ## Rules that must always hold
 1. A missed street stays owed until that kind of waste is really collected there.
@@ -17,6 +14,10 @@
    that's refused changes nothing.
 7. Without `sheets new`, `done truck` settles only streets that were on every sheet that the truck was
    given by that evening's report and its corrections.
+8. No other allowed route would have given a better plan when a spare was placed, and it stays in only
+   if none would have helped.
+9. Every rule for trucks holds for spares: capacity, kind, nearness, blocked streets and the order of
+   misses.
 
 ## Other rules
 - A miss is any day on which a pickup was promised, by the calendar or by a plan, and didn't happen, so
@@ -29,6 +30,8 @@
   remains. Listing small trucks first helps.
 - A street waits for its regular day only if it was missed just once and that day comes right after
   the one being planned. The supervisor can change how soon it has to come.
+- A spare keeps the route that it was given, even if a later spare leaves it with nothing to collect.
+- A spare stays in if the city has no route of its kind.
 - Each evening's report lists all the blocked streets afresh, so that a forgotten line can't keep the
   trucks away for good.
 - A correction for the same day, or an earlier one, is worked out afresh from the evening before and
@@ -40,7 +43,8 @@
 - A street that's new to the record is taken to have had its last regular pickup. To start in the
   middle of a backlog, date the first report on the first bad day, or use `overlooked`.
 - Reports go in date order. A day can be skipped only if it had no regular or planned pickups, and
-  its plan's trucks are then dropped. Only the latest report can be replaced.
+  its plan's trucks are then dropped, along with any spares that stayed in. Only the latest report can
+  be replaced.
 - A second, different report for the same date is refused without `--replace`.
 - `--replace` with a later date is refused if an owed street that it doesn't report as collected would
   lose a miss, or get a later last pickup. So is any `--replace` that would do that to a street whose
@@ -53,8 +57,12 @@
   streets that were blocked in the report before, too, even if that was several days ago.
 - `done route` is refused if it would settle a street that the last plan had on another route, or
   under another name for it, unless that route is done too. The street needs its own `done` or `missed`.
+- `done route` is the supervisor's word that the whole route was collected, whichever sheet the crew had.
+  It settles a street that's in doubt, even with `sheets old`, though it's no excuse for leaving out the
+  `sheets` line. It's also accepted for a route whose truck a correction took away.
 - A replaced plan brings doubt whatever day it was for, and even if its truck of that name had another
-  route, another kind of waste or nothing to collect. A truck that no replaced plan had brings none.
+  route, another kind of waste or nothing to collect, or was a spare that stayed in. A truck that no
+  replaced plan had brings none.
 - Entering a correction again doesn't clear the doubt, and nor does replacing the following day's
   report. It doesn't carry on to later plans, and a record from before `sheets` lines has none.
 - The refusal for want of a `sheets` line names the first street in the plan's order that needs one.
