@@ -45,6 +45,11 @@ pub fn City.route(self, key: Key) -> read Route {
   @routes.get(key) else panic("a route is looked up when its name is read")
 }
 
+// The route's position in routes.csv.
+pub fn City.route_number(self, key: Key) -> Size {
+  @routes.position(key) else panic("a route is looked up when its name is read")
+}
+
 type Row { file: Text, line: Int, cells: Map<Text, Text> }
 
 fn Row.cell(self, column: Str) -> Str { @cells.get(column) else panic("read_rows checks columns") }

@@ -5,8 +5,8 @@ part proofs/plan
 import time { Date }
 import ./accounts { Account, Accounts }
 import ./city { City, Key, Kilograms, Pickup, Stop, Waste }
-import ./planner { Job, Placement, Round, Truck }
-import ./report { Report }
+import ./planner { Hauler, Job, Placement, Round }
+import ./report { Report, Truck }
 
 // Why a street that's due or owed has no truck.
 pub type Reason = blocked | can_wait | no_truck | no_room | too_heavy
@@ -113,7 +113,8 @@ fn decide(edit entries: List<Entry>, city: City, report: Report, wait_days: Size
   claim every entry in entries { had_its_turn(entry, entries, city, report, wait_days) }
 
   jobs = jobs_for(entries, city, report, wait_days)
-  placements = planner.assign(jobs, report.trucks)
+  haulers = report.trucks.map(truck => hauler_for(truck, city))
+  placements = planner.assign(planner.in_order(jobs), haulers)
   proof permutation_distinct(placements.map(placed => placed.job), jobs, job => job.position)
   proof permutation_has_same_items(placements.map(placed => placed.job), jobs)
   prove every position, entry in entries {
@@ -129,7 +130,7 @@ fn decide(edit entries: List<Entry>, city: City, report: Report, wait_days: Size
     }
   }
 
-  write_back(edit entries, placements, report.trucks)
+  write_back(edit entries, placements, haulers)
   prove every placed in placements {
     is_justified(entries[placed.job.position], city, report, wait_days)
   }
@@ -156,12 +157,10 @@ fn jobs_for(entries: [Entry], city: City, report: Report, wait_days: Size) -> Li
 
     if not entry.is_due and entry.misses == 0 { continue }
 
-    route = city.stops[entry.pickup].route
     jobs.push(Job {
       position,
-      pickup: entry.pickup,
-      route,
-      near: city.route(route).near,
+      waste: entry.pickup.waste,
+      route: city.route_number(city.stops[entry.pickup].route),
       kg: entry.kg,
       misses: entry.misses,
       days_waited: time.days_between(entry.collected_on, report.next),
@@ -174,7 +173,23 @@ fn jobs_for(entries: [Entry], city: City, report: Report, wait_days: Size) -> Li
   jobs
 }
 
-fn write_back(edit entries: List<Entry>, placements: [Placement], trucks: [Truck]) {
+fn hauler_for(truck: Truck, city: City) -> Hauler {
+  claim is_hauler_of(result, truck, city)
+
+  var near = List<Size>()
+  for number in 0..city.routes.size {
+    if city.routes.value_at(number).near.has(truck.route) { near.push(number) }
+  }
+
+  Hauler {
+    waste: truck.waste,
+    capacity: truck.capacity,
+    route: city.route_number(truck.route),
+    near,
+  }
+}
+
+fn write_back(edit entries: List<Entry>, placements: [Placement], trucks: [Hauler]) {
   proved require every entry in entries { entry.decision is :not_needed }
   proved require every placed in placements {
     entries.get(placed.job.position) is some(entry)
@@ -205,7 +220,7 @@ fn write_back(edit entries: List<Entry>, placements: [Placement], trucks: [Truck
   }
 }
 
-fn decision_for(placed: Placement, trucks: [Truck]) -> Decision {
+fn decision_for(placed: Placement, trucks: [Hauler]) -> Decision {
   claim is_decision_of(result, placed, trucks)
 
   match placed.truck {
@@ -222,7 +237,7 @@ fn Entry.can_wait(self, day: Date, wait_days: Size) -> Bool {
   @misses == 1 and not @is_due and time.days_between(day, @next_regular) <= wait_days
 }
 
-fn reason_for(job: Job, trucks: [Truck]) -> Reason {
+fn reason_for(job: Job, trucks: [Hauler]) -> Reason {
   if job.is_blocked { return :blocked }
   if job.can_wait { return :can_wait }
   if not trucks.any(truck => truck.is_near(job)) { return :no_truck }

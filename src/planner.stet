@@ -1,14 +1,15 @@
-// Decides which truck collects which street.
-import ./city { Key, Kilograms, Pickup, Waste }
+// Decides which truck collects which street. It knows routes only by their positions in routes.csv,
+// so that even a large city's day can be planned thousands of times in an evening.
+import ./city { Kilograms, Waste }
 
-pub data Truck { name: Text, waste: Waste, capacity: Kilograms, route: Key }
+// A truck that's on a route, and may collect the streets of the routes that are `near`.
+pub data Hauler { waste: Waste, capacity: Kilograms, route: Size, near: List<Size> }
 
 // A street that is owed a pickup, or whose regular day it is, or both.
 pub data Job {
   position: Size,  // among the plan's entries
-  pickup: Pickup,
-  route: Key,
-  near: List<Key>,  // the routes whose trucks may add it
+  waste: Waste,
+  route: Size,
   kg: Size,
   misses: Size,
   days_waited: Int,
@@ -23,22 +24,30 @@ pub data Placement { job: Job, truck: Size? }
 // Trucks take their own route's streets first, and then fill what's spare.
 pub type Round = regular | spare
 
-pub fn Truck.is_regular_for(self, job: Job) -> Bool { job.is_due and @route == job.route }
+// For each route, the positions of the trucks that its streets are offered to in a round, in order.
+type Offers = Map<Size, List<Size>>
 
-pub fn Truck.is_near(self, job: Job) -> Bool { @waste == job.pickup.waste and job.near.has(@route) }
+pub fn Hauler.is_regular_for(self, job: Job) -> Bool { job.is_due and @route == job.route }
 
-fn Truck.may_take(self, job: Job, round: Round) -> Bool {
-  if job.is_blocked or not @is_near(job) { return false }
-  match round {
-    :regular => @is_regular_for(job)
-    :spare => not job.can_wait
-  }
+pub fn Hauler.is_near(self, job: Job) -> Bool { @waste == job.waste and @near.has(job.route) }
+
+fn Job.is_offered_in(self, round: Round) -> Bool {
+  not @is_blocked and if round is :regular { @is_due } else { not @can_wait }
 }
 
-// Returns the jobs, most missed first, each with its truck if it has one.
-pub fn assign(jobs: [Job], trucks: [Truck]) -> List<Placement> {
+// The most missed go first, and then the longest waiting.
+pub fn in_order(jobs: [Job]) -> List<Job> {
+  claim is_permutation(result, jobs) and is_in_order(result)
+
+  jobs.sorted_by(job => (-job.misses, -job.days_waited))
+}
+
+// Returns the jobs, each with its truck if it has one.
+pub fn assign(jobs: [Job], trucks: [Hauler]) -> List<Placement> {
+  proved require is_in_order(jobs)
+
   // No street is lost or listed twice.
-  claim is_permutation(result.map(placed => placed.job), jobs)
+  claim result.map(placed => placed.job) == jobs
 
   // No truck is overfilled.
   claim every at, truck in trucks { load(result, at) <= truck.capacity }
@@ -61,19 +70,17 @@ pub fn assign(jobs: [Job], trucks: [Truck]) -> List<Placement> {
   // as often. So catch-up work never displaces it.
   claim is_fair(result, trucks, :regular)
 
-  ordered = jobs.sorted_by(job => (-job.misses, -job.days_waited))
-  var plan = ordered.map(job => Placement { job, truck: none })
+  var plan = jobs.map(job => Placement { job, truck: none })
   var room: List<Int> = trucks.map(truck => Int(truck.capacity))
 
   fill(edit plan, edit room, trucks, :regular)
   fill(edit plan, edit room, trucks, :spare)
-  prove plan.map(placed => placed.job) == ordered
   plan
 }
 
 // Gives each job that has no truck to the first one that may take it and has room. Taking the first
 // keeps a route's streets together.
-fn fill(edit plan: List<Placement>, edit room: List<Int>, trucks: [Truck], round: Round) {
+fn fill(edit plan: List<Placement>, edit room: List<Int>, trucks: [Hauler], round: Round) {
   proved require is_most_missed_first(plan) and is_sound(plan, room, trucks)
   proved require every placed in plan {
     if placed.truck is some(at) { round is :spare and is_regular(trucks[at], placed.job) }
@@ -86,6 +93,7 @@ fn fill(edit plan: List<Placement>, edit room: List<Int>, trucks: [Truck], round
     if round is :regular and placed.truck is some(at) { is_regular(trucks[at], placed.job) }
   }
 
+  offers = offers_in(round, trucks)
   for next in 0..plan.size {
     invariant has_same_jobs(plan, old plan) and is_sound(plan, room, trucks)
     invariant every at in next..plan.size { plan[at] == (old plan)[at] }
@@ -95,7 +103,7 @@ fn fill(edit plan: List<Placement>, edit room: List<Int>, trucks: [Truck], round
     }
 
     if plan[next].truck is not none { continue }
-    if first_with_room(plan[next].job, room, trucks, round) is some(chosen) {
+    if first_with_room(plan[next].job, offers, room, trucks, round) is some(chosen) {
       room[chosen] -= plan[next].job.kg
       place(edit plan, next, chosen)
     } else {
@@ -116,22 +124,37 @@ fn place(edit plan: List<Placement>, next: Size, chosen: Size) {
     load(plan, at) == load(old plan, at) + if at == chosen { plan[next].job.kg } else { 0 }
   }
 
-  claim every at: Int, truck: Truck, misses: Int, round: Round {
+  claim every at: Int, truck: Hauler, misses: Int, round: Round {
     load_ahead(plan, at, truck, misses, round) >= load_ahead(old plan, at, truck, misses, round)
   }
 
   plan[next].truck = chosen
 }
 
-fn first_with_room(job: Job, room: [Int], trucks: [Truck], round: Round) -> Size? {
-  proved require room.size == trucks.size
+fn offers_in(round: Round, trucks: [Hauler]) -> Offers {
+  claim are_offers_in(result, round, trucks)
+
+  var offers: Offers = Map()
+  for at, truck in trucks {
+    for route in truck.near {
+      if round is :spare or route == truck.route { offers.get_or_insert(route, []).push(at) }
+    }
+  }
+
+  offers
+}
+
+fn first_with_room(job: Job, offers: Offers, room: [Int], trucks: [Hauler], round: Round) -> Size? {
+  proved require room.size == trucks.size and are_offers_in(offers, round, trucks)
   claim match result {
     some(at) => at < trucks.size and job.kg <= room[at] and is_candidate(trucks[at], job, round)
     none => every at, truck in trucks { job.kg > room[at] or not is_candidate(truck, job, round) }
   }
 
-  for at, truck in trucks {
-    if job.kg <= room[at] and truck.may_take(job, round) { return at }
+  if not job.is_offered_in(round) { return none }
+
+  for at in try offers.get(job.route) {
+    if job.kg <= room[at] and trucks[at].waste == job.waste { return at }
   }
 
   none
@@ -139,19 +162,28 @@ fn first_with_room(job: Job, room: [Int], trucks: [Truck], round: Round) -> Size
 
 // The rest of this file defines the claims' terms. It shares no code with the planner.
 
-pub spec fn can_reach(truck: Truck, job: Job) -> Bool {
-  truck.waste == job.pickup.waste and job.near.has(truck.route) and not job.is_blocked
+pub spec fn can_reach(truck: Hauler, job: Job) -> Bool {
+  truck.waste == job.waste and truck.near.has(job.route) and not job.is_blocked
 }
 
-pub spec fn is_regular(truck: Truck, job: Job) -> Bool { job.is_due and job.route == truck.route }
+pub spec fn is_regular(truck: Hauler, job: Job) -> Bool { job.is_due and job.route == truck.route }
 
-spec fn is_candidate(truck: Truck, job: Job, round: Round) -> Bool {
+spec fn is_candidate(truck: Hauler, job: Job, round: Round) -> Bool {
   can_reach(truck, job)
     and if round is :regular { is_regular(truck, job) } else { not job.can_wait }
 }
 
+spec fn are_offers_in(offers: Offers, round: Round, trucks: [Hauler]) -> Bool {
+  every route: Size, at: Size {
+    (offers.get(route) is some(offered) and offered.has(at))
+      == (trucks.get(at) is some(truck)
+        and truck.near.has(route)
+        and (round is :spare or truck.route == route))
+  }
+}
+
 // Whether `job` has a right to this truck before a street with this many misses.
-spec fn goes_ahead(job: Job, truck: Truck, misses: Int, round: Round) -> Bool {
+spec fn goes_ahead(job: Job, truck: Hauler, misses: Int, round: Round) -> Bool {
   match round {
     :regular => is_regular(truck, job) and job.misses >= misses
     :spare => is_regular(truck, job) or job.misses >= misses
@@ -162,7 +194,13 @@ pub spec fn load(plan: [Placement], at: Int) -> Int {
   plan.sum(placed => if placed.truck == at { placed.job.kg } else { 0 })
 }
 
-pub spec fn load_ahead(plan: [Placement], at: Int, truck: Truck, misses: Int, round: Round) -> Int {
+pub spec fn load_ahead(
+  plan: [Placement],
+  at: Int,
+  truck: Hauler,
+  misses: Int,
+  round: Round,
+) -> Int {
   plan.sum(placed => {
     if placed.truck == at and goes_ahead(placed.job, truck, misses, round) {
       placed.job.kg
@@ -172,7 +210,7 @@ pub spec fn load_ahead(plan: [Placement], at: Int, truck: Truck, misses: Int, ro
   })
 }
 
-spec fn is_fair_to(placed: Placement, plan: [Placement], trucks: [Truck], round: Round) -> Bool {
+spec fn is_fair_to(placed: Placement, plan: [Placement], trucks: [Hauler], round: Round) -> Bool {
   every at, truck in trucks {
     if placed.truck is none and is_candidate(truck, placed.job, round) {
       load_ahead(plan, at, truck, placed.job.misses, round) + placed.job.kg > truck.capacity
@@ -180,8 +218,14 @@ spec fn is_fair_to(placed: Placement, plan: [Placement], trucks: [Truck], round:
   }
 }
 
-pub spec fn is_fair(plan: [Placement], trucks: [Truck], round: Round) -> Bool {
+pub spec fn is_fair(plan: [Placement], trucks: [Hauler], round: Round) -> Bool {
   every placed in plan { is_fair_to(placed, plan, trucks, round) }
+}
+
+pub spec fn is_in_order(jobs: [Job]) -> Bool {
+  every later in 0..jobs.size {
+    every earlier in 0..later { jobs[earlier].misses >= jobs[later].misses }
+  }
 }
 
 spec fn is_most_missed_first(plan: [Placement]) -> Bool {
@@ -194,7 +238,7 @@ spec fn has_same_jobs(a: [Placement], b: [Placement]) -> Bool {
   a.size == b.size and every at in 0..a.size { a[at].job == b[at].job }
 }
 
-spec fn is_sound(plan: [Placement], room: [Int], trucks: [Truck]) -> Bool {
+spec fn is_sound(plan: [Placement], room: [Int], trucks: [Hauler]) -> Bool {
   room.size == trucks.size
     and (every at, truck in trucks {
       0 <= room[at] and room[at] == truck.capacity - load(plan, at)

@@ -1,17 +1,20 @@
-import ./city { key_of }
-import ./helpers { garbage, recycling }
+const routes: List<Text> = ["G1", "G2", "G3"]
+const streets: List<Text> = ["a", "b", "c"]
 
-fn truck(route: Str, capacity: Kilograms, waste: Waste = :garbage) -> Truck {
-  Truck { name: "on {route}", waste, capacity, route: key_of(route) }
+fn number_of(name: Str, names: [Text]) -> Size { names.find(name) else panic("it's listed") }
+
+// G1 is near G2, and G3 is far from both.
+fn truck(route: Str, capacity: Kilograms, waste: Waste = :garbage) -> Hauler {
+  near: List<Size> = if route == "G3" { [2] } else { [0, 1] }
+  Hauler { waste, capacity, route: number_of(route, routes), near }
 }
 
-// A street of route G1, which is near G2.
+// A street of route G1.
 fn owed(street: Str, kg: Size, misses: Size = 1) -> Job {
   Job {
-    position: 0,
-    pickup: garbage(street),
-    route: key_of("G1"),
-    near: [key_of("G1"), key_of("G2")],
+    position: number_of(street, streets),
+    waste: :garbage,
+    route: number_of("G1", routes),
     kg,
     misses,
     days_waited: 8,
@@ -23,13 +26,13 @@ fn owed(street: Str, kg: Size, misses: Size = 1) -> Job {
 
 // A street of route G2, on its regular day.
 fn due(street: Str, kg: Size, misses: Size = 0) -> Job {
-  Job { ..owed(street, kg, misses), route: key_of("G2"), is_due: true }
+  Job { ..owed(street, kg, misses), route: number_of("G2", routes), is_due: true }
 }
 
 // As in "a:0 b:-", where street a is on the first truck and b is on none.
-fn planned(jobs: [Job], trucks: [Truck]) -> Text {
-  assign(jobs, trucks)
-    .map(placed => "{placed.job.pickup.street}:{placed.truck.map(at => "{at}") else "-"}")
+fn planned(jobs: [Job], trucks: [Hauler]) -> Text {
+  assign(in_order(jobs), trucks)
+    .map(placed => "{streets[placed.job.position]}:{placed.truck.map(at => "{at}") else "-"}")
     .sorted()
     .join(" ")
 }
@@ -52,8 +55,14 @@ test "a tie goes to the longer wait, and then to the earlier street" {
 
 test "a street isn't given to a truck that's far away or of the wrong kind" {
   expect planned([owed("a", 1)], [truck("G3", 900), truck("G1", 900, :recycling)]) == "a:-"
-  bottles = Job { ..owed("a", 1), pickup: recycling("a") }
+  bottles = Job { ..owed("a", 1), waste: :recycling }
   expect planned([bottles], [truck("G1", 900), truck("G1", 900, :recycling)]) == "a:1"
+}
+
+test "a street goes to the first truck that has room, whichever nearby route it's on" {
+  jobs = [owed("a", 100), owed("b", 100), owed("c", 100)]
+  expect planned(jobs, [truck("G2", 100), truck("G3", 900), truck("G1", 100), truck("G2", 900)])
+    == "a:0 b:2 c:3"
 }
 
 test "blocked streets and those that can wait leave their room to others" {

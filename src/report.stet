@@ -1,8 +1,9 @@
 // Reads what the supervisor enters each evening. README.md describes its lines.
 import time { Date }
 import ./calendar
-import ./city { City, Key, Pickup, Waste, is_printable, key_of, read_kilograms, read_waste }
-import ./planner { Truck }
+import ./city {
+  City, Key, Kilograms, Pickup, Waste, is_printable, key_of, read_kilograms, read_waste,
+}
 import ./problem { Problem, at_line }
 
 // The number of the line that names something, for a message about it.
@@ -26,6 +27,8 @@ pub data Work {
 
 // A pickup on an earlier day that was recorded as done, but wasn't.
 pub data Overlooked { pickup: Pickup, date: Date, line: Line }
+
+pub data Truck { name: Text, waste: Waste, capacity: Kilograms, route: Key }
 
 // `trucks` go out on `next`.
 pub data Report {

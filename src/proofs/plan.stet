@@ -9,10 +9,9 @@ spec fn differ_only_in_decisions(now: [Entry], was: [Entry]) -> Bool {
 spec fn is_job_of(job: Job, entries: [Entry], city: City, report: Report, wait_days: Int) -> Bool {
   entries.get(job.position) is some(entry)
     and is_needed(entry)
-    and job.pickup == entry.pickup
-    and job.route == city.stops.get(entry.pickup)?.route
-    and city.routes.get(job.route) is some(route)
-    and job.near == route.near
+    and job.waste == entry.pickup.waste
+    and city.stops.get(entry.pickup) is some(stop)
+    and city.routes.position(stop.route) == job.route
     and job.kg == entry.kg
     and job.misses == entry.misses
     and job.is_due == entry.is_due
@@ -20,7 +19,16 @@ spec fn is_job_of(job: Job, entries: [Entry], city: City, report: Report, wait_d
     and job.can_wait == may_wait(entry, report.next, wait_days)
 }
 
-spec fn is_decision_of(decision: Decision, placed: Placement, trucks: [Truck]) -> Bool {
+spec fn is_hauler_of(hauler: Hauler, truck: Truck, city: City) -> Bool {
+  hauler.waste == truck.waste
+    and hauler.capacity == truck.capacity
+    and city.routes.position(truck.route) == hauler.route
+    and every number in 0..city.routes.size {
+      hauler.near.has(number) == city.routes.value_at(number).near.has(truck.route)
+    }
+}
+
+spec fn is_decision_of(decision: Decision, placed: Placement, trucks: [Hauler]) -> Bool {
   match decision {
     :regular(at) =>
       placed.truck == at and at < trucks.size and planner.is_regular(trucks[at], placed.job)
@@ -31,7 +39,7 @@ spec fn is_decision_of(decision: Decision, placed: Placement, trucks: [Truck]) -
   }
 }
 
-spec fn is_reason_of(reason: Reason, job: Job, trucks: [Truck]) -> Bool {
+spec fn is_reason_of(reason: Reason, job: Job, trucks: [Hauler]) -> Bool {
   has_truck = any truck in trucks { planner.can_reach(truck, job) }
   could_fit = any truck in trucks { planner.can_reach(truck, job) and job.kg <= truck.capacity }
   match reason {
@@ -43,7 +51,7 @@ spec fn is_reason_of(reason: Reason, job: Job, trucks: [Truck]) -> Bool {
   }
 }
 
-spec fn has_decisions_of(entries: [Entry], placements: [Placement], trucks: [Truck]) -> Bool {
+spec fn has_decisions_of(entries: [Entry], placements: [Placement], trucks: [Hauler]) -> Bool {
   (every placed in placements {
     placed.job.position < entries.size
       and is_decision_of(entries[placed.job.position].decision, placed, trucks)
@@ -53,7 +61,7 @@ spec fn has_decisions_of(entries: [Entry], placements: [Placement], trucks: [Tru
     }
 }
 
-spec fn has_loads_of(entries: [Entry], placements: [Placement], trucks: [Truck]) -> Bool {
+spec fn has_loads_of(entries: [Entry], placements: [Placement], trucks: [Hauler]) -> Bool {
   every at, truck in trucks {
     load(entries, at) == planner.load(placements, at) and every misses: Int, round: Round {
       load_ahead(entries, at, misses, round)
