@@ -30,13 +30,17 @@ pub data Overlooked { pickup: Pickup, date: Date, line: Line }
 
 pub data Truck { name: Text, waste: Waste, capacity: Kilograms, route: Key }
 
-// `trucks` go out on `next`.
+// A truck whose route the program chooses. With no `routes`, it may go on any route of its kind.
+pub data Spare { name: Text, waste: Waste, capacity: Kilograms, routes: Set<Key> }
+
+// `trucks` go out on `next`, and so do the `spares` that would help.
 pub data Report {
   date: Date,
   next: Date,
   work: Work,
   overlooked: List<Overlooked>,
   trucks: List<Truck>,
+  spares: List<Spare>,
 } where date < next
 
 type Draft {
@@ -45,6 +49,7 @@ type Draft {
   work: Work = Work {},
   overlooked: List<Overlooked> = [],
   trucks: Map<Key, Truck> = Map(),
+  spares: Map<Key, Spare> = Map(),
 }
 
 type Mistake { message: Text }
@@ -78,6 +83,7 @@ pub fn Report.read(text: Str, city: City) -> Report {
     work: draft.work,
     overlooked: draft.overlooked,
     trucks: draft.trucks.values(),
+    spares: draft.spares.values(),
   }
 }
 
@@ -110,10 +116,20 @@ fn Draft.add(edit self, words: [Str], line: Line, city: City) {
       @work.sheets = sheets
     }
     ["truck", name, _, _, _] => {
-      if @trucks.has(key_of(name)) { fail Mistake { message: "truck {words[1]} is listed twice" } }
+      @check_is_new_truck(words[1])
       @trucks[key_of(name)] = read_truck(words[1], words[2], words[3], words[4], city)
     }
+    ["spare", name, _, _, ..] => {
+      @check_is_new_truck(words[1])
+      @spares[key_of(name)] = read_spare(words[1], words[2], words[3], words[4..], city)
+    }
     else => fail Mistake { message: "expected {expected_form(words[0].lower_ascii())}" }
+  }
+}
+
+fn Draft.check_is_new_truck(self, name: Str) {
+  if @trucks.has(key_of(name)) or @spares.has(key_of(name)) {
+    fail Mistake { message: "truck {name} is listed twice" }
   }
 }
 
@@ -126,7 +142,8 @@ table expected_form(first_word: Str) -> Str {
   "blocked"    => "blocked STREET"
   "sheets"     => "sheets new or sheets old"
   "truck"      => "truck NAME WASTE KG ROUTE"
-  else         => "a line that begins with date, next, done, missed, overlooked, blocked, sheets or truck"
+  "spare"      => "spare NAME WASTE KG, and then any routes that it's limited to"
+  else         => "a line that begins with date, next, done, missed, overlooked, blocked, sheets, truck or spare"
 }
 
 fn done_and_missed() -> Mistake { Mistake { message: "this street is both done and missed" } }
@@ -174,14 +191,29 @@ fn find_pickup(waste_word: Str, words: [Str], city: City) -> Pickup {
   pickup
 }
 
-fn read_truck(name: Str, waste_word: Str, kg: Str, route_name: Str, city: City) -> Truck {
-  waste = find_waste(waste_word)
-  capacity = read_kilograms(kg)
+fn read_capacity(kg: Str) -> Kilograms {
+  read_kilograms(kg)
     else fail Mistake { message: "a truck's capacity is a whole number of kg from 1 to 1000000" }
-  route = find_route(route_name, city)
+}
+
+fn find_route_for(waste: Waste, name: Str, city: City) -> Key {
+  route = find_route(name, city)
   if city.route(route).waste != waste {
-    fail Mistake { message: "a {waste.name} truck can't work on route {route_name}" }
+    fail Mistake { message: "a {waste.name} truck can't work on route {name}" }
   }
 
-  Truck { name, waste, capacity, route }
+  route
+}
+
+fn read_truck(name: Str, waste_word: Str, kg: Str, route_name: Str, city: City) -> Truck {
+  waste = find_waste(waste_word)
+  capacity = read_capacity(kg)
+  Truck { name, waste, capacity, route: find_route_for(waste, route_name, city) }
+}
+
+fn read_spare(name: Str, waste_word: Str, kg: Str, route_names: [Str], city: City) -> Spare {
+  waste = find_waste(waste_word)
+  capacity = read_capacity(kg)
+  routes = route_names.map(route_name => find_route_for(waste, route_name, city))
+  Spare { name, waste, capacity, routes: Set.of(routes) }
 }

@@ -14,6 +14,8 @@ test "every kind of line is read, whatever its case and spacing" {
     truck North garbage 2000 g2
     overlooked 2026-12-30 garbage Quay St
     SHEETS  Old
+    Spare  South GARBAGE 900 g3 G1 G3
+    spare 9 recycling 1
     """
   expect Report.read("\u{feff}{text.replace("\n", "\r\n")}", town()) == Report {
     date: january(4),
@@ -28,6 +30,15 @@ test "every kind of line is read, whatever its case and spacing" {
     },
     overlooked: [Overlooked { pickup: garbage("Quay St"), date: january(-1), line: 11 }],
     trucks: [Truck { name: "North", waste: :garbage, capacity: 2000, route: key_of("G2") }],
+    spares: [
+      Spare {
+        name: "South",
+        waste: :garbage,
+        capacity: 900,
+        routes: Set.of([key_of("G1"), key_of("G3")]),
+      },
+      Spare { name: "9", waste: :recycling, capacity: 1, routes: Set() },
+    ],
   }
 }
 
@@ -59,6 +70,13 @@ test "a mistake is named with its line" {
     ("truck b garbage -9 G2", "a truck's capacity is a whole number of kg from 1 to 1000000"),
     ("truck b recycling 9 G2", "a recycling truck can't work on route G2"),
     ("truck b garbage 9", "expected truck NAME WASTE KG ROUTE"),
+    ("spare A garbage 9", "truck A is listed twice"),
+    ("spare b glass 9", "expected garbage or recycling, not glass"),
+    ("spare b garbage 0", "a truck's capacity is a whole number of kg from 1 to 1000000"),
+    ("spare b garbage G1", "a truck's capacity is a whole number of kg from 1 to 1000000"),
+    ("spare b garbage 9 G1 G9", "there's no route G9"),
+    ("spare b garbage 9 G1 R1", "a garbage truck can't work on route R1"),
+    ("spare b garbage", "expected spare NAME WASTE KG, and then any routes that it's limited to"),
   )
   expect complaint("{start}\n{line}") == "the report, line 5: {message}"
 }
@@ -70,6 +88,12 @@ test "a mistake spells a street as streets.csv does, or else as it was typed" {
     == "the report, line 1: Oak Ave has no recycling route"
   expect complaint("{verb} garbage ASH st") == "the report, line 1: there's no street ASH st"
   expect complaint("blocked ASH st") == "the report, line 1: there's no street ASH st"
+}
+
+test "a spare's name can't be used again" {
+  again = each("spare NORTH recycling 9", "truck NORTH garbage 9 G1")
+  expect complaint("spare North garbage 9\n{again}")
+    == "the report, line 2: truck NORTH is listed twice"
 }
 
 test "a report says only once which sheets the crews had" {
@@ -84,7 +108,7 @@ expect complaint("date 2027-01-04\nnext 2027-01-04")
 
 test "no line makes the reader panic" (word: Text, rest: Text) {
   _ = complaint(
-    "date 2027-01-04\n{each("", "done ", "missed ", "blocked ", "truck ")}{word} {rest}"
+    "date 2027-01-04\n{each("", "done ", "missed ", "blocked ", "truck ", "spare ")}{word} {rest}"
   )
 }
 
