@@ -8,6 +8,7 @@ import ./plan { Entry, Plan }
 import ./problem { Problem }
 import ./report { Overlooked, Report, Work, problem_at }
 import ./sheets { OldSheets, lacked, leaves_off, truck_of, with_sheets_of }
+import ./spares { plan_day }
 
 // How things stood after the report for `date`. The crews may have had `old_sheets`, from the plans
 // that this evening's corrections replaced.
@@ -61,9 +62,9 @@ pub fn record(take ledger: Ledger?, city: City, report: Report, choices: Choices
     follows(before, result.latest, city, report) and identical(result.previous, before)
   }
 
-  // So all that Plan.new claims is true of the plan that's saved.
+  // So all that plan_day and Plan.new claim is true of the plan that's saved.
   claim if succeeds {
-    identical(result.latest.plan, Plan(city, result.latest.accounts, report, choices.wait_days))
+    identical(result.latest.plan, plan_day(city, result.latest.accounts, report, choices.wait_days))
   }
 
   // Without `sheets new`, trucks alone settle a street only if one of them had it on every sheet.
@@ -138,7 +139,7 @@ fn ledger_after(
   }
 
   claim if succeeds {
-    identical(result.latest.plan, Plan(city, result.latest.accounts, report, wait_days))
+    identical(result.latest.plan, plan_day(city, result.latest.accounts, report, wait_days))
   }
 
   claim if succeeds and replaced is some(was) {
@@ -183,7 +184,7 @@ fn ledger_after(
 
   if replaced is some(evening) { check_nothing_is_forgotten(evening, accounts, city, day) }
 
-  plan = Plan(city, accounts, report, wait_days)
+  plan = plan_day(city, accounts, report, wait_days)
   old_sheets = if replaced is some(evening) { sheets_replaced_by(plan, evening) } else { Map() }
   Ledger { latest: Evening { date: report.date, accounts, plan, old_sheets }, previous }
 }

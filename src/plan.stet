@@ -28,8 +28,15 @@ pub data Entry {
   decision: Decision,
 }
 
-// There's an entry for every stop, in the order of streets.csv.
-pub data Plan { day: Date, crews: List<Crew>, blocked: Set<Key>, entries: List<Entry> }
+// There's an entry for every stop, in the order of streets.csv. `spares` names the report's spare
+// trucks. One that goes out has a crew of that name, and one that stays in has none.
+pub data Plan {
+  day: Date,
+  crews: List<Crew>,
+  blocked: Set<Key>,
+  entries: List<Entry>,
+  spares: List<Text> = [],
+}
 
 pub fn Entry.truck(self) -> Size? {
   match @decision {
@@ -47,8 +54,8 @@ pub fn Plan.street_name(self, pickup: Pickup) -> Str? {
   @entries.first_where(entry => entry.pickup == pickup)?.street
 }
 
-// Plans the day after a report. A street that was missed just once waits for its regular day if
-// that's at most `wait_days` later.
+// Plans the day after a report with its `trucks`. A street that was missed just once waits for its
+// regular day if that's at most `wait_days` later.
 pub fn Plan.new(city: City, accounts: Accounts, report: Report, wait_days: Size) -> Plan {
   claim result.day == report.next and result.blocked == report.work.blocked
   claim result.crews.size == report.trucks.size
@@ -79,6 +86,15 @@ pub fn Plan.new(city: City, accounts: Accounts, report: Report, wait_days: Size)
   })
 
   Plan { day: report.next, crews, blocked: report.work.blocked, entries }
+}
+
+// What the planner is given for the day after a report, whichever trucks go out.
+pub fn jobs_of_day(city: City, accounts: Accounts, report: Report, wait_days: Size) -> List<Job> {
+  claim planner.is_in_order(result)
+
+  planner.in_order(
+    jobs_for(undecided_entries(city, accounts, report.next), city, report, wait_days)
+  )
 }
 
 fn undecided_entries(city: City, accounts: Accounts, day: Date) -> List<Entry> {
@@ -113,7 +129,7 @@ fn decide(edit entries: List<Entry>, city: City, report: Report, wait_days: Size
   claim every entry in entries { had_its_turn(entry, entries, city, report, wait_days) }
 
   jobs = jobs_for(entries, city, report, wait_days)
-  haulers = report.trucks.map(truck => hauler_for(truck, city))
+  haulers = haulers_for(report.trucks, city)
   placements = planner.assign(planner.in_order(jobs), haulers)
   proof permutation_distinct(placements.map(placed => placed.job), jobs, job => job.position)
   proof permutation_has_same_items(placements.map(placed => placed.job), jobs)
@@ -173,7 +189,11 @@ fn jobs_for(entries: [Entry], city: City, report: Report, wait_days: Size) -> Li
   jobs
 }
 
-fn hauler_for(truck: Truck, city: City) -> Hauler {
+pub fn haulers_for(trucks: [Truck], city: City) -> List<Hauler> {
+  trucks.map(truck => hauler_for(truck, city))
+}
+
+pub fn hauler_for(truck: Truck, city: City) -> Hauler {
   claim is_hauler_of(result, truck, city)
 
   var near = List<Size>()

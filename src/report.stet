@@ -33,6 +33,10 @@ pub data Truck { name: Text, waste: Waste, capacity: Kilograms, route: Key }
 // A truck whose route the program chooses. With no `routes`, it may go on any route of its kind.
 pub data Spare { name: Text, waste: Waste, capacity: Kilograms, routes: Set<Key> }
 
+pub fn Spare.on(self, route: Key) -> Truck {
+  Truck { name: @name, waste: @waste, capacity: @capacity, route }
+}
+
 // `trucks` go out on `next`, and so do the `spares` that would help.
 pub data Report {
   date: Date,
