@@ -320,3 +320,212 @@ test "a refusal spells a street that has left streets.csv as the last plan did" 
     }
   })
 }
+
+// G1 is near G2, and G3 stands alone.
+const harbor_routes: Str = """
+  route,waste,days,near,alternate_week
+  G1,garbage,Mon,G2,
+  G2,garbage,Tue,,
+  G3,garbage,Mon,,
+  R1,recycling,Mon,,
+  """
+
+const harbor_streets: Str = """
+  street,route,kg_per_week
+  Elm St,G1,700
+  Mill Lane,G1,560
+  Oak Ave,G2,700
+  Quay St,G3,350
+  Dock Rd,G3,280
+  Net Lane,G3,210
+  Elm St,R1,140
+  """
+
+fn in_harbor_town(scene: fn()) {
+  in_town(() => {
+    write_file("routes.csv", harbor_routes)
+    write_file("streets.csv", harbor_streets)
+    scene()
+  })
+}
+
+const two_spares: Str = """
+  date 2027-01-04
+  done route R1
+  spare 9 garbage 1500
+  spare 12 recycling 800
+  truck 7 garbage 800 G2
+
+  """
+
+test "the status says where each spare goes" with scenarios {
+  in_harbor_town(() => {
+    expect output_of("evening -", input: two_spares) == """
+      PLAN for Tuesday 5 January 2027
+      Owed: 5 pickups, 2,400 kg. Of those, planned: 3 pickups, 960 kg.
+      Spare truck 9 goes to route G3: 3 pickups, 960 kg.
+      Spare truck 12 stays in.
+
+      Street     Waste    Route  Collected   Missed   kg  Plan
+      Elm St     garbage  G1     2026-12-28       1  800  no room
+      Mill Lane  garbage  G1     2026-12-28       1  640  no room
+      Quay St    garbage  G3     2026-12-28       1  400  added to truck 9
+      Dock Rd    garbage  G3     2026-12-28       1  320  added to truck 9
+      Net Lane   garbage  G3     2026-12-28       1  240  added to truck 9
+
+      TRUCK 7, garbage, route G2, Tuesday 5 January 2027
+      Planned load: 700 of 800 kg
+      Regular route: 1 street, 700 kg
+
+      TRUCK 9, garbage, route G3, Tuesday 5 January 2027
+      Planned load: 960 of 1,500 kg
+      Regular route: nothing to collect
+      Add:
+        Quay St   route G3  400 kg  missed once
+        Dock Rd   route G3  320 kg  missed once
+        Net Lane  route G3  240 kg  missed once
+
+      NOTICE TO RESIDENTS for Tuesday 5 January 2027
+
+      GARBAGE
+      If this is your regular day, put out your bins as usual, unless your street is below.
+      We're catching up here. Put out all your bins by the morning of Tuesday 5 January 2027:
+        Dock Rd
+        Net Lane
+        Quay St
+      We're running late here. Keep your bins in until a new notice, or your next regular day:
+        Elm St     Monday 11 January 2027
+        Mill Lane  Monday 11 January 2027
+
+      RECYCLING
+      There's no pickup on this day.
+
+      """
+  })
+}
+
+test "spares are placed in turn, and an edit to the city doesn't move them" with scenarios {
+  in_harbor_town(() => {
+    report = """
+      date 2027-01-04
+      done route R1
+      Spare A Garbage 800 g2 g1
+      spare B garbage 500 G1
+      spare C garbage 650
+      spare D garbage 650
+      truck 7 garbage 800 G2
+      """
+    status = """
+      PLAN for Tuesday 5 January 2027
+      Owed: 5 pickups, 2,400 kg. Of those, planned: 4 pickups, 2,080 kg.
+      Spare truck A goes to route G1: 1 pickup, 800 kg.
+      Spare truck B stays in.
+      Spare truck C goes to route G3: 2 pickups, 640 kg.
+      Spare truck D goes to route G1: 1 pickup, 640 kg.
+
+      Street     Waste    Route  Collected   Missed   kg  Plan
+      Elm St     garbage  G1     2026-12-28       1  800  added to truck A
+      Mill Lane  garbage  G1     2026-12-28       1  640  added to truck D
+      Quay St    garbage  G3     2026-12-28       1  400  added to truck C
+      Dock Rd    garbage  G3     2026-12-28       1  320  no room
+      Net Lane   garbage  G3     2026-12-28       1  240  added to truck C
+
+      """
+    expect output_of("evening -", input: report) == status + """
+
+      TRUCK 7, garbage, route G2, Tuesday 5 January 2027
+      Planned load: 700 of 800 kg
+      Regular route: 1 street, 700 kg
+
+      TRUCK A, garbage, route G1, Tuesday 5 January 2027
+      Planned load: 800 of 800 kg
+      Regular route: nothing to collect
+      Add:
+        Elm St  route G1  800 kg  missed once
+
+      TRUCK C, garbage, route G3, Tuesday 5 January 2027
+      Planned load: 640 of 650 kg
+      Regular route: nothing to collect
+      Add:
+        Quay St   route G3  400 kg  missed once
+        Net Lane  route G3  240 kg  missed once
+
+      TRUCK D, garbage, route G1, Tuesday 5 January 2027
+      Planned load: 640 of 650 kg
+      Regular route: nothing to collect
+      Add:
+        Mill Lane  route G1  640 kg  missed once
+
+      NOTICE TO RESIDENTS for Tuesday 5 January 2027
+
+      GARBAGE
+      If this is your regular day, put out your bins as usual, unless your street is below.
+      We're catching up here. Put out all your bins by the morning of Tuesday 5 January 2027:
+        Elm St
+        Mill Lane
+        Net Lane
+        Quay St
+      We're running late here. Keep your bins in until a new notice, or your next regular day:
+        Dock Rd  Monday 11 January 2027
+
+      RECYCLING
+      There's no pickup on this day.
+
+      """
+
+    write_file("routes.csv", harbor_routes.replace("G3,garbage,Mon,", "G3,garbage,Mon,G1"))
+    expect output_of("status") == status
+  })
+}
+
+test "a spare takes a regular route that has no truck, but none of another kind" with scenarios {
+  in_harbor_town(() => {
+    report = """
+      date 2027-01-04
+      done route G1
+      done route G3
+      done route R1
+      spare 9 garbage 1500
+      spare 10 garbage 1500
+      """
+    expect output_of("evening -", input: report) == """
+      PLAN for Tuesday 5 January 2027
+      Owed: 0 pickups, 0 kg. Of those, planned: 0 pickups, 0 kg.
+      Spare truck 9 goes to route G2: 1 pickup, 700 kg.
+      Spare truck 10 stays in.
+
+      TRUCK 9, garbage, route G2, Tuesday 5 January 2027
+      Planned load: 700 of 1,500 kg
+      Regular route: 1 street, 700 kg
+
+      NOTICE TO RESIDENTS for Tuesday 5 January 2027
+
+      GARBAGE
+      If this is your regular day, put out your bins as usual.
+
+      RECYCLING
+      There's no pickup on this day.
+
+      """
+    expect run_command(
+      "evening -",
+      input: "date 2027-01-05\ndone truck 9\nspare 9 garbage 1500 G1 R1\n",
+    )
+      == CommandResult {
+        exit_code: 1,
+        stderr: "catchup: the report, line 3: a garbage truck can't work on route R1\n",
+      }
+  })
+}
+
+test "a spare's figures are those of the final plan" with scenarios {
+  in_harbor_town(() => {
+    // Truck a is placed for Oak Ave, but that's truck b's own street, and b adds Mill Lane too.
+    write_file("streets.csv", "street,route,kg_per_week\nMill Lane,G1,700\nOak Ave,G2,700\n")
+    report = "date 2027-01-04\nspare a garbage 700 G1\nspare b garbage 1500 G2"
+    expect output_of("evening -", input: report).contains("""
+      Spare truck a goes to route G1: 0 pickups, 0 kg.
+      Spare truck b goes to route G2: 2 pickups, 1,500 kg.
+      """)
+  })
+}

@@ -7,8 +7,12 @@ import ./plan { Entry, Plan }
 pub fn status(plan: Plan) -> Text {
   owed = plan.entries.filter(entry => entry.misses > 0)
   planned = owed.filter(entry => entry.truck() is not none)
-  heading =
+  var heading =
     "PLAN for {in_words(plan.day)}\nOwed: {amount(owed)}. Of those, planned: {amount(planned)}.\n"
+  for name in plan.spares {
+    heading += "Spare truck {name} {describe_spare(name, plan)}.\n"
+  }
+
   listed = plan.entries.filter(entry => entry.misses > 0 or entry.decision is :added(_) | :held(_))
   if listed.is_empty() { return heading }
 
@@ -17,6 +21,12 @@ pub fn status(plan: Plan) -> Text {
 
 pub fn all_streets(plan: Plan) -> Text {
   "WASTE BUILT UP by {in_words(plan.day)}\n\n{street_table(plan.entries, plan)}"
+}
+
+fn describe_spare(name: Str, plan: Plan) -> Text {
+  at = plan.crews.find_where(crew => crew.truck == name) else return "stays in"
+  load = plan.entries.filter(entry => entry.truck() == at)
+  "goes to route {plan.crews[at].route}: {amount(load)}"
 }
 
 fn amount(entries: [Entry]) -> Text {
