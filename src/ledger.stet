@@ -163,7 +163,10 @@ fn ledger_after(
   check_no_day_is_skipped(start.plan, city, report.date)
 
   // The trucks of a day that was skipped had nothing to collect.
-  if start.plan.day != report.date { start.plan.crews = [] }
+  if start.plan.day != report.date {
+    start.plan.crews = []
+    start.plan.spares = []
+  }
 
   reopen_overlooked(edit start.accounts, city, report)
   day = finished_day(start, city, report)
@@ -368,7 +371,7 @@ fn check_sheets_are_known(start: Evening, work: Work) {
 
   if work.sheets is not none { return }
 
-  names = start.plan.crews.map(crew => key_of(crew.truck))
+  names = start.plan.truck_names()
   for entry in start.plan.entries {
     at = entry.truck() else continue
     pickup = entry.pickup
@@ -411,7 +414,7 @@ fn done_by_trucks(start: Evening, work: Work) -> Set<Pickup> {
     every pickup: Pickup { result.has(pickup) == is_on_done_truck(start, work, pickup) }
   }
 
-  names = start.plan.crews.map(crew => key_of(crew.truck))
+  names = start.plan.truck_names()
   for name, typed in work.done_trucks {
     if not names.has(name) {
       fail problem_at(typed.line, "the plan for this day has no truck {typed.name}")

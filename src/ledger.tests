@@ -336,3 +336,31 @@ test "the doubt lasts while the next report can be replaced, and no longer" {
   // Wednesday's truck has Elm St and Hill Rd, and no room for Quay St.
   expect owed_in(enter(tuesday, 6, "done truck 7")) == "Quay St garbage 1"
 }
+
+// Neither of Monday's missed streets would fit on it.
+const stays_in: Str = "spare 9 garbage 399"
+
+test "a spare that went out is like any other truck" {
+  fleet = "{with_elm}\nspare 9 garbage 400"
+  expect tuesday_after([fleet], "done truck 7\ndone truck 9") == ""
+  expect tuesday_after([fleet], "done truck 7") == "Hill Rd garbage 2"
+  expect tuesday_after([fleet], "done route G1")
+    == "the report, line 2: route G1 had a truck, so write: done truck 9"
+}
+
+test "a spare that stayed in can be done, which settles nothing, and it has no route" {
+  fleet = "{with_elm}\n{stays_in} G1"
+  expect tuesday_after([fleet], "done truck 7\ndone truck 9") == "Hill Rd garbage 1"
+  expect tuesday_after([fleet], "done truck 7\ndone route G1") == ""
+  expect complaint([(1, stays_in), (4, "done truck 9")])
+    == "the report, line 2: the plan for this day has no truck 9"
+}
+
+test "if a correction sends out a spare that stayed in, its pickups are in doubt" {
+  sent = each("spare 9 garbage 400", "truck 9 garbage 400 G1")
+  fleets: List<Str> = each([stays_in, sent], [sent, stays_in, sent], [stays_in, "", sent])
+  expect tuesday_after(fleets, "done truck 9") == asks_about("Hill Rd", "9")
+  expect tuesday_after(fleets, "done truck 9\ndone route G2\nsheets old")
+    == "Elm St garbage 1, Hill Rd garbage 2"
+  expect tuesday_after(fleets, "done truck 9\ndone route G2\nsheets new") == "Elm St garbage 1"
+}

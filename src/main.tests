@@ -529,3 +529,96 @@ test "a spare's figures are those of the final plan" with scenarios {
       """)
   })
 }
+
+test "spares are reported like other trucks, and a correction places them afresh" with scenarios {
+  in_harbor_town(() => {
+    _ = output_of("evening -", input: two_spares)
+    report = """
+      date 2027-01-05
+      done truck 7
+      done truck 9
+      done truck 12
+      missed garbage Net Lane
+      spare 9 garbage 1700
+
+      """
+    expect output_of("evening -", input: report) == """
+      PLAN for Wednesday 6 January 2027
+      Owed: 3 pickups, 1,890 kg. Of those, planned: 1 pickup, 270 kg.
+      Spare truck 9 goes to route G3: 1 pickup, 270 kg.
+
+      Street     Waste    Route  Collected   Missed   kg  Plan
+      Net Lane   garbage  G3     2026-12-28       2  270  added to truck 9
+      Elm St     garbage  G1     2026-12-28       1  900  no truck nearby
+      Mill Lane  garbage  G1     2026-12-28       1  720  no truck nearby
+
+      TRUCK 9, garbage, route G3, Wednesday 6 January 2027
+      Planned load: 270 of 1,700 kg
+      Regular route: nothing to collect
+      Add:
+        Net Lane  route G3  270 kg  missed twice
+
+      NOTICE TO RESIDENTS for Wednesday 6 January 2027
+
+      GARBAGE
+      We're catching up here. Put out all your bins by the morning of Wednesday 6 January 2027:
+        Net Lane
+      We're running late here. Keep your bins in until a new notice, or your next regular day:
+        Elm St     Monday 11 January 2027
+        Mill Lane  Monday 11 January 2027
+
+      RECYCLING
+      There's no pickup on this day.
+
+      """
+    expect output_of("evening - --replace", input: "{report}blocked Net Lane") == """
+      PLAN for Wednesday 6 January 2027
+      Owed: 3 pickups, 1,890 kg. Of those, planned: 2 pickups, 1,620 kg.
+      Spare truck 9 goes to route G1: 2 pickups, 1,620 kg.
+
+      Street     Waste    Route  Collected   Missed   kg  Plan
+      Net Lane   garbage  G3     2026-12-28       2  270  blocked
+      Elm St     garbage  G1     2026-12-28       1  900  added to truck 9
+      Mill Lane  garbage  G1     2026-12-28       1  720  added to truck 9
+
+      TRUCK 9, garbage, route G1, Wednesday 6 January 2027
+      Planned load: 1,620 of 1,700 kg
+      Regular route: nothing to collect
+      Add:
+        Elm St     route G1  900 kg  missed once
+        Mill Lane  route G1  720 kg  missed once
+
+      NOTICE TO RESIDENTS for Wednesday 6 January 2027
+
+      GARBAGE
+      We're catching up here. Put out all your bins by the morning of Wednesday 6 January 2027:
+        Elm St
+        Mill Lane
+      We can't reach these streets. Keep your bins in until a new notice, or your next regular day:
+        Net Lane  Monday 11 January 2027
+
+      RECYCLING
+      There's no pickup on this day.
+
+      """
+    expect run_command("evening -", input: "date 2027-01-06\ndone truck 9\n") == CommandResult {
+      exit_code: 1,
+      stderr: "catchup: a correction put Elm St on truck 9, so say which sheets the crews had: "
+        + "add the line sheets new, or sheets old\n",
+    }
+  })
+}
+
+test "a record from before spares were kept is carried on" with scenarios {
+  in_town(() => {
+    _ = output_of("evening monday")
+    status = output_of("status")
+    saved = read_file("catchup.json") else panic("an evening was entered")
+    expect saved.contains(`,"spares":[]`)
+    write_file("catchup.json", saved.replace(`,"spares":[]`, ""))
+    expect output_of("status") == status
+    expect output_of("evening monday").starts_with(status)
+    expect output_of("evening -", input: "{tuesday}spare 9 garbage 450")
+      .contains("Spare truck 9 goes to route G1: 1 pickup, 450 kg.\n")
+  })
+}

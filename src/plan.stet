@@ -4,7 +4,7 @@ part proofs/plan
 
 import time { Date }
 import ./accounts { Account, Accounts }
-import ./city { City, Key, Kilograms, Pickup, Stop, Waste }
+import ./city { City, Key, Kilograms, Pickup, Stop, Waste, key_of }
 import ./planner { Hauler, Job, Placement, Round }
 import ./report { Report, Truck }
 
@@ -48,6 +48,11 @@ pub fn Entry.truck(self) -> Size? {
 // The day of a street's next pickup, as far as this plan knows.
 pub fn Plan.promised_day(self, entry: Entry) -> Date {
   if entry.is_due or entry.truck() is not none { @day } else { entry.next_regular }
+}
+
+// Every truck that was given a sheet or told to stay in. The crews come first, in their own order.
+pub fn Plan.truck_names(self) -> List<Key> {
+  @crews.map(crew => key_of(crew.truck)) + @spares.map(name => key_of(name))
 }
 
 pub fn Plan.street_name(self, pickup: Pickup) -> Str? {

@@ -17,7 +17,7 @@ pub fn with_sheets_of(plan: Plan, earlier: OldSheets) -> OldSheets {
       == (lacked(earlier, truck, pickup) or leaves_off(plan, truck, pickup))
   }
 
-  names = plan.crews.map(crew => key_of(crew.truck))
+  names = plan.truck_names()
   var sheets = copy earlier
   for next, name in names {
     invariant every truck: Key, pickup: Pickup {
@@ -46,9 +46,11 @@ pub fn with_sheets_of(plan: Plan, earlier: OldSheets) -> OldSheets {
 
 // The rest of this file defines the claims' terms.
 
-// Whether the plan has a truck of this name, without this pickup on it.
+// Whether the plan has a truck of this name, without this pickup on it. A spare that stays in has
+// nothing on it.
 pub spec fn leaves_off(plan: Plan, truck: Key, pickup: Pickup) -> Bool {
-  (any crew in plan.crews { key_of(crew.truck) == truck })
+  ((any crew in plan.crews { key_of(crew.truck) == truck })
+      or any name in plan.spares { key_of(name) == truck })
     and not any entry in plan.entries { entry.pickup == pickup and truck_of(entry, plan) == truck }
 }
 
