@@ -19,14 +19,17 @@ type Luck = usual | also_usual | missed | blocked | done_anyway
 type Lorry { line: Line, capacity: Hundreds, finishes: Bool }
 type Answer = new | old
 
+// Its lorry's line only gives its kind. It's limited to any lines of that kind that are `listed`.
+type Spare { lorry: Lorry, listed: [Bool; 5] }
+
 // The day that's reported: the planned one, the first with pickups from then on, or the one after.
 type Timing = on_time | also_on_time | after_quiet_days | too_late
 
 // A correction is another try at the latest evening, perhaps with another date.
 type Entering = once | twice | as_correction
 
-// `luck` is for each bin on the day, and `done_routes` for each line that had no truck. `fleet` is
-// for the next working day.
+// `luck` is for each bin on the day, and `done_routes` for each line that had no truck. `fleet` and
+// `spares` are for the next working day.
 type Turn {
   entering: Entering = :once,
   change: Edit? = none,
@@ -37,6 +40,7 @@ type Turn {
   sheets: Answer? = none,
   days_off: DaysOff,
   fleet: [Lorry?; 3],
+  spares: [Spare?; 3] = [none; 3],
   wait_days: WaitDays = 1,
 }
 
@@ -60,7 +64,9 @@ type Model {
   curbs: Map<Bin, Curb> = Map(),
   fleet: List<Lorry> = [],
   fleet_routes: List<Text> = [],  // their names in the plan
-  handed_out: List<Sheet> = [],   // by the latest report and all that it replaced
+  fleet_names: List<Int> = [],
+  spares: Map<Int, Lorry> = Map(),  // by name, whether or not they went out
+  handed_out: List<Sheet> = [],     // by the latest report and all that it replaced
   blocked: Set<Text> = Set(),
   wait_days: Int = 1,
 }
@@ -104,6 +110,8 @@ fn Model.skip_days(edit self, timing: Timing, edit told: Told) {
   if @day != planned {
     @fleet = []
     @fleet_routes = []
+    @fleet_names = []
+    @spares = Map()
   }
 }
 
@@ -133,7 +141,11 @@ fn Model.work(edit self, turn: Turn, edit told: Told) {
     Set.of(@town.bins().filter(bin => turn.luck[Int(bin)] == :blocked).map(bin => "{bin.street}"))
   for street in @blocked { told.lines.push("blocked {street}") }
   for at, lorry in @fleet {
-    if lorry.finishes { told.lines.push("done truck {at}") }
+    if lorry.finishes { told.lines.push("done truck {@fleet_names[at]}") }
+  }
+
+  for name, lorry in @spares {
+    if lorry.finishes and not @fleet_names.has(name) { told.lines.push("done truck {name}") }
   }
 
   if turn.sheets is some(answer) { told.lines.push("sheets {answer.name}") }
@@ -150,7 +162,8 @@ fn Model.work(edit self, turn: Turn, edit told: Told) {
     is_promised = @curbs[bin].promised_on == @day or (is_listed and @is_due(bin))
     edit curb = @curbs[bin]
     truck_finished = curb.truck is some(at) and @fleet.get(at)?.finishes == true
-    is_in_doubt = @handed_out.any(sheet => curb.truck == sheet.truck and not sheet.bins.has(bin))
+    truck_name = @fleet_names.get(curb.truck else -1)
+    is_in_doubt = @handed_out.any(sheet => truck_name == sheet.truck and not sheet.bins.has(bin))
     truck_came = truck_finished and (not is_in_doubt or turn.sheets == :new)
     route_came =
       is_listed and done_routes.has(@town.line_of(bin)) and not was_blocked.has(bin.street)
@@ -204,12 +217,81 @@ fn Model.live(edit self, turn: Turn) -> Told {
   @day = next
   @wait_days = turn.wait_days
   @fleet = turn.fleet.filter_map(lorry => lorry)
-  @fleet_routes = @fleet.map(lorry => @town.name_of(lorry.line))
-  for at, lorry in @fleet {
-    told.lines.push("truck {at} {lorry.line.waste} {lorry.capacity * 100} {@fleet_routes[at]}")
+  @fleet_names = List.filled_by(@fleet.size, at => at)
+  truck_lines = @fleet_names.map(at => {
+    lorry = @fleet[at]
+    "truck {at} {lorry.line.waste} {lorry.capacity * 100} {@town.name_of(lorry.line)}"
+  })
+
+  @spares = Map()
+  for at, spare in turn.spares.filter_map(spare => spare) {
+    @add_spare(truck_lines.size + at, spare, edit told)
   }
 
+  @fleet_routes = @fleet.map(lorry => @town.name_of(lorry.line))
+  told.lines.append(truck_lines)
   told
+}
+
+fn Model.can_wait(self, bin: Bin) -> Bool {
+  @curbs[bin].misses() == 1 and @town.regular_day(bin, @day) <= @day + @wait_days
+}
+
+fn Model.is_needed(self, bin: Bin) -> Bool {
+  @is_due(bin) or (@curbs[bin].misses() > 0 and not @can_wait(bin))
+}
+
+// Each bin's truck, as README.md's "How it plans" has it.
+fn Model.loading(self) -> Map<Bin, Int> {
+  var loading = Map<Bin, Int>(), room: List<Int> = @fleet.map(lorry => lorry.capacity * 100)
+  for is_regular_round in [true, false] {
+    for bin in @town.bins().sorted_by(bin => (-@curbs[bin].misses(), @curbs[bin].emptied_on())) {
+      for at in 0..@fleet.size {
+        is_its_turn = if is_regular_round { @is_regular(bin, at) } else { @is_needed(bin) }
+        if is_its_turn and not loading.has(bin) and @can_reach(bin, at) and @kg(bin) <= room[at] {
+          loading[bin] = at
+          room[at] -= @kg(bin)
+        }
+      }
+    }
+  }
+
+  loading
+}
+
+fn Model.is_better_than(self, other: Model) -> Bool {
+  ours = @loading().keys()
+  theirs = other.loading().keys()
+  for misses in @curbs.map((_, curb) => curb.misses()).sorted().reversed() {
+    lead = ours.count(bin => @curbs[bin].misses() == misses)
+      - theirs.count(bin => @curbs[bin].misses() == misses)
+    if lead != 0 { return lead > 0 }
+  }
+
+  ours.sum(bin => @kg(bin)) > theirs.sum(bin => @kg(bin))
+}
+
+fn Model.own_streets_on_last_truck(self) -> Int {
+  last = @fleet.size - 1
+  @loading().count((bin, at) => at == last and @town.line_of(bin) == @fleet[last].line)
+}
+
+fn Model.add_spare(edit self, name: Int, spare: Spare, edit told: Told) {
+  lorry = spare.lorry
+  of_its_kind = Line.all.filter(line => line.waste == lorry.line.waste)
+  listed = of_its_kind.filter(line => spare.listed[Int(line)])
+  routes = listed.reversed().map(line => @town.name_of(line)).join(" ")
+  told.lines.push("spare {name} {lorry.line.waste} {lorry.capacity * 100} {routes}")
+  @spares[name] = lorry
+
+  allowed = if listed.is_empty() { of_its_kind } else { listed }
+  trials = allowed.map(line => Model { ..self, fleet: @fleet + [Lorry { ..lorry, line }] })
+  best = trials.filter(
+    trial => trial.is_better_than(self) and not trials.any(other => other.is_better_than(trial))
+  )
+  chosen = best.sorted_by(trial => -trial.own_streets_on_last_truck()).first() else return
+  @fleet = chosen.fleet
+  @fleet_names.push(name)
 }
 
 // A street's row in the indented list under a title.
@@ -251,10 +333,20 @@ fn Model.read_sheets(edit self, paper: Str) {
     }
   }
 
+  for name, _ in @spares {
+    if not @fleet_names.has(name) { @handed_out.push(Sheet { truck: name, bins: [] }) }
+  }
+
+  expect paper.count("TRUCK ") == @fleet.size
   for at, lorry in @fleet {
-    @handed_out.push(Sheet { truck: at, bins: @town.bins().filter(bin => @curbs[bin].truck == at) })
+    name = @fleet_names[at]
+    @handed_out.push(Sheet {
+      truck: name,
+      bins: @town.bins().filter(bin => @curbs[bin].truck == at),
+    })
+
     expect sheets[at].starts_with(
-      "TRUCK {at}, {lorry.line.waste}, route {@fleet_routes[at]}, {in_words(january(@day))}\n"
+      "TRUCK {name}, {lorry.line.waste}, route {@fleet_routes[at]}, {in_words(january(@day))}\n"
         + "Planned load: {@load(at, _ => true).with_commas()} of {(lorry.capacity * 100).with_commas()} kg\n"
     )
   }
@@ -269,11 +361,12 @@ fn Model.load(self, at: Int, counts: fn(Bin) -> Bool) -> Int {
 }
 
 fn Model.check_trucks(self) {
+  loading = @loading()
+  expect @curbs.all((bin, curb) => curb.truck == loading.get(bin))
   for at, lorry in @fleet {
     expect @load(at, _ => true) <= lorry.capacity * 100
     for bin, curb in @curbs {
-      can_wait = curb.misses() == 1 and @town.regular_day(bin, @day) <= @day + @wait_days
-      is_needed = @is_due(bin) or (curb.misses() > 0 and not can_wait)
+      is_needed = @is_needed(bin)
       if curb.truck == at { expect is_needed and @can_reach(bin, at) }
       if curb.truck is none and is_needed and @can_reach(bin, at) {
         ahead = @load(at, other => {
@@ -320,6 +413,17 @@ fn Model.check_status(self, paper: Str) {
   }
 }
 
+fn Model.check_spares(self, paper: Str) {
+  expected = @spares.map((name, _) => {
+    at = @fleet_names.find(name) else return "Spare truck {name} stays in."
+    pickups = @curbs.count((_, curb) => curb.truck == at).with_noun("pickup")
+    kg = @load(at, _ => true).with_commas()
+    "Spare truck {name} goes to route {@fleet_routes[at]}: {pickups}, {kg} kg."
+  })
+
+  expect paper.split_text("\n\n").list()[0].lines()[2..].join("\n") == expected.join("\n")
+}
+
 fn Model.check(edit self, recorded: Ledger) {
   plan = recorded.latest.plan
   expect plan.entries.map(entry => (entry.collected_on, Int(entry.kg), Int(entry.misses)))
@@ -329,6 +433,7 @@ fn Model.check(edit self, recorded: Ledger) {
   @check_trucks()
   @check_notice(notice.for_residents(plan))
   @check_status(papers.status(plan))
+  @check_spares(papers.status(plan))
 }
 
 // Wherever a refusal names a street, it's spelled as in the town's files.
