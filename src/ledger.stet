@@ -371,7 +371,7 @@ fn check_sheets_are_known(start: Evening, work: Work) {
 
   if work.sheets is not none { return }
 
-  names = start.plan.truck_names()
+  names = start.plan.crews.map(crew => key_of(crew.truck))
   for entry in start.plan.entries {
     at = entry.truck() else continue
     pickup = entry.pickup
@@ -414,13 +414,14 @@ fn done_by_trucks(start: Evening, work: Work) -> Set<Pickup> {
     every pickup: Pickup { result.has(pickup) == is_on_done_truck(start, work, pickup) }
   }
 
-  names = start.plan.truck_names()
+  trucks = start.plan.truck_names()
   for name, typed in work.done_trucks {
-    if not names.has(name) {
+    if not trucks.has(name) {
       fail problem_at(typed.line, "the plan for this day has no truck {typed.name}")
     }
   }
 
+  names = start.plan.crews.map(crew => key_of(crew.truck))
   var done = Set<Pickup>()
   for entry in start.plan.entries {
     at = entry.truck() else continue

@@ -50,7 +50,7 @@ pub fn Plan.promised_day(self, entry: Entry) -> Date {
   if entry.is_due or entry.truck() is not none { @day } else { entry.next_regular }
 }
 
-// Every truck that was given a sheet or told to stay in. The crews come first, in their own order.
+// Every truck that was given a sheet or told to stay in.
 pub fn Plan.truck_names(self) -> List<Key> {
   @crews.map(crew => key_of(crew.truck)) + @spares.map(name => key_of(name))
 }

@@ -136,7 +136,15 @@ fn offers_in(round: Round, trucks: [Hauler]) -> Offers {
 
   var offers: Offers = Map()
   for at, truck in trucks {
-    for route in truck.near {
+    invariant are_offers_in(offers, round, trucks[..at])
+
+    for next, route in truck.near {
+      invariant are_offers_in(
+        offers,
+        round,
+        trucks[..at] + [Hauler { ..truck, near: truck.near[..next] }],
+      )
+
       if round is :spare or route == truck.route { offers.get_or_insert(route, []).push(at) }
     }
   }

@@ -17,21 +17,22 @@ pub fn with_sheets_of(plan: Plan, earlier: OldSheets) -> OldSheets {
       == (lacked(earlier, truck, pickup) or leaves_off(plan, truck, pickup))
   }
 
-  names = plan.truck_names()
+  trucks = plan.truck_names()
   var sheets = copy earlier
-  for next, name in names {
+  for next, name in trucks {
     invariant every truck: Key, pickup: Pickup {
-      lacked(sheets, truck, pickup) == (lacked(earlier, truck, pickup) or names[..next].has(truck))
+      lacked(sheets, truck, pickup) == (lacked(earlier, truck, pickup) or trucks[..next].has(truck))
     }
 
     sheets[name] = Set()
   }
 
+  names = plan.crews.map(crew => key_of(crew.truck))
   for next, entry in plan.entries {
     invariant every truck: Key, pickup: Pickup {
       lacked(sheets, truck, pickup)
         == (lacked(earlier, truck, pickup)
-          or (names.has(truck) and not any done in plan.entries[..next] {
+          or (trucks.has(truck) and not any done in plan.entries[..next] {
             done.pickup == pickup and truck_of(done, plan) == truck
           }))
     }
