@@ -202,6 +202,15 @@ pub spec fn load(plan: [Placement], at: Int) -> Int {
   plan.sum(placed => if placed.truck == at { placed.job.kg } else { 0 })
 }
 
+// How many of the streets that have a truck were missed this often.
+pub spec fn pickups(plan: [Placement], misses: Int) -> Int {
+  plan.count(placed => placed.truck is not none and placed.job.misses == misses)
+}
+
+pub spec fn total_kg(plan: [Placement]) -> Int {
+  plan.sum(placed => if placed.truck is none { 0 } else { placed.job.kg })
+}
+
 pub spec fn load_ahead(
   plan: [Placement],
   at: Int,
@@ -236,7 +245,7 @@ pub spec fn is_in_order(jobs: [Job]) -> Bool {
   }
 }
 
-spec fn is_most_missed_first(plan: [Placement]) -> Bool {
+pub spec fn is_most_missed_first(plan: [Placement]) -> Bool {
   every later in 0..plan.size {
     every earlier in 0..later { plan[earlier].job.misses >= plan[later].job.misses }
   }
