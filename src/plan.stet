@@ -81,6 +81,15 @@ pub fn Plan.new(city: City, accounts: Accounts, report: Report, wait_days: Size)
     had_its_turn(entry, result.entries, city, report, wait_days)
   }
 
+  // Trying some trucks on the day's jobs tells how good the plan would be with them.
+  claim collects_as_much(
+    result.entries,
+    planner.assign(
+      jobs_of_day(city, accounts, report, wait_days),
+      haulers_for(report.trucks, city),
+    ),
+  )
+
   var entries = undecided_entries(city, accounts, report.next)
   decide(edit entries, city, report, wait_days)
   crews = report.trucks.map(truck => Crew {
@@ -97,9 +106,8 @@ pub fn Plan.new(city: City, accounts: Accounts, report: Report, wait_days: Size)
 pub fn jobs_of_day(city: City, accounts: Accounts, report: Report, wait_days: Size) -> List<Job> {
   claim planner.is_in_order(result)
 
-  planner.in_order(
-    jobs_for(undecided_entries(city, accounts, report.next), city, report, wait_days)
-  )
+  entries = undecided_entries(city, accounts, report.next)
+  planner.in_order(jobs_for(entries, city, report.next, report.work.blocked, wait_days))
 }
 
 fn undecided_entries(city: City, accounts: Accounts, day: Date) -> List<Entry> {
@@ -132,8 +140,15 @@ fn decide(edit entries: List<Entry>, city: City, report: Report, wait_days: Size
   claim every at, truck in report.trucks { load(entries, at) <= truck.capacity }
   claim every entry in entries { is_justified(entry, city, report, wait_days) }
   claim every entry in entries { had_its_turn(entry, entries, city, report, wait_days) }
+  claim collects_as_much(
+    entries,
+    planner.assign(
+      planner.in_order(jobs_for(old entries, city, report.next, report.work.blocked, wait_days)),
+      haulers_for(report.trucks, city),
+    ),
+  )
 
-  jobs = jobs_for(entries, city, report, wait_days)
+  jobs = jobs_for(entries, city, report.next, report.work.blocked, wait_days)
   haulers = haulers_for(report.trucks, city)
   placements = planner.assign(planner.in_order(jobs), haulers)
   proof permutation_distinct(placements.map(placed => placed.job), jobs, job => job.position)
@@ -161,8 +176,14 @@ fn decide(edit entries: List<Entry>, city: City, report: Report, wait_days: Size
   }
 }
 
-fn jobs_for(entries: [Entry], city: City, report: Report, wait_days: Size) -> List<Job> {
-  claim every job in result { is_job_of(job, entries, city, report, wait_days) }
+fn jobs_for(
+  entries: [Entry],
+  city: City,
+  day: Date,
+  blocked: Set<Key>,
+  wait_days: Size,
+) -> List<Job> {
+  claim every job in result { is_job_of(job, entries, city, day, blocked, wait_days) }
   claim result.all_distinct(job => job.position)
   claim every position, entry in entries {
     if is_needed(entry) {
@@ -173,7 +194,7 @@ fn jobs_for(entries: [Entry], city: City, report: Report, wait_days: Size) -> Li
   var jobs = List<Job>()
   for position, entry in entries {
     invariant every job in jobs {
-      job.position < position and is_job_of(job, entries, city, report, wait_days)
+      job.position < position and is_job_of(job, entries, city, day, blocked, wait_days)
     }
 
     if not entry.is_due and entry.misses == 0 { continue }
@@ -184,10 +205,10 @@ fn jobs_for(entries: [Entry], city: City, report: Report, wait_days: Size) -> Li
       route: city.route_number(city.stops[entry.pickup].route),
       kg: entry.kg,
       misses: entry.misses,
-      days_waited: time.days_between(entry.collected_on, report.next),
+      days_waited: time.days_between(entry.collected_on, day),
       is_due: entry.is_due,
-      is_blocked: report.work.blocked.has(entry.pickup.street),
-      can_wait: entry.can_wait(report.next, wait_days),
+      is_blocked: blocked.has(entry.pickup.street),
+      can_wait: entry.can_wait(day, wait_days),
     })
   }
 
@@ -231,6 +252,7 @@ fn write_back(edit entries: List<Entry>, placements: [Placement], trucks: [Haule
   claim differ_only_in_decisions(entries, old entries)
   claim has_decisions_of(entries, placements, trucks)
   claim has_loads_of(entries, placements, trucks)
+  claim collects_as_much(entries, placements)
 
   for next, placed in placements {
     invariant differ_only_in_decisions(entries, old entries)
@@ -240,6 +262,7 @@ fn write_back(edit entries: List<Entry>, placements: [Placement], trucks: [Haule
 
     invariant has_decisions_of(entries, placements[..next], trucks)
     invariant has_loads_of(entries, placements[..next], trucks)
+    invariant collects_as_much(entries, placements[..next])
 
     entries[placed.job.position].decision = decision_for(placed, trucks)
   }
@@ -346,6 +369,21 @@ spec fn load(entries: [Entry], at: Int) -> Int {
   } else {
     0
   })
+}
+
+// How many of the streets that have a truck were missed this often.
+pub spec fn pickups(entries: [Entry], misses: Int) -> Int {
+  entries.count(entry => entry.decision is :regular(_) | :added(_) and entry.misses == misses)
+}
+
+pub spec fn total_kg(entries: [Entry]) -> Int {
+  entries.sum(entry => if entry.decision is :regular(_) | :added(_) { entry.kg } else { 0 })
+}
+
+pub spec fn collects_as_much(entries: [Entry], placements: [Placement]) -> Bool {
+  total_kg(entries) == planner.total_kg(placements) and every misses: Size {
+    pickups(entries, misses) == planner.pickups(placements, misses)
+  }
 }
 
 // The part of a truck's load that has a right to go before a street with this many misses.

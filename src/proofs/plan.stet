@@ -6,7 +6,14 @@ spec fn differ_only_in_decisions(now: [Entry], was: [Entry]) -> Bool {
     and every at in 0..now.size { now[at] == Entry { ..was[at], decision: now[at].decision } }
 }
 
-spec fn is_job_of(job: Job, entries: [Entry], city: City, report: Report, wait_days: Int) -> Bool {
+spec fn is_job_of(
+  job: Job,
+  entries: [Entry],
+  city: City,
+  day: Date,
+  blocked: Set<Key>,
+  wait_days: Int,
+) -> Bool {
   entries.get(job.position) is some(entry)
     and is_needed(entry)
     and job.waste == entry.pickup.waste
@@ -15,8 +22,8 @@ spec fn is_job_of(job: Job, entries: [Entry], city: City, report: Report, wait_d
     and job.kg == entry.kg
     and job.misses == entry.misses
     and job.is_due == entry.is_due
-    and job.is_blocked == report.work.blocked.has(entry.pickup.street)
-    and job.can_wait == may_wait(entry, report.next, wait_days)
+    and job.is_blocked == blocked.has(entry.pickup.street)
+    and job.can_wait == may_wait(entry, day, wait_days)
 }
 
 spec fn is_hauler_of(hauler: Hauler, truck: Truck, city: City) -> Bool {

@@ -48,3 +48,36 @@ proof fn scores_rank_plans(first: Score, a: [Placement], second: Score, b: [Plac
   greater_list_leads(first.misses, second.misses)
   greater_list_leads(second.misses, first.misses)
 }
+
+proof fn trial_is_plan(
+  route: Key,
+  spare: Spare,
+  ahead: List<Truck>,
+  city: City,
+  accounts: Accounts,
+  report: Report,
+  wait_days: Size,
+) {
+  require ahead.size < Size.max_items()
+
+  spec jobs = jobs_of_day(city, accounts, report, wait_days)
+  spec trucks = ahead + [spare.on(route)]
+
+  require try_on(route, spare, jobs, haulers_for(ahead, city), city) returns _
+
+  claim if typed_plan(trucks, city, accounts, report, wait_days) returns plan {
+    collects_as_much(plan.entries, try_on(route, spare, jobs, haulers_for(ahead, city), city))
+  }
+
+  prove if haulers_for(trucks, city) returns haulers {
+    haulers == haulers_for(ahead, city) + [hauler_for(spare.on(route), city)]
+  }
+}
+
+proof fn plans_rank_as_jobs(first: Plan, a: [Placement], second: Plan, b: [Placement]) {
+  about is_better(first, second), beats(a, b)
+
+  require collects_as_much(first.entries, a), collects_as_much(second.entries, b)
+
+  claim is_better(first, second) == beats(a, b)
+}
