@@ -295,7 +295,7 @@ fn reason_for(job: Job, trucks: [Hauler]) -> Reason {
 
 // The rest of this file defines the claims' terms. It shares no code with what's above.
 
-spec fn is_crew_of(crew: Crew, truck: Truck, city: City) -> Bool {
+pub spec fn is_crew_of(crew: Crew, truck: Truck, city: City) -> Bool {
   crew.truck == truck.name
     and crew.waste == truck.waste
     and crew.capacity == truck.capacity
@@ -363,7 +363,7 @@ spec fn is_justified(entry: Entry, city: City, report: Report, wait_days: Int) -
   }
 }
 
-spec fn load(entries: [Entry], at: Int) -> Int {
+pub spec fn load(entries: [Entry], at: Int) -> Int {
   entries.sum(entry => if entry.decision is :regular(truck) | :added(truck) and truck == at {
     entry.kg
   } else {

@@ -3,7 +3,9 @@ part proofs/spares
 
 import ./accounts { Accounts }
 import ./city { City, Key }
-import ./plan { Plan, collects_as_much, hauler_for, haulers_for, jobs_of_day, pickups, total_kg }
+import ./plan {
+  Plan, collects_as_much, hauler_for, haulers_for, is_crew_of, jobs_of_day, load, pickups, total_kg,
+}
 import ./planner { Hauler, Job, Placement }
 import ./report { Report, Spare, Truck }
 
@@ -16,6 +18,16 @@ pub fn plan_day(city: City, accounts: Accounts, report: Report, wait_days: Size)
     ..typed_plan(trucks_out, city, accounts, report, wait_days),
     spares: report.spares.map(spare => spare.name),
   })
+
+  // Wherever the spares go, no truck is overfilled or sent down a blocked street, and no ordinary
+  // truck is moved or kept in.
+  claim every at, crew in result.crews { load(result.entries, at) <= crew.capacity }
+  claim every entry in result.entries {
+    if report.work.blocked.has(entry.pickup.street) { entry.decision is :held(_) | :not_needed }
+  }
+
+  claim result.crews.size >= report.trucks.size
+  claim every at, truck in report.trucks { is_crew_of(result.crews[at], truck, city) }
 
   trucks = fleet(report, choose_routes(city, accounts, report, wait_days))
   plan = typed_plan(trucks, city, accounts, report, wait_days)
@@ -43,6 +55,11 @@ fn choose_routes(city: City, accounts: Accounts, report: Report, wait_days: Size
       haulers_for(fleet(report, result[..at]), city),
       city,
     )
+  }
+
+  // None is sent to a route of the other kind, or one that its line rules out.
+  claim every at, spare in report.spares {
+    if result[at] is some(route) { may_go_on(spare, route, city) }
   }
 
   var routes = List<Key?>()
@@ -94,6 +111,7 @@ fn best_route(spare: Spare, jobs: [Job], ahead: [Hauler], city: City) -> Key? {
     }
   }
 
+  // So the claims above leave out no allowed route.
   claim planner.assign(jobs, ahead) returns _
   claim every key, _ in city.routes {
     if may_go_on(spare, key, city) { try_on(key, spare, jobs, ahead, city) returns _ }
