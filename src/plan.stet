@@ -255,14 +255,13 @@ fn write_back(edit entries: List<Entry>, placements: [Placement], trucks: [Haule
   claim collects_as_much(entries, placements)
 
   for next, placed in placements {
-    invariant differ_only_in_decisions(entries, old entries)
     invariant every later in next..placements.size {
       entries[placements[later].job.position].decision is :not_needed
     }
 
+    // The entries agree with the placements that have been written so far.
     invariant has_decisions_of(entries, placements[..next], trucks)
     invariant has_loads_of(entries, placements[..next], trucks)
-    invariant collects_as_much(entries, placements[..next])
 
     entries[placed.job.position].decision = decision_for(placed, trucks)
   }

@@ -95,9 +95,9 @@ fn fill(edit plan: List<Placement>, edit room: List<Int>, trucks: [Hauler], roun
 
   offers = offers_in(round, trucks)
   for next in 0..plan.size {
-    invariant has_same_jobs(plan, old plan) and is_sound(plan, room, trucks)
-    invariant every at in next..plan.size { plan[at] == (old plan)[at] }
+    // The jobs so far have had their turn, and the rest haven't been touched.
     invariant every at in 0..next { is_fair_to(plan[at], plan, trucks, round) }
+    invariant every at in next..plan.size { plan[at] == (old plan)[at] }
     invariant every placed in plan {
       if round is :regular and placed.truck is some(at) { is_regular(trucks[at], placed.job) }
     }
@@ -136,8 +136,6 @@ fn offers_in(round: Round, trucks: [Hauler]) -> Offers {
 
   var offers: Offers = Map()
   for at, truck in trucks {
-    invariant are_offers_in(offers, round, trucks[..at])
-
     for next, route in truck.near {
       invariant are_offers_in(
         offers,

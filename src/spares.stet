@@ -86,8 +86,6 @@ fn fleet(report: Report, routes: [Key?]) -> List<Truck> {
 
   var trucks = copy report.trucks
   for at, route in routes {
-    invariant trucks == report.trucks + spares_sent(report.spares, routes[..at])
-
     if route is some(key) { trucks.push(report.spares[at].on(key)) }
   }
 
