@@ -13,7 +13,7 @@ owed, a supplement for each crew, and a notice that tells residents when to put 
 | Command | What it does |
 |-|-|
 | `evening REPORT` | Records a day, plans the next, and prints the three papers below. `-` reads standard input. |
-| `status` | Lists what's owed, with each street's truck or the reason that it has none. |
+| `status` | Lists where the spares go and what's owed, with each street's truck or the reason that it has none. |
 | `crews` | Prints each crew's supplement: what to add, what to leave out, and where to expect extra. |
 | `notice` | Prints the notice to residents. |
 | `streets` | Lists the waste that has built up on every street. |
@@ -58,8 +58,29 @@ Keep two files in the folder, like those in example/. You can edit them between 
 | `overlooked 2026-12-28 garbage Elm St` | That street's last recorded pickup didn't really happen. |
 | `next 2027-01-06` | The next working day, if it isn't tomorrow. Regular days before it are missed. |
 | `truck 7 garbage 2400 G2` | A truck for the next day: its name, kind, planned capacity in kg and route. |
+| `spare 9 garbage 10000` | A truck for the next day whose route is chosen for you. It may go on any route of its kind. |
+| `spare 9 garbage 10000 G1 G2` | The same, but it may go only on one of these routes. |
 
-For an extra catch-up truck, name any route in the area where it should work.
+### Spare trucks
+Spares come after all the ordinary trucks, and are placed one at a time, in the report's order. Each gets
+the allowed route that gives the best plan for the whole day, with the trucks before it. If no route
+gives a better plan than leaving it out, it stays in. Placing them one at a time won't always find the
+best combination, so another order, or a list of routes, may do better.
+
+The better plan has more pickups on trucks at the highest number of misses where the counts differ. So
+one street missed twice outweighs any number missed once, and streets that are merely due count last.
+If all the counts are equal, more kg is better. Between equally good routes, a spare takes the one that
+puts more of its own streets on it, and then the first in routes.csv.
+
+The papers are what you'd get by typing the chosen routes as the last `truck` lines. The status adds a
+line for each spare, with all that it has in the final plan:
+
+    Spare truck 9 goes to route G3: 3 pickups, 1,960 kg.
+    Spare truck 12 stays in.
+
+The next evening, report a spare that went out like any other truck. `done truck` for one that stayed in
+is accepted, and settles nothing. A correction places the spares afresh, and if it sends out one that
+had stayed in, its pickups are in doubt.
 
 ### After a correction
 A pickup is *in doubt* if the latest plan has it on a truck, and a plan that was replaced that evening
@@ -76,6 +97,9 @@ in doubt, a `sheets` line changes nothing.
 `done truck` never settles a street that was only on an old sheet, even with `sheets old`. If the crew
 collected it, give it its own `done` line. The same goes for the streets of a truck that a correction
 took out of the plan.
+
+`done route` is your word that the whole route was collected, whichever sheet the crew had. Streets that
+were left out need `missed` lines.
 
 ## How it plans
 A street's waste builds up evenly from its last pickup. Each truck first takes its own route's streets,
@@ -97,8 +121,9 @@ Proved of every evening that's accepted:
   The one exception is `--replace` for the same day or an earlier one. That starts again from the
   evening before, and so can take back the misses that the replaced report gave.
 - Without `sheets new`, `done truck` settles only streets that were on every sheet that the truck was
-  given by that evening's report and its corrections. Repeating a correction keeps the doubt, and a
-  new evening's plan starts with none. Plans that an earlier version replaced aren't known.
+  given by that evening's report and its corrections. A spare that stayed in had an empty one.
+  Repeating a correction keeps the doubt, and a new evening's plan starts with none. Plans that an
+  earlier version replaced aren't known.
 - The count of misses is exact. A regular or planned pickup that didn't happen adds one, and so does
   each regular day of a holiday. On any other day, `missed` adds one only to a street that had none.
   A pickup clears them, and `overlooked` brings them back with one more.
@@ -116,6 +141,11 @@ Proved of the plan that an evening makes:
   trucks behind that route's streets that were missed at least as often.
 - A street that's due or owed has a truck, or else a reason that's true.
 - The advice that's chosen for a street is to put its bins out exactly when it has a truck.
+- The plan is the one that the chosen routes would give as the last `truck` lines, without the spares
+  that stay in. So all of the above holds for spares, and no ordinary truck is moved.
+- A spare goes only on an allowed route of its kind. With the ordinary trucks and the spares before it,
+  no other allowed route would have given a better plan. It stays in exactly when none is better than
+  leaving it out. The choice between equally good routes is only tested.
 - `evening` makes the supplements and the notice from one plan, and only after saving has succeeded.
 
 Proved of the calendar: a route runs on just the weekdays and weeks that it was given, and its next
@@ -133,8 +163,10 @@ Only tested: that a valid report is accepted, reading the files and reports, mat
 routes are near each other, how ties are broken, passing the options on, saving, and the text that's
 printed, including which street a refusal names and how it's spelled.
 
-Generated winters in generated towns compare the record, the refusals, the status, the supplements and
-the notice with a separate model. They have every kind of report line, `--replace`, `--wait-days`,
-repeated reports, skipped days, renamed routes and edits to the city's rows, but never remove a route.
+Generated winters in generated towns compare the record, the refusals, the spares' routes, the status,
+the supplements and the notice with a separate model. They have every kind of report line, `--replace`,
+`--wait-days`, repeated reports, skipped days, renamed routes and edits to the city's rows, but never
+remove a route.
 Saving is tested against crashes, power cuts and runs at the same time, and reading against damaged
-records. A city of 25,000 streets takes under a second an evening.
+records. A city of 25,000 streets takes under a second an evening. With ten spares on 250 routes after
+three days of snow it takes about a second, or a few if every route is near every other.
