@@ -1,7 +1,11 @@
 # Notes
 
 ## Open questions
-None.
+- Should a priority street also go before one that was missed more often? The ticket has it jump the
+  queue of those that have waited longest, and doesn't mention misses, which are compared first. So it
+  only goes ahead of streets that were missed as often, or less. Going before one missed twice when it
+  was missed once would break rule 4. But it also stays behind one missed once when it's merely due, and
+  behind one missed three times when it was missed twice. Those two could change without breaking rule 4.
 
 ## Rules that must always hold
 1. A missed street stays owed until that kind of waste is really collected there.
@@ -18,6 +22,8 @@ None.
    if none would have helped.
 9. Every rule for trucks holds for spares: capacity, kind, nearness, blocked streets and the order of
    misses.
+10. A priority street that's owed is never held back just because its regular day is near.
+11. A city with no priority marks gets exactly the papers that it got before there were marks.
 
 ## Other rules
 - A miss is any day on which a pickup was promised, by the calendar or by a plan, and didn't happen, so
@@ -28,8 +34,8 @@ None.
 - Streets aren't moved between trucks to make room. So a light street can use up the only truck that
   could hold a heavy one, which is then left out while one missed less often gets the space that
   remains. Listing small trucks first helps.
-- A street waits for its regular day only if it was missed just once and that day comes right after
-  the one being planned. The supervisor can change how soon it has to come.
+- A street waits for its regular day only if it has no priority, was missed just once, and that day
+  comes right after the one being planned. The supervisor can change how soon it has to come.
 - A spare keeps the route that it was given, even if a later spare leaves it with nothing to collect.
 - A spare stays in if the city has no route of its kind.
 - Each evening's report lists all the blocked streets afresh, so that a forgotten line can't keep the
@@ -51,7 +57,10 @@ None.
   route has changed in streets.csv. To redo a first report in spite of this, remove catchup.json.
 - A street that's blocked or crowded out on its regular day gets a miss. Other days of waiting don't
   add one.
-- Three misses go before two, and so on. A full tie goes by the order of streets.csv.
+- Three misses go before two, and so on. With equal misses, priority streets go first, and then the
+  longest waiting. A full tie goes by the order of streets.csv.
+- A priority mark is an edit like any other: once it has changed, the latest report can be entered again
+  only with `--replace`. A plan that was made before there were marks has none.
 - A route's streets that have no truck on their regular day may go to nearby trucks, after the owed ones.
 - `done WASTE STREET` counts even if the street is also listed as blocked. `done route` leaves out the
   streets that were blocked in the report before, too, even if that was several days ago.
