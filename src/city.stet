@@ -22,7 +22,14 @@ pub data Pickup { street: Key, waste: Waste }
 
 // `near` has the routes whose trucks may collect this route's streets, including itself.
 pub data Route { name: Text, waste: Waste, schedule: Schedule, near: List<Key> }
-pub data Stop { street: Text, route: Key, schedule: Schedule, kg_per_week: Kilograms }
+
+pub data Stop {
+  street: Text,
+  route: Key,
+  schedule: Schedule,
+  kg_per_week: Kilograms,
+  has_priority: Bool,
+}
 
 // Both are in the order of their files.
 pub type City { pub readonly routes: Map<Key, Route>, pub readonly stops: Map<Pickup, Stop> }
@@ -56,13 +63,15 @@ fn Row.cell(self, column: Str) -> Str { @cells.get(column) else panic("read_rows
 
 fn Row.problem(self, message: Str) -> Problem { at_line(@file, @line, message) }
 
-// Leaves out other columns, and the rows of empty cells that spreadsheets add.
-fn read_rows(file: Str, text: Str, columns: [Str]) -> List<Row> {
+// Leaves out other columns, and the rows of empty cells that spreadsheets add. An `optional` column
+// that the file lacks is read as empty cells.
+fn read_rows(file: Str, text: Str, required: [Str], optional: [Str] = []) -> List<Row> {
+  columns = required + optional
   var rows = List<Row>()
   {
     var reader = csv.named_reader(text, ',')
     reader.rename_columns(name => name.trim().lower_ascii())
-    for column in columns {
+    for column in required {
       if not reader.names.has(column) { fail at_line(file, 1, "there's no column {column}") }
     }
 
@@ -70,7 +79,7 @@ fn read_rows(file: Str, text: Str, columns: [Str]) -> List<Row> {
       if reader.row.all(cell => cell.is_blank()) { continue }
       var cells = Map<Text, Text>()
       for column in columns {
-        cell = unicode.trim(reader.get(column) else panic("the header has this column"))
+        cell = unicode.trim(reader.get(column) else "")
         if not is_printable(cell) {
           fail at_line(file, reader.line, "{column} has a character that can't be printed")
         }
@@ -134,9 +143,18 @@ fn read_routes(text: Str) -> Map<Key, Route> {
   routes
 }
 
+fn read_priority(row: Row) -> Bool {
+  match row.cell("priority").lower_ascii() {
+    "yes" => true
+    "no" | "" => false
+    else => fail row.problem("priority has to be yes, no or empty")
+  }
+}
+
 fn read_stops(text: Str, routes: Map<Key, Route>) -> Map<Pickup, Stop> {
+  rows = read_rows("streets.csv", text, ["street", "route", "kg_per_week"], optional: ["priority"])
   var stops = Map<Pickup, Stop>()
-  for row in read_rows("streets.csv", text, ["street", "route", "kg_per_week"]) {
+  for row in rows {
     street = row.cell("street")
     if street.is_empty() { fail row.problem("the street has no name") }
 
@@ -149,7 +167,13 @@ fn read_stops(text: Str, routes: Map<Key, Route>) -> Map<Pickup, Stop> {
       fail row.problem("{street} already has a {route.waste.name} route")
     }
 
-    stops[pickup] = Stop { street, route: route_key, schedule: route.schedule, kg_per_week }
+    stops[pickup] = Stop {
+      street,
+      route: route_key,
+      schedule: route.schedule,
+      kg_per_week,
+      has_priority: read_priority(row),
+    }
   }
 
   stops

@@ -57,3 +57,28 @@ expect complaint(routes_csv, "street,route\n")
 
 expect complaint(routes_csv, "{streets_csv}\nAsh St,G2").starts_with("streets.csv, line 8: ")
 expect complaint("", "") == "routes.csv, line 1: there's no column route"
+
+test "only yes gives priority, and only to its own row" {
+  (cell, is_marked) = each(
+    ("yes", true),
+    (" YES ", true),
+    ("\u{a0}Yes", true),
+    ("no", false),
+    (" No ", false),
+    ("", false),
+    (" ", false),
+  )
+  streets = "street, Priority ,route,kg_per_week\nElm St,{cell},G1,700\nElm St,,R1,140"
+  city = City.read(routes_csv, streets)
+  expect city.stops[garbage("Elm St")].has_priority == is_marked
+  expect not city.stops[recycling("Elm St")].has_priority
+}
+
+expect town().stops.all((_, stop) => not stop.has_priority)
+
+test "any other priority is refused with its line" {
+  cell = each("high", "y", "1", "true", "yes please", "y es")
+  streets = "street,route,kg_per_week,priority\nElm St,G1,700,no\nClinic Rd,G2,350,{cell}\n"
+  expect complaint(routes_csv, streets)
+    == "streets.csv, line 3: priority has to be yes, no or empty"
+}

@@ -622,3 +622,22 @@ test "a record from before spares were kept is carried on" with scenarios {
       .contains("Spare truck 9 goes to route G1: 1 pickup, 450 kg.\n")
   })
 }
+
+fn write_city(routes: Str, streets: Str) {
+  write_file("routes.csv", "route,waste,days,near,alternate_week\n{routes}")
+  write_file("streets.csv", "street,route,kg_per_week,priority\n{streets}")
+}
+
+const twice_weekly_routes: Str = "G1,garbage,Mon Wed,,\nG2,garbage,Mon Wed,,\n"
+
+test "an evening is refused if a priority is neither yes nor no" with scenarios {
+  in_town(() => {
+    write_city(twice_weekly_routes, "Elm St,G1,700,no\nClinic Rd,G2,350,high\n")
+    expect run_command("evening -", input: "date 2027-01-04\n") == CommandResult {
+      exit_code: 1,
+      stderr: "catchup: streets.csv, line 3: priority has to be yes, no or empty\n",
+    }
+
+    expect read_file("catchup.json") is none
+  })
+}
