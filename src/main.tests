@@ -641,3 +641,87 @@ test "an evening is refused if a priority is neither yes nor no" with scenarios 
     expect read_file("catchup.json") is none
   })
 }
+
+test "a priority street that's blocked or doesn't fit is left out, and marked" with scenarios {
+  in_town(() => {
+    write_city(
+      "G1,garbage,Mon,G2,\nG2,garbage,Tue,,\n",
+      "Clinic Rd,G1,700,yes\nHill Rd,G1,70,yes\nElm St,G1,140,\nOak Ave,G2,700,\n",
+    )
+    report = "date 2027-01-04\nblocked Hill Rd\ntruck 7 garbage 1000 G2\n"
+    expect output_of("evening -", input: report) == """
+      PLAN for Tuesday 5 January 2027
+      Owed: 3 pickups, 1,040 kg. Of those, planned: 1 pickup, 160 kg.
+
+      Street     Waste    Route  Collected   Missed   kg  Plan
+      Clinic Rd  garbage  G1     2026-12-28       1  800  no room (priority)
+      Hill Rd    garbage  G1     2026-12-28       1   80  blocked (priority)
+      Elm St     garbage  G1     2026-12-28       1  160  added to truck 7
+
+      TRUCK 7, garbage, route G2, Tuesday 5 January 2027
+      Planned load: 860 of 1,000 kg
+      Regular route: 1 street, 700 kg
+      Add:
+        Elm St  route G1  160 kg  missed once
+
+      NOTICE TO RESIDENTS for Tuesday 5 January 2027
+
+      GARBAGE
+      If this is your regular day, put out your bins as usual, unless your street is below.
+      We're catching up here. Put out all your bins by the morning of Tuesday 5 January 2027:
+        Elm St
+      We're running late here. Keep your bins in until a new notice, or your next regular day:
+        Clinic Rd  Monday 11 January 2027
+      We can't reach these streets. Keep your bins in until a new notice, or your next regular day:
+        Hill Rd  Monday 11 January 2027
+
+      """
+  })
+}
+
+// The helpers' town, with every row marked.
+fn all_marked() -> Text {
+  rows = streets_csv.lines()[1..].map(row => "{row},yes\n")
+  "street,route,kg_per_week,priority\n{rows.join("")}"
+}
+
+test "a new mark shows only once a report is entered or replaced" with scenarios {
+  in_town(() => {
+    _ = output_of("evening monday")
+    streets = output_of("streets")
+    write_file("streets.csv", all_marked())
+    expect run_command("evening monday").exit_code == 1
+    expect output_of("streets") == streets
+
+    _ = output_of("evening monday --replace")
+    expect output_of("streets") == """
+      WASTE BUILT UP by Tuesday 5 January 2027
+
+      Street   Waste      Route  Collected   Missed   kg  Plan
+      Elm St   garbage    G1     2026-12-28       1  800  added to truck 7 (priority)
+      Hill Rd  garbage    G1     2026-12-28       1  400  no room (priority)
+      Oak Ave  garbage    G2     2026-12-29       0  700  regular day, truck 7 (priority)
+      Pine St  garbage    G2     2026-12-29       0  700  regular day, truck 7 (priority)
+      Quay St  garbage    G3     2026-12-30       0  600  next due 2027-01-06 (priority)
+      Elm St   recycling  R1     2027-01-04       0   20  next due 2027-01-18 (priority)
+
+      """
+
+    // No sheet changed, so nothing is in doubt.
+    expect output_of("evening tuesday").contains("450  no truck nearby (priority)\n")
+  })
+}
+
+test "a record from before marks were kept is carried on" with scenarios {
+  in_town(() => {
+    printed = output_of("evening monday")
+    saved = read_file("catchup.json") else panic("an evening was entered")
+    expect saved.contains(`,"has_priority":false`)
+    write_file("catchup.json", saved.replace(`,"has_priority":false`, ""))
+    expect printed.starts_with(output_of("status"))
+    expect output_of("evening monday") == printed
+
+    write_file("streets.csv", all_marked())
+    expect output_of("evening tuesday").contains("450  no truck nearby (priority)\n")
+  })
+}

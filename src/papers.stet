@@ -43,7 +43,7 @@ fn street_table(entries: [Entry], plan: Plan) -> Text {
       "{entry.collected_on}",
       "{entry.misses}",
       entry.kg.with_commas(),
-      describe(entry, plan),
+      describe(entry, plan) + if entry.has_priority { " (priority)" } else { "" },
     ])
   }
 

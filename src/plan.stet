@@ -26,6 +26,7 @@ pub data Entry {
   is_due: Bool,
   next_regular: Date,  // after the plan's day
   decision: Decision,
+  has_priority: Bool = false,
 }
 
 // There's an entry for every stop, in the order of streets.csv. `spares` names the report's spare
@@ -66,7 +67,7 @@ pub fn Plan.new(city: City, accounts: Accounts, report: Report, wait_days: Size)
   claim result.crews.size == report.trucks.size
   claim every at, truck in report.trucks { is_crew_of(result.crews[at], truck, city) }
 
-  // Each stop is listed once, with its own weight, misses and regular days.
+  // Each stop is listed once, with its own weight, misses, priority and regular days.
   claim lists_every_stop(result.entries, city, accounts, report.next)
 
   // No truck is overfilled.
@@ -131,6 +132,7 @@ fn undecided_entry(pickup: Pickup, stop: Stop, account: Account, city: City, day
     is_due: stop.schedule.runs_on(day),
     next_regular: stop.schedule.next_after(day),
     decision: :not_needed,
+    has_priority: stop.has_priority,
   }
 }
 
@@ -305,6 +307,7 @@ spec fn describes(entry: Entry, stop: Stop, account: Account, city: City, day: D
   entry.street == stop.street
     and entry.route == city.routes.get(stop.route)?.name
     and entry.collected_on == account.collected_on
+    and entry.has_priority == stop.has_priority
     and entry.misses == account.misses
     and 0 <= entry.kg * 7 - stop.kg_per_week * time.days_between(account.collected_on, day) < 7
     and entry.is_due == stop.schedule.runs_on(day)
