@@ -725,3 +725,92 @@ test "a record from before marks were kept is carried on" with scenarios {
     expect output_of("evening tuesday").contains("450  no truck nearby (priority)\n")
   })
 }
+
+const clinic_routes: Str =
+  "G1,garbage,Mon,G3,\nG2,garbage,Mon Thu,G3,\nG3,garbage,Tue,,\nR1,recycling,Mon,,\n"
+
+test "a priority street never waits for its regular day, even if it gets no truck" with scenarios {
+  in_town(() => {
+    write_file("routes.csv", "route,waste,days,near,alternate_week\n{clinic_routes}")
+    write_file(
+      "streets.csv",
+      """
+        street,Priority,route,kg_per_week
+        Elm St,No,G1,700
+        Mill Lane,,G2,700
+        Clinic Rd, YES ,G2,980
+        Care Home Way,yes,G2,420
+        Oak Ave,Yes,G3,700
+        """,
+    )
+    report = "date 2027-01-04\ntruck 7 garbage 1500 G3\n"
+    expect output_of("evening - --wait-days 14", input: report) == """
+      PLAN for Tuesday 5 January 2027
+      Owed: 4 pickups, 2,300 kg. Of those, planned: 1 pickup, 700 kg.
+
+      Street         Waste    Route  Collected   Missed   kg  Plan
+      Elm St         garbage  G1     2026-12-28       1  800  can wait for 2027-01-11
+      Mill Lane      garbage  G2     2026-12-31       1  500  can wait for 2027-01-07
+      Clinic Rd      garbage  G2     2026-12-31       1  700  added to truck 7 (priority)
+      Care Home Way  garbage  G2     2026-12-31       1  300  no room (priority)
+
+      TRUCK 7, garbage, route G3, Tuesday 5 January 2027
+      Planned load: 1,400 of 1,500 kg
+      Regular route: 1 street, 700 kg
+      Add:
+        Clinic Rd  route G2  700 kg  missed once
+
+      NOTICE TO RESIDENTS for Tuesday 5 January 2027
+
+      GARBAGE
+      If this is your regular day, put out your bins as usual, unless your street is below.
+      We're catching up here. Put out all your bins by the morning of Tuesday 5 January 2027:
+        Clinic Rd
+      Keep your bins in until your regular day:
+        Elm St     Monday 11 January 2027
+        Mill Lane  Thursday 7 January 2027
+      We're running late here. Keep your bins in until a new notice, or your next regular day:
+        Care Home Way  Thursday 7 January 2027
+
+      """
+  })
+}
+
+test "a priority street draws a spare, and moving the mark doesn't change that plan"
+    with scenarios {
+  in_town(() => {
+    write_city(twice_weekly_routes, "Elm St,G1,700,\nClinic Rd,G2,350,yes\nMill Lane,G2,280,\n")
+    status = """
+      PLAN for Tuesday 5 January 2027
+      Owed: 3 pickups, 1,140 kg. Of those, planned: 1 pickup, 300 kg.
+      Spare truck 9 goes to route G2: 1 pickup, 300 kg.
+
+      Street     Waste    Route  Collected   Missed   kg  Plan
+      Elm St     garbage  G1     2026-12-30       1  600  can wait for 2027-01-06
+      Clinic Rd  garbage  G2     2026-12-30       1  300  added to truck 9 (priority)
+      Mill Lane  garbage  G2     2026-12-30       1  240  can wait for 2027-01-06
+
+      """
+    expect output_of("evening -", input: "date 2027-01-04\nspare 9 garbage 2000\n") == status + """
+
+      TRUCK 9, garbage, route G2, Tuesday 5 January 2027
+      Planned load: 300 of 2,000 kg
+      Regular route: nothing to collect
+      Add:
+        Clinic Rd  route G2  300 kg  missed once
+
+      NOTICE TO RESIDENTS for Tuesday 5 January 2027
+
+      GARBAGE
+      We're catching up here. Put out all your bins by the morning of Tuesday 5 January 2027:
+        Clinic Rd
+      Keep your bins in until your regular day:
+        Elm St     Wednesday 6 January 2027
+        Mill Lane  Wednesday 6 January 2027
+
+      """
+
+    write_city(twice_weekly_routes, "Elm St,G1,700,yes\nClinic Rd,G2,350,\nMill Lane,G2,280,\n")
+    expect output_of("status") == status
+  })
+}

@@ -60,8 +60,8 @@ pub fn Plan.street_name(self, pickup: Pickup) -> Str? {
   @entries.first_where(entry => entry.pickup == pickup)?.street
 }
 
-// Plans the day after a report with its `trucks`. A street that was missed just once waits for its
-// regular day if that's at most `wait_days` later.
+// Plans the day after a report with its `trucks`. A street that has no priority and was missed just
+// once waits for its regular day if that's at most `wait_days` later.
 pub fn Plan.new(city: City, accounts: Accounts, report: Report, wait_days: Size) -> Plan {
   claim result.day == report.next and result.blocked == report.work.blocked
   claim result.crews.size == report.trucks.size
@@ -76,6 +76,11 @@ pub fn Plan.new(city: City, accounts: Accounts, report: Report, wait_days: Size)
   // A street goes only to a nearby truck of the right kind, and never while it's blocked. One
   // that's due or owed has a truck, or a true reason for having none.
   claim every entry in result.entries { is_justified(entry, city, report, wait_days) }
+
+  // A priority street is never held back for its regular day.
+  claim every entry in result.entries {
+    if entry.has_priority { entry.decision is not :held(:can_wait) }
+  }
 
   // The most missed go first, among a route's own streets and then in the room that's left.
   claim every entry in result.entries {
@@ -283,7 +288,10 @@ fn Entry.can_wait(self, day: Date, wait_days: Size) -> Bool {
   // Otherwise a street that was missed once could take the room that this one needs.
   claim if @misses >= 2 or @is_due { not result }
 
-  @misses == 1 and not @is_due and time.days_between(day, @next_regular) <= wait_days
+  @misses == 1
+    and not @is_due
+    and not @has_priority
+    and time.days_between(day, @next_regular) <= wait_days
 }
 
 fn reason_for(job: Job, trucks: [Hauler]) -> Reason {
@@ -325,7 +333,10 @@ spec fn lists_every_stop(entries: [Entry], city: City, accounts: Accounts, day: 
 spec fn is_needed(entry: Entry) -> Bool { entry.is_due or entry.misses > 0 }
 
 spec fn may_wait(entry: Entry, day: Date, wait_days: Int) -> Bool {
-  entry.misses == 1 and not entry.is_due and time.days_between(day, entry.next_regular) <= wait_days
+  entry.misses == 1
+    and not entry.is_due
+    and not entry.has_priority
+    and time.days_between(day, entry.next_regular) <= wait_days
 }
 
 spec fn can_reach(truck: Truck, entry: Entry, city: City, report: Report) -> Bool {
