@@ -814,3 +814,103 @@ test "a priority street draws a spare, and moving the mark doesn't change that p
     expect output_of("status") == status
   })
 }
+
+test "a priority street jumps the queue for catch-up, for the marked kind of waste" with scenarios {
+  in_town(() => {
+    write_city(clinic_routes, """
+      Elm St,G1,700,
+      Mill Lane,G2,700,
+      Clinic Rd,G2,980,yes
+      Oak Ave,G3,700,
+      Clinic Rd,R1,140,
+      """)
+    report = "date 2027-01-04\ntruck 7 garbage 1550 G3\n"
+    expect output_of("evening -", input: report) == """
+      PLAN for Tuesday 5 January 2027
+      Owed: 4 pickups, 2,160 kg. Of those, planned: 1 pickup, 700 kg.
+
+      Street     Waste      Route  Collected   Missed   kg  Plan
+      Elm St     garbage    G1     2026-12-28       1  800  no room
+      Mill Lane  garbage    G2     2026-12-31       1  500  no room
+      Clinic Rd  garbage    G2     2026-12-31       1  700  added to truck 7 (priority)
+      Clinic Rd  recycling  R1     2026-12-28       1  160  no truck nearby
+
+      TRUCK 7, garbage, route G3, Tuesday 5 January 2027
+      Planned load: 1,400 of 1,550 kg
+      Regular route: 1 street, 700 kg
+      Add:
+        Clinic Rd  route G2  700 kg  missed once
+
+      NOTICE TO RESIDENTS for Tuesday 5 January 2027
+
+      GARBAGE
+      If this is your regular day, put out your bins as usual, unless your street is below.
+      We're catching up here. Put out all your bins by the morning of Tuesday 5 January 2027:
+        Clinic Rd
+      We're running late here. Keep your bins in until a new notice, or your next regular day:
+        Elm St     Monday 11 January 2027
+        Mill Lane  Thursday 7 January 2027
+
+      RECYCLING
+      We're running late here. Keep your bins in until a new notice, or your next regular day:
+        Clinic Rd  Monday 11 January 2027
+
+      """
+    expect output_of("streets") == """
+      WASTE BUILT UP by Tuesday 5 January 2027
+
+      Street     Waste      Route  Collected   Missed   kg  Plan
+      Elm St     garbage    G1     2026-12-28       1  800  no room
+      Mill Lane  garbage    G2     2026-12-31       1  500  no room
+      Clinic Rd  garbage    G2     2026-12-31       1  700  added to truck 7 (priority)
+      Oak Ave    garbage    G3     2026-12-29       0  700  regular day, truck 7
+      Clinic Rd  recycling  R1     2026-12-28       1  160  no truck nearby
+
+      """
+  })
+}
+
+test "a mark gets room on the regular day, but earns no pickup on another" with scenarios {
+  in_town(() => {
+    write_city(
+      "G1,garbage,Tue,,\nG2,garbage,Fri,G1,\n",
+      "Elm St,G1,600,\nMill Lane,G1,300,\nClinic Rd,G1,500,yes\nSchool Rd,G2,70,yes\n",
+    )
+    report = "date 2027-01-04\ntruck 7 garbage 1000 G1\n"
+    expect output_of("evening -", input: report) == """
+      PLAN for Tuesday 5 January 2027
+      Owed: 0 pickups, 0 kg. Of those, planned: 0 pickups, 0 kg.
+
+      Street  Waste    Route  Collected   Missed   kg  Plan
+      Elm St  garbage  G1     2026-12-29       0  600  no room
+
+      TRUCK 7, garbage, route G1, Tuesday 5 January 2027
+      Planned load: 800 of 1,000 kg
+      Regular route: 2 streets, 800 kg
+      Leave out:
+        Elm St  no room
+
+      NOTICE TO RESIDENTS for Tuesday 5 January 2027
+
+      GARBAGE
+      If this is your regular day, put out your bins as usual, unless your street is below.
+      We're running late here. Keep your bins in until a new notice, or your next regular day:
+        Elm St  Tuesday 12 January 2027
+
+      """
+  })
+}
+
+test "a street missed twice still goes before a priority street missed once" with scenarios {
+  in_town(() => {
+    write_city(
+      "G1,garbage,Mon Tue,G2,\nG2,garbage,Mon,,\n",
+      "Clinic Rd,G2,700,yes\nElm St,G1,700,\n",
+    )
+    report = "date 2027-01-04\nnext 2027-01-06\ntruck 7 garbage 900 G2\n"
+    expect output_of("evening -", input: report).contains("""
+      Elm St     garbage  G1     2026-12-29       2  800  added to truck 7
+      Clinic Rd  garbage  G2     2026-12-28       1  900  no room (priority)
+      """)
+  })
+}

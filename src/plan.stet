@@ -212,6 +212,7 @@ fn jobs_for(
       route: city.route_number(city.stops[entry.pickup].route),
       kg: entry.kg,
       misses: entry.misses,
+      has_priority: entry.has_priority,
       days_waited: time.days_between(entry.collected_on, day),
       is_due: entry.is_due,
       is_blocked: blocked.has(entry.pickup.street),

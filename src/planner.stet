@@ -12,6 +12,7 @@ pub data Job {
   route: Size,
   kg: Size,
   misses: Size,
+  has_priority: Bool,
   days_waited: Int,
   is_due: Bool,  // it's the street's regular day
   is_blocked: Bool,
@@ -35,11 +36,11 @@ fn Job.is_offered_in(self, round: Round) -> Bool {
   not @is_blocked and if round is :regular { @is_due } else { not @can_wait }
 }
 
-// The most missed go first, and then the longest waiting.
+// The most missed go first, then those with priority, and then the longest waiting.
 pub fn in_order(jobs: [Job]) -> List<Job> {
   claim is_permutation(result, jobs) and is_in_order(result)
 
-  jobs.sorted_by(job => (-job.misses, -job.days_waited))
+  jobs.sorted_by(job => (-job.misses, not job.has_priority, -job.days_waited))
 }
 
 // Returns the jobs, each with its truck if it has one.

@@ -17,6 +17,7 @@ fn owed(street: Str, kg: Size, misses: Size = 1) -> Job {
     route: number_of("G1", routes),
     kg,
     misses,
+    has_priority: false,
     days_waited: 8,
     is_due: false,
     is_blocked: false,
@@ -28,6 +29,8 @@ fn owed(street: Str, kg: Size, misses: Size = 1) -> Job {
 fn due(street: Str, kg: Size, misses: Size = 0) -> Job {
   Job { ..owed(street, kg, misses), route: number_of("G2", routes), is_due: true }
 }
+
+fn marked(job: Job) -> Job { Job { ..job, has_priority: true } }
 
 // As in "a:0 b:-", where street a is on the first truck and b is on none.
 fn planned(jobs: [Job], trucks: [Hauler]) -> Text {
@@ -51,6 +54,29 @@ test "a street missed twice goes first, if it fits" {
 test "a tie goes to the longer wait, and then to the earlier street" {
   jobs = [owed("a", 100), owed("b", 100), Job { ..owed("c", 100), days_waited: 9 }]
   expect planned(jobs, [truck("G2", 200)]) == "a:0 b:- c:0"
+}
+
+test "a priority street goes before a longer wait, on its regular day and for catch-up" {
+  (first, second) = each((owed("a", 100), owed("b", 100)), (due("a", 100), due("b", 100)))
+  jobs = [Job { ..first, days_waited: 400 }, marked(second)]
+  expect planned(jobs, [truck("G2", 100)]) == "a:- b:0"
+}
+
+test "among priority streets, a tie still goes to the longer wait and then the earlier street" {
+  jobs = [owed("a", 100), owed("b", 100), Job { ..owed("c", 100), days_waited: 9 }]
+  expect planned(jobs.map(job => marked(job)), [truck("G2", 200)]) == "a:0 b:- c:0"
+}
+
+test "a priority street doesn't go before one that was missed more often" {
+  misses: Size = each(0, 1, 2)
+  more = due("b", 100, misses + 1)
+  jobs = [marked(due("a", 100, misses)), each(more, marked(more))]
+  expect planned(jobs, [truck(each("G1", "G2"), 100)]) == "a:- b:0"
+}
+
+test "a priority street's catch-up doesn't displace a regular pickup" {
+  jobs = [marked(owed("a", 100, misses: 2)), due("b", 100)]
+  expect planned(jobs, [truck("G2", 100)]) == "a:- b:0"
 }
 
 test "a street isn't given to a truck that's far away or of the wrong kind" {
