@@ -37,7 +37,7 @@ pub data Route {
   is_renamed: Bool = false,
 }
 
-pub data Row { route: Choice, kg_per_week: Weight }
+pub data Row { route: Choice, kg_per_week: Weight, priority: Bool? = none }
 
 // These are in the order of Line and Bin.
 pub data Town { routes: [Route; 5], rows: [Row?; 8] }
@@ -86,6 +86,8 @@ pub fn Town.row(self, bin: Bin) -> Row { @rows[Int(bin)] else panic("the town ha
 
 pub fn Town.line_of(self, bin: Bin) -> Line { chosen(bin.waste, @row(bin).route) }
 
+pub fn Town.has_priority(self, bin: Bin) -> Bool { @row(bin).priority == true }
+
 pub fn Town.name_of(self, line: Line) -> Text {
   if @routes[Int(line)].is_renamed { "new-{line.name}" } else { "{line.name}" }
 }
@@ -113,7 +115,7 @@ pub fn Town.regular_day(self, bin: Bin, day: Int, step: Int = 1) -> Int {
 }
 
 pub fn Town.city(self) -> City {
-  var routes = "route,waste,days,near,alternate_week\n", streets = "street,route,kg_per_week\n"
+  var routes = "route,waste,days,near,alternate_week\n"
   for line in Line.all {
     route = @routes[Int(line)]
     days = route.days.map(day => "{day.name}").join(" ")
@@ -122,8 +124,13 @@ pub fn Town.city(self) -> City {
     routes += "{@name_of(line)},{line.waste},{days},{near},{week}\n"
   }
 
+  // The column is left out if all its cells would be empty.
+  has_column = @bins().any(bin => @row(bin).priority is not none)
+  var streets = "street,route,kg_per_week" + if has_column { ",priority\n" } else { "\n" }
   for bin in @bins() {
-    streets += "{bin.street},{@name_of(@line_of(bin))},{@row(bin).kg_per_week}\n"
+    mark = @row(bin).priority.map(is_marked => if is_marked { "yes" } else { "no" }) else ""
+    streets += "{bin.street},{@name_of(@line_of(bin))},{@row(bin).kg_per_week}"
+    streets += if has_column { ",{mark}\n" } else { "\n" }
   }
 
   City.read(routes, streets)

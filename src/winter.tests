@@ -10,7 +10,7 @@ import ./papers
 import ./problem { Problem }
 import ./report { Report }
 import ./store
-import ./towns { Bin, Edit, Line, Town }
+import ./towns { Bin, Edit, Line, Row, Town }
 
 type Hundreds = Int where 1 <= it <= 40
 type DaysOff = Int where 0 <= it <= 8
@@ -234,6 +234,7 @@ fn Model.live(edit self, turn: Turn) -> Told {
 }
 
 fn Model.can_wait(self, bin: Bin) -> Bool {
+  if @town.has_priority(bin) { return false }
   @curbs[bin].misses() == 1 and @town.regular_day(bin, @day) <= @day + @wait_days
 }
 
@@ -244,8 +245,11 @@ fn Model.is_needed(self, bin: Bin) -> Bool {
 // Each bin's truck, as README.md's "How it plans" has it.
 fn Model.loading(self) -> Map<Bin, Int> {
   var loading = Map<Bin, Int>(), room: List<Int> = @fleet.map(lorry => lorry.capacity * 100)
+  by_wait = @town.bins().sorted_by(bin => @curbs[bin].emptied_on())
+  queue = by_wait.filter(bin => @town.has_priority(bin))
+    + by_wait.filter(bin => not @town.has_priority(bin))
   for is_regular_round in [true, false] {
-    for bin in @town.bins().sorted_by(bin => (-@curbs[bin].misses(), @curbs[bin].emptied_on())) {
+    for bin in queue.sorted_by(bin => -@curbs[bin].misses()) {
       for at in 0..@fleet.size {
         is_its_turn = if is_regular_round { @is_regular(bin, at) } else { @is_needed(bin) }
         if is_its_turn and not loading.has(bin) and @can_reach(bin, at) and @kg(bin) <= room[at] {
@@ -396,6 +400,8 @@ fn Model.check_notice(self, paper: Str) {
 
     is_held = curb.truck is none and (curb.misses() > 0 or @is_due(bin))
     expect keep_in.size == if is_held { 1 } else { 0 }
+    expect lists(part, "Keep", bin.street)
+      == (is_held and not @is_needed(bin) and not @blocked.has(bin.street))
     expect lists(part, "We can't", bin.street) == (is_held and @blocked.has(bin.street))
     expect keep_in.all(row => row.ends_with(" {in_words(january(@town.regular_day(bin, @day)))}"))
   }
@@ -410,6 +416,16 @@ fn Model.check_status(self, paper: Str) {
     route = @town.name_of(@town.line_of(bin))
     start = "{bin.street} {bin.waste} {route} {january(curb.emptied_on())}"
     expect rows.any(row => row.starts_with("{start} {curb.misses()} {@kg(bin).with_commas()} "))
+  }
+}
+
+// A table's row for a street ends with the mark exactly if that street has priority.
+fn Model.check_marks(self, paper: Str) {
+  rows = paper.lines().map(line => line.words().list().join(" "))
+  for bin in @town.bins() {
+    row = rows.first_where(line => line.starts_with("{bin.street} {bin.waste} ")) else continue
+    expect row.ends_with(" (priority)") == @town.has_priority(bin)
+    expect not (@town.has_priority(bin) and row.contains("can wait"))
   }
 }
 
@@ -434,6 +450,9 @@ fn Model.check(edit self, recorded: Ledger) {
   @check_notice(notice.for_residents(plan))
   @check_status(papers.status(plan))
   @check_spares(papers.status(plan))
+  @check_marks(papers.status(plan))
+  @check_marks(papers.all_streets(plan))
+  expect not (crews.supplements(plan) + notice.for_residents(plan)).contains("priority")
 }
 
 // Wherever a refusal names a street, it's spelled as in the town's files.
@@ -500,6 +519,26 @@ test "the papers keep every rule through any winter" (turns: List<Turn>) {
 }
 
 test "and they do in any town" (town: Town, turns: List<Turn>) { _ = run_winter(town, turns) }
+
+// Few generated winters have marked and ordinary streets competing for the last of the room.
+test "whichever streets are marked, they share a truck that's short of room by the rules" {
+  marks = each(0..16)
+  var town = Town.sample()
+  for at in 0..4 {
+    town.rows[at] = Row { ..town.row(Bin.all[at]), priority: (marks >> at) % 2 == 1 }
+  }
+
+  // The day that's planned is G2's regular day, or the one after, in this week or the next.
+  lorry = Lorry { line: each(:g1, :g2), capacity: each(8, 23), finishes: true }
+  snow = Turn {
+    luck: [:usual; 8],
+    days_off: each(0, 1, 7, 8),
+    fleet: [lorry, none, none],
+    wait_days: each(1, 14),
+  }
+
+  _ = run_winter(town, [snow])
+}
 
 test "the town catches up after a week of snow" {
   var turns: List<Turn> = [Turn { luck: [:blocked; 8], days_off: 6, fleet: [none; 3] }]
