@@ -82,7 +82,8 @@ pub fn Plan.new(city: City, accounts: Accounts, report: Report, wait_days: Size)
     if entry.has_priority { entry.decision is not :held(:can_wait) }
   }
 
-  // The most missed go first, among a route's own streets and then in the room that's left.
+  // The most missed go first, and then those with priority, among a route's own streets and then in
+  // the room that's left.
   claim every entry in result.entries {
     had_its_turn(entry, result.entries, city, report, wait_days)
   }
@@ -249,6 +250,7 @@ fn write_back(edit entries: List<Entry>, placements: [Placement], trucks: [Haule
     entries.get(placed.job.position) is some(entry)
       and entry.kg == placed.job.kg
       and entry.misses == placed.job.misses
+      and entry.has_priority == placed.job.has_priority
   }
 
   proved require every later in 0..placements.size {
@@ -400,15 +402,20 @@ pub spec fn collects_as_much(entries: [Entry], placements: [Placement]) -> Bool 
   }
 }
 
-// The part of a truck's load that has a right to go before a street with this many misses.
-spec fn load_ahead(entries: [Entry], at: Int, misses: Int, round: Round) -> Int {
-  entries.sum(entry => if goes_ahead(entry, at, misses, round) { entry.kg } else { 0 })
+// More misses give a higher rank, and priority raises it by less than a miss does.
+spec fn rank_of(entry: Entry) -> Int {
+  2 * entry.misses + if entry.has_priority { 1 } else { 0 }
 }
 
-spec fn goes_ahead(entry: Entry, at: Int, misses: Int, round: Round) -> Bool {
+// The part of a truck's load that has a right to go before a street of this rank.
+spec fn load_ahead(entries: [Entry], at: Int, rank: Int, round: Round) -> Int {
+  entries.sum(entry => if goes_ahead(entry, at, rank, round) { entry.kg } else { 0 })
+}
+
+spec fn goes_ahead(entry: Entry, at: Int, rank: Int, round: Round) -> Bool {
   match entry.decision {
-    :regular(truck) => truck == at and (round is :spare or entry.misses >= misses)
-    :added(truck) => truck == at and round is :spare and entry.misses >= misses
+    :regular(truck) => truck == at and (round is :spare or rank_of(entry) >= rank)
+    :added(truck) => truck == at and round is :spare and rank_of(entry) >= rank
     :held(_) | :not_needed => false
   }
 }
@@ -427,7 +434,7 @@ spec fn had_its_turn(
         and can_reach(truck, entry, city, report)
         and not may_wait(entry, report.next, wait_days) {
       round: Round = if is_regular(truck, entry, city) { :regular } else { :spare }
-      load_ahead(entries, at, entry.misses, round) + entry.kg > truck.capacity
+      load_ahead(entries, at, rank_of(entry), round) + entry.kg > truck.capacity
     }
   }
 }

@@ -50,6 +50,9 @@ pub fn assign(jobs: [Job], trucks: [Hauler]) -> List<Placement> {
   // No street is lost or listed twice.
   claim result.map(placed => placed.job) == jobs
 
+  // No mark puts a street ahead of one that was missed more often.
+  claim is_most_missed_first(result)
+
   // No truck is overfilled.
   claim every at, truck in trucks { load(result, at) <= truck.capacity }
 
@@ -64,11 +67,11 @@ pub fn assign(jobs: [Job], trucks: [Hauler]) -> List<Placement> {
   }
 
   // A street that can't wait is left out only if it wouldn't fit on any truck that can reach it,
-  // even with all the catch-up work that was missed fewer times taken off.
+  // even with all the catch-up work of a lower rank taken off.
   claim is_fair(result, trucks, :spare)
 
-  // A street loses its regular pickup only to streets of its own route that were missed at least
-  // as often. So catch-up work never displaces it.
+  // A street loses its regular pickup only to streets of its own route whose rank is at least as
+  // high. So catch-up work never displaces it.
   claim is_fair(result, trucks, :regular)
 
   var plan = jobs.map(job => Placement { job, truck: none })
@@ -82,7 +85,7 @@ pub fn assign(jobs: [Job], trucks: [Hauler]) -> List<Placement> {
 // Gives each job that has no truck to the first one that may take it and has room. Taking the first
 // keeps a route's streets together.
 fn fill(edit plan: List<Placement>, edit room: List<Int>, trucks: [Hauler], round: Round) {
-  proved require is_most_missed_first(plan) and is_sound(plan, room, trucks)
+  proved require is_highest_rank_first(plan) and is_sound(plan, room, trucks)
   proved require every placed in plan {
     if placed.truck is some(at) { round is :spare and is_regular(trucks[at], placed.job) }
   }
@@ -110,7 +113,7 @@ fn fill(edit plan: List<Placement>, edit room: List<Int>, trucks: [Hauler], roun
     } else {
       // All that's on the trucks so far has a right to go before this job.
       prove every at, truck in trucks {
-        load_ahead(plan, at, truck, plan[next].job.misses, round) == load(plan, at)
+        load_ahead(plan, at, truck, rank_of(plan[next].job), round) == load(plan, at)
       }
     }
   }
@@ -125,8 +128,8 @@ fn place(edit plan: List<Placement>, next: Size, chosen: Size) {
     load(plan, at) == load(old plan, at) + if at == chosen { plan[next].job.kg } else { 0 }
   }
 
-  claim every at: Int, truck: Hauler, misses: Int, round: Round {
-    load_ahead(plan, at, truck, misses, round) >= load_ahead(old plan, at, truck, misses, round)
+  claim every at: Int, truck: Hauler, rank: Int, round: Round {
+    load_ahead(plan, at, truck, rank, round) >= load_ahead(old plan, at, truck, rank, round)
   }
 
   plan[next].truck = chosen
@@ -189,11 +192,16 @@ spec fn are_offers_in(offers: Offers, round: Round, trucks: [Hauler]) -> Bool {
   }
 }
 
-// Whether `job` has a right to this truck before a street with this many misses.
-spec fn goes_ahead(job: Job, truck: Hauler, misses: Int, round: Round) -> Bool {
+// More misses give a higher rank, and priority raises it by less than a miss does.
+pub spec fn rank_of(job: Job) -> Int {
+  2 * job.misses + if job.has_priority { 1 } else { 0 }
+}
+
+// Whether `job` has a right to this truck before a street of this rank.
+spec fn goes_ahead(job: Job, truck: Hauler, rank: Int, round: Round) -> Bool {
   match round {
-    :regular => is_regular(truck, job) and job.misses >= misses
-    :spare => is_regular(truck, job) or job.misses >= misses
+    :regular => is_regular(truck, job) and rank_of(job) >= rank
+    :spare => is_regular(truck, job) or rank_of(job) >= rank
   }
 }
 
@@ -210,15 +218,9 @@ pub spec fn total_kg(plan: [Placement]) -> Int {
   plan.sum(placed => if placed.truck is none { 0 } else { placed.job.kg })
 }
 
-pub spec fn load_ahead(
-  plan: [Placement],
-  at: Int,
-  truck: Hauler,
-  misses: Int,
-  round: Round,
-) -> Int {
+pub spec fn load_ahead(plan: [Placement], at: Int, truck: Hauler, rank: Int, round: Round) -> Int {
   plan.sum(placed => {
-    if placed.truck == at and goes_ahead(placed.job, truck, misses, round) {
+    if placed.truck == at and goes_ahead(placed.job, truck, rank, round) {
       placed.job.kg
     } else {
       0
@@ -229,7 +231,7 @@ pub spec fn load_ahead(
 spec fn is_fair_to(placed: Placement, plan: [Placement], trucks: [Hauler], round: Round) -> Bool {
   every at, truck in trucks {
     if placed.truck is none and is_candidate(truck, placed.job, round) {
-      load_ahead(plan, at, truck, placed.job.misses, round) + placed.job.kg > truck.capacity
+      load_ahead(plan, at, truck, rank_of(placed.job), round) + placed.job.kg > truck.capacity
     }
   }
 }
@@ -240,7 +242,13 @@ pub spec fn is_fair(plan: [Placement], trucks: [Hauler], round: Round) -> Bool {
 
 pub spec fn is_in_order(jobs: [Job]) -> Bool {
   every later in 0..jobs.size {
-    every earlier in 0..later { jobs[earlier].misses >= jobs[later].misses }
+    every earlier in 0..later { rank_of(jobs[earlier]) >= rank_of(jobs[later]) }
+  }
+}
+
+spec fn is_highest_rank_first(plan: [Placement]) -> Bool {
+  every later in 0..plan.size {
+    every earlier in 0..later { rank_of(plan[earlier].job) >= rank_of(plan[later].job) }
   }
 }
 

@@ -21,6 +21,7 @@ spec fn is_job_of(
     and city.routes.position(stop.route) == job.route
     and job.kg == entry.kg
     and job.misses == entry.misses
+    and job.has_priority == entry.has_priority
     and job.is_due == entry.is_due
     and job.is_blocked == blocked.has(entry.pickup.street)
     and job.can_wait == may_wait(entry, day, wait_days)
@@ -70,9 +71,8 @@ spec fn has_decisions_of(entries: [Entry], placements: [Placement], trucks: [Hau
 
 spec fn has_loads_of(entries: [Entry], placements: [Placement], trucks: [Hauler]) -> Bool {
   every at, truck in trucks {
-    load(entries, at) == planner.load(placements, at) and every misses: Int, round: Round {
-      load_ahead(entries, at, misses, round)
-        == planner.load_ahead(placements, at, truck, misses, round)
+    load(entries, at) == planner.load(placements, at) and every rank: Int, round: Round {
+      load_ahead(entries, at, rank, round) == planner.load_ahead(placements, at, truck, rank, round)
     }
   }
 }
