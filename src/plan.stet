@@ -88,6 +88,18 @@ pub fn Plan.new(city: City, accounts: Accounts, report: Report, wait_days: Size)
     had_its_turn(entry, result.entries, city, report, wait_days)
   }
 
+  // However near its regular day is, an owed priority street isn't left out while a truck that can
+  // reach it has room.
+  claim every entry in result.entries {
+    if entry.has_priority and entry.misses > 0 and entry.decision is not :regular(_) | :added(_) {
+      every at, truck in report.trucks {
+        if can_reach(truck, entry, city, report) {
+          load(result.entries, at) + entry.kg > truck.capacity
+        }
+      }
+    }
+  }
+
   // Trying some trucks on the day's jobs tells how good the plan would be with them.
   claim collects_as_much(
     result.entries,

@@ -115,6 +115,8 @@ fn fill(edit plan: List<Placement>, edit room: List<Int>, trucks: [Hauler], roun
       prove every at, truck in trucks {
         load_ahead(plan, at, truck, rank_of(plan[next].job), round) == load(plan, at)
       }
+
+      prove is_fair_to(plan[next], plan, trucks, round)
     }
   }
 }
