@@ -140,6 +140,11 @@ fn best_route(spare: Spare, jobs: [Job], ahead: [Hauler], city: City) -> Key? {
     number = city.route_number(key)
     own = trial.count(placed => placed.truck == ahead.size and placed.job.route == number)
     if score > best or (score == best and chosen is not none and own > most_own) {
+      // What didn't beat the old best doesn't beat the new one.
+      prove every other: Score {
+        if other <= best { other <= score }
+      }
+
       chosen = key
       best = score
       most_own = own
