@@ -35,6 +35,27 @@ Keep two files in the folder, like those in example/. You can edit them between 
   for a weekly route. For one that runs every other week, it's any date in a week when it runs.
 - **streets.csv** has `street`, `route` and `kg_per_week`, with a row for each kind of waste that a
   street has. List a long street in sections, since a row is never split between trucks.
+  It may also have `priority`.
+
+### Priority streets
+To mark a street that can't be kept waiting, put `yes` in its `priority` cell. `no`, an empty cell or no
+such column leaves it ordinary. Case and surrounding spaces don't matter, and `evening` refuses any other
+value. A mark is for one row, so here only Clinic Rd's garbage has priority:
+
+    street,route,kg_per_week,priority
+    Elm St,G1,700,
+    Clinic Rd,G2,980,yes
+    Clinic Rd,R1,140,no
+
+- It's never held with "can wait", whatever `--wait-days` says.
+- When room is short, it goes before streets that have waited longer, both on its regular day and for
+  catch-up. **A street that was missed more often still goes first.**
+- Its Plan cell ends with "(priority)" in the tables of `evening`, `status` and `streets`.
+
+A mark doesn't earn a pickup that's neither due nor owed, and catch-up still only gets the room that
+regular pickups leave. Spares are tried with plans that follow the marks, but a priority pickup counts
+for no more than another when those plans are compared. A new mark changes nothing until a report is
+entered or replaced.
 
 ## The evening report
 
@@ -104,11 +125,11 @@ were left out need `missed` lines.
 ## How it plans
 A street's waste builds up evenly from its last pickup. Each truck first takes its own route's streets,
 if it's their regular day. What room is left goes to the owed and left-over streets of that route and
-those near it. In both rounds the most missed go first, then the longest waiting, and each gets the
-first truck with room. That's not always the tightest packing.
+those near it. In both rounds the most missed go first, then priority streets, then the longest waiting,
+and each gets the first truck with room. That's not always the tightest packing.
 
-A street that was missed just once waits for its regular day, if that's the day after the one being
-planned. `evening REPORT --wait-days 3` widens that for one evening, and 0 turns it off.
+An ordinary street that was missed just once waits for its regular day, if that's the day after the one
+being planned. `evening REPORT --wait-days 3` widens that for one evening, and 0 turns it off.
 
 ## What's proved, and what's only tested
 The proofs begin once the city's files, the report and the record have been read. They end at the new
@@ -131,15 +152,19 @@ Proved of every evening that's accepted:
   city's files have been edited since the plan.
 
 Proved of the plan that an evening makes:
-- Each street and kind of waste is listed once, with its misses and the weight that has built up since
-  its last pickup. No truck gets more than its capacity.
+- Each street and kind of waste is listed once, with its misses, its mark and the weight that has built
+  up since its last pickup. No truck gets more than its capacity.
 - A street goes only to a nearby truck of the right kind, and never while it's blocked.
 - A street that isn't waiting for its regular day is left out only if it wouldn't fit on any truck that
   can reach it, even with all the less-missed catch-up work taken off. One missed twice never waits.
   Moving other streets between trucks might still have made room for it.
 - A street goes without a truck on its regular day only if it's blocked, or wouldn't fit on its route's
   trucks behind that route's streets that were missed at least as often.
-- A street that's due or owed has a truck, or else a reason that's true.
+- For a priority street, those two rules hold even with the ordinary streets that were missed equally
+  often taken off too, though catch-up never takes the room of a regular pickup.
+- A priority street never waits for its regular day. If it's owed, it has a truck unless none that can
+  reach it has room left.
+- A street that's due or owed has a truck, or else a reason that's true. No other street gets a truck.
 - The advice that's chosen for a street is to put its bins out exactly when it has a truck.
 - The plan is the one that the chosen routes would give as the last `truck` lines, without the spares
   that stay in. So all of the above holds for spares, and no ordinary truck is moved.
@@ -161,12 +186,13 @@ Checked on every call, with a proof that the check can't be bypassed. A report i
 
 Only tested: that a valid report is accepted, reading the files and reports, matching names, which
 routes are near each other, how ties are broken, passing the options on, saving, and the text that's
-printed, including which street a refusal names and how it's spelled.
+printed, including which street a refusal names and how it's spelled. So is the rule that a city with no
+marks gets the same papers as before there were marks.
 
 Generated winters in generated towns compare the record, the refusals, the spares' routes, the status,
 the supplements and the notice with a separate model. They have every kind of report line, `--replace`,
-`--wait-days`, repeated reports, skipped days, renamed routes and edits to the city's rows, but never
-remove a route.
+`--wait-days`, repeated reports, skipped days, renamed routes, priority marks and edits to the city's
+rows, but never remove a route.
 Saving is tested against crashes, power cuts and runs at the same time, and reading against damaged
 records. A city of 25,000 streets takes under a second an evening. With ten spares on 250 routes after
 three days of snow it takes about a second, or a few if every route is near every other.
