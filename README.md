@@ -160,8 +160,8 @@ Proved of the plan that an evening makes:
   Moving other streets between trucks might still have made room for it.
 - A street goes without a truck on its regular day only if it's blocked, or wouldn't fit on its route's
   trucks behind that route's streets that were missed at least as often.
-- For a priority street, those two rules hold even with the ordinary streets that were missed equally
-  often taken off too, though catch-up never takes the room of a regular pickup.
+- In those two rules, a priority street also goes before the ordinary ones that were missed equally
+  often. Its catch-up still never takes the room of a regular pickup.
 - A priority street never waits for its regular day. If it's owed, it has a truck unless none that can
   reach it has room left.
 - A street that's due or owed has a truck, or else a reason that's true. No other street gets a truck.
