@@ -133,7 +133,9 @@ being planned. `evening REPORT --wait-days 3` widens that for one evening, and 0
 
 ## What's proved, and what's only tested
 The proofs begin once the city's files, the report and the record have been read. They end at the new
-record and its plan, before those are turned into JSON or text.
+record and its plan, before those are turned into JSON or text. They take the city's files as they are
+that evening: weights are estimates from `kg_per_week`, and a street that's new to the record is taken
+to have had its last regular pickup.
 
 Proved of every evening that's accepted:
 - A street that's reported as missed is owed.
@@ -155,22 +157,23 @@ Proved of the plan that an evening makes:
 - Each street and kind of waste is listed once, with its misses, its mark and the weight that has built
   up since its last pickup. No truck gets more than its capacity.
 - A street goes only to a nearby truck of the right kind, and never while it's blocked.
-- A street that isn't waiting for its regular day is left out only if it wouldn't fit on any truck that
-  can reach it, even with all the less-missed catch-up work taken off. One missed twice never waits.
-  Moving other streets between trucks might still have made room for it.
-- A street goes without a truck on its regular day only if it's blocked, or wouldn't fit on its route's
-  trucks behind that route's streets that were missed at least as often.
-- In those two rules, a priority street also goes before the ordinary ones that were missed equally
-  often. Its catch-up still never takes the room of a regular pickup.
-- A priority street never waits for its regular day. If it's owed, it has a truck unless none that can
-  reach it has room left.
 - A street that's due or owed has a truck, or else a reason that's true. No other street gets a truck.
-- The advice that's chosen for a street is to put its bins out exactly when it has a truck.
-- The plan is the one that the chosen routes would give as the last `truck` lines, without the spares
-  that stay in. So all of the above holds for spares, and no ordinary truck is moved.
+- A priority street is never held with "can wait", and nor is one that was missed twice or more. Either
+  can still be left for another reason, such as "no room".
+- The most missed go first, and with equal misses, priority streets go first. But a truck's own regular
+  pickups come before all that's added to it. So a street has "no room" only if both of these are true:
+  - It wouldn't fit on any nearby truck, even without the added streets that come later in that order.
+  - If it's the street's regular day, it wouldn't fit on any of its own route's trucks, even without all
+    the added streets, and the regular ones that come later in that order.
+
+  Moving other streets between trucks might still have made room for it. And a street that its own
+  route's trucks can't take on its regular day can lose to catch-up work, even if it has priority.
+- The notice's advice for a street is to put its bins out exactly when it has a truck.
+- The plan is what you'd get by typing the spares that go out as the last `truck` lines. So all of the
+  above holds for spares, and no ordinary truck is moved.
 - A spare goes only on an allowed route of its kind. With the ordinary trucks and the spares before it,
   no other allowed route would have given a better plan. It stays in exactly when none is better than
-  leaving it out. The choice between equally good routes is only tested.
+  leaving it out.
 - `evening` makes the supplements and the notice from one plan, and only after saving has succeeded.
 
 Proved of the calendar: a route runs on just the weekdays and weeks that it was given, and its next
@@ -184,10 +187,14 @@ Checked on every call, with a proof that the check can't be bypassed. A report i
 - settle a pickup that's in doubt by `done truck`, with no `sheets` line and no `done` line of its own
 - change a day that has been entered, without `--replace`
 
-Only tested: that a valid report is accepted, reading the files and reports, matching names, which
-routes are near each other, how ties are broken, passing the options on, saving, and the text that's
-printed, including which street a refusal names and how it's spelled. So is the rule that a city with no
-marks gets the same papers as before there were marks.
+Only tested:
+- reading the files and reports, including the priority marks, matching names, and which routes are near
+  each other
+- that a valid report is accepted, and that `--replace` and `--wait-days` are passed on
+- that the longest waiting goes first where misses and marks are equal, which truck a street gets if
+  several have room, and which route a spare gets if several are equally good
+- saving, and all the text that's printed: the tables, the supplements, the notice and the refusals
+- that a city with no marks gets the same papers as before there were marks
 
 Generated winters in generated towns compare the record, the refusals, the spares' routes, the status,
 the supplements and the notice with a separate model. They have every kind of report line, `--replace`,
@@ -195,4 +202,4 @@ the supplements and the notice with a separate model. They have every kind of re
 rows, but never remove a route.
 Saving is tested against crashes, power cuts and runs at the same time, and reading against damaged
 records. A city of 25,000 streets takes under a second an evening. With ten spares on 250 routes after
-three days of snow it takes about a second, or a few if every route is near every other.
+three days of snow it takes about a second, or several if every route is near every other.
