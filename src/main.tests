@@ -914,3 +914,77 @@ test "a street missed twice still goes before a priority street missed once" wit
       """)
   })
 }
+
+fn write_streets(rows: Str) {
+  write_file("streets.csv", "street,route,kg_per_week,priority\n{rows}")
+}
+
+// Monday's pickup is missed, and Hill Rd is added to Tuesday's truck.
+fn with_hill_rd_on_truck(scene: fn()) {
+  in_town(() => {
+    write_streets("Hill Rd,G1,700,\n")
+    _ = output_of("evening -", input: "date 2027-01-04\ntruck 7 garbage 2000 G2\n")
+    scene()
+  })
+}
+
+fn expect_hill_rd_to_stay(arguments: Str, report: Str) {
+  saved = read_file("catchup.json")
+  expect run_command(arguments, input: report) == CommandResult {
+    exit_code: 1,
+    stderr: "catchup: Hill Rd is still owed a garbage pickup, so it has to stay in streets.csv\n",
+  }
+
+  expect read_file("catchup.json") == saved
+}
+
+test "an owed street can't be renamed, even if its truck is done" with scenarios {
+  with_hill_rd_on_truck(() => {
+    write_streets("Hill Road,G1,700,\n")
+    line = each("blocked Hill Road", "")
+    expect_hill_rd_to_stay("evening -", "date 2027-01-05\ndone truck 7\n{line}\n")
+  })
+}
+
+test "nor can it be renamed on its regular day, and then reported as missed" with scenarios {
+  in_town(() => {
+    write_streets("Hill Rd,G1,700,\n")
+    _ = output_of("evening -", input: "date 2027-01-04\nnext 2027-01-11\ntruck 7 garbage 2000 G1\n")
+    write_streets("Hill Road,G1,700,\n")
+    expect_hill_rd_to_stay("evening -", "date 2027-01-11\ndone truck 7\nmissed garbage Hill Road\n")
+  })
+}
+
+test "nor can a correction split it under two new names" with scenarios {
+  with_hill_rd_on_truck(() => {
+    expect output_of("evening -", input: "date 2027-01-05\ndone truck 7\nblocked Hill Rd\n") == """
+      PLAN for Wednesday 6 January 2027
+      Owed: 1 pickup, 900 kg. Of those, planned: 0 pickups, 0 kg.
+
+      Street   Waste    Route  Collected   Missed   kg  Plan
+      Hill Rd  garbage  G1     2026-12-28       2  900  blocked
+
+      No trucks go out on Wednesday 6 January 2027.
+
+      NOTICE TO RESIDENTS for Wednesday 6 January 2027
+
+      GARBAGE
+      We can't reach these streets. Keep your bins in until a new notice, or your next regular day:
+        Hill Rd  Monday 11 January 2027
+
+      """
+    write_streets("Hill Rd upper,G1,350,\nHill Rd lower,G1,350,\n")
+    report = "date 2027-01-05\ndone truck 7\nblocked Hill Rd upper\n"
+    expect_hill_rd_to_stay("evening - --replace", report)
+  })
+}
+
+test "a street that has been caught up can be renamed from the next evening on" with scenarios {
+  with_hill_rd_on_truck(() => {
+    report = "date 2027-01-05\ndone truck 7\n"
+    _ = output_of("evening -", input: report)
+    write_streets("Hill Road,G1,700,\n")
+    expect_hill_rd_to_stay("evening - --replace", report)
+    expect output_of("evening -", input: "date 2027-01-06\n").contains("Owed: 0 pickups")
+  })
+}
