@@ -34,6 +34,10 @@ pub fn record(take ledger: Ledger?, city: City, report: Report, choices: Choices
     }
   }
 
+  // Whatever the report says, no street has left the city while the record had it as owed.
+  claim if succeeds and latest is some(was) { keeps_owed_streets(city, was) }
+  claim if succeeds and before is some(was) { keeps_owed_streets(city, was) }
+
   // An owed street keeps its misses until a report says that it was collected. Only a correction
   // for the same day or an earlier one is let off, and not if it drops or moves the street.
   claim if succeeds and latest is some(was) {
@@ -461,6 +465,12 @@ fn done_by_routes(plan: Plan, city: City, work: Work) -> Set<Pickup> {
 spec fn evening_before(ledger: Ledger?, date: Date, replace: Bool) -> Evening? {
   kept = ledger else return none
   if replace or date <= kept.latest.date { kept.previous } else { kept.latest }
+}
+
+spec fn keeps_owed_streets(city: City, evening: Evening) -> Bool {
+  every pickup, account in evening.accounts {
+    if account.misses > 0 { city.stops.has(pickup) }
+  }
 }
 
 // Whether a report that replaces this evening's may take back the misses that it gave a street.

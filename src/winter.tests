@@ -161,6 +161,7 @@ fn Model.work(edit self, turn: Turn, edit told: Told) {
     luck: Luck = if is_listed { turn.luck[Int(bin)] } else { :usual }
     is_promised = @curbs[bin].promised_on == @day or (is_listed and @is_due(bin))
     edit curb = @curbs[bin]
+    was_owed = curb.misses() > 0
     truck_finished = curb.truck is some(at) and @fleet.get(at)?.finishes == true
     truck_name = @fleet_names.get(curb.truck else -1)
     is_in_doubt = @handed_out.any(sheet => truck_name == sheet.truck and not sheet.bins.has(bin))
@@ -189,7 +190,7 @@ fn Model.work(edit self, turn: Turn, edit told: Told) {
       curb.visits.push(:missed)
     }
 
-    if not is_listed and curb.misses() > 0 { told.is_valid = false }
+    if not is_listed and (was_owed or curb.misses() > 0) { told.is_valid = false }
   }
 
   bins = @town.bins()
@@ -478,8 +479,10 @@ fn enter(kept: Ledger?, town: Town, told: Told, choices: Choices) -> Ledger? {
 fn Model.is_forgotten_by(self, corrected: Model, told: Told) -> Bool {
   is_later = (corrected.reported_on else 0) > (@reported_on else 0)
   @curbs.any((bin, was) => {
-    if was.misses() == 0 or told.collected.has(bin) { return false }
+    if was.misses() == 0 { return false }
     now = corrected.curbs.get(bin) else return true
+    if told.collected.has(bin) { return false }
+
     has_moved = was.route != corrected.town.name_of(corrected.town.line_of(bin))
     (is_later or has_moved) and (now.misses() < was.misses() or now.emptied_on() > was.emptied_on())
   })
