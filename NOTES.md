@@ -24,6 +24,7 @@
    misses.
 10. A priority street that's owed is never held back just because its regular day is near.
 11. A city with no priority marks gets exactly the papers that it got before there were marks.
+12. A street can't leave streets.csv while the record has it as owed, whatever the report says.
 
 ## Other rules
 - A miss is any day on which a pickup was promised, by the calendar or by a plan, and didn't happen, so
@@ -79,8 +80,7 @@
   afterward, even if its route went out on another day than its own.
 - A pickup is all or nothing. A street that's too heavy for any nearby truck is shown as such, and
   stays owed until a larger truck is entered or it's reported as done.
-- A street that's owed, or was promised for the day and not collected, can't be renamed or removed in
-  streets.csv, even with `--replace`.
+- A street can't be renamed or removed if it was promised for the reported day and not collected.
 - Routes are near each other if either one's row says so, and have to collect the same kind of waste.
 - Names are matched without regard to case or spacing. A street has one route for each kind of waste.
 - A refusal spells a street as streets.csv or the last plan does. A report's line that names no street

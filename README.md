@@ -28,7 +28,10 @@ It exits with 1 if it refuses the input, and then nothing has changed. 2 is a wr
 file that couldn't be read or saved, and 4 lost output. It's always safe to run a command again.
 
 ## The city
-Keep two files in the folder, like those in example/. You can edit them between evenings.
+Keep two files in the folder, like those in example/. You can edit them between evenings, but a street
+that's owed has to keep its name. A report is refused if streets.csv lacks a row that was owed before the
+reported day, or in the evening being replaced, even if its truck is done. So rename or remove it once
+you've entered its pickup.
 
 - **routes.csv** has `route` (one word), `waste` (garbage or recycling), `days` (`Mon`, or `Mon Thu`),
   `near` (routes close enough to help each other, such as `G2 G3`) and `alternate_week`. That's empty
@@ -180,7 +183,8 @@ Proved of the calendar: a route runs on just the weekdays and weeks that it was 
 day, its last day and the count of days in a holiday agree with that.
 
 Checked on every call, with a proof that the check can't be bypassed. A report is refused if it would:
-- drop an owed street from the city, even with `--replace`
+- drop a street from the city that was owed before the reported day, or in the evening being replaced,
+  even if the report has it as collected
 - leave a street that it didn't collect with fewer misses or a later last pickup, by replacing an
   earlier day's report, or by replacing any report after that street's route has changed
 - settle a street by `done route` alone, though its route in the last plan isn't done

@@ -129,18 +129,17 @@ pub fn close_day(accounts: Accounts, stops: Map<Pickup, Stop>, day: Day) -> Acco
     every pickup, _ in result { stops.has(pickup) }
   }
 
-  // The day is refused exactly when a street that's still waiting would vanish.
+  // The day is refused exactly when a street that was owed, or is missed now, would vanish.
   claim fails == any pickup, was in accounts {
-    (was.misses > 0 or day.promised.has(pickup))
+    (was.misses > 0 or (day.promised.has(pickup) and not day.collected.has(pickup)))
       and not stops.has(pickup)
-      and not day.collected.has(pickup)
   }
 
+  // A finished truck doesn't let an owed street go, since a report can't say that it was missed or
+  // blocked once its name has left the city.
   for pickup, account in accounts {
-    is_waiting = account.is_owed() or day.promised.has(pickup)
-    if is_waiting and not stops.has(pickup) and not day.collected.has(pickup) {
-      fail StillOwed { pickup }
-    }
+    is_missed = day.promised.has(pickup) and not day.collected.has(pickup)
+    if (account.is_owed() or is_missed) and not stops.has(pickup) { fail StillOwed { pickup } }
   }
 
   var closed = Map<Pickup, Account>()

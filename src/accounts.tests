@@ -43,13 +43,15 @@ test "each regular day in a shutdown is a miss" {
   expect accounts[garbage("Oak Ave")].misses == 2
 }
 
-test "an owed street can leave the city only once it's collected" {
+test "an owed street can leave the city only after the day that it's collected" {
   accounts = after_days([day(4, 5)])
   var stops = copy town().stops
   _ = stops.swap_remove(garbage("Hill Rd"))
   expect close_day(accounts, stops, day(5, 6)) fails StillOwed { pickup: garbage("Hill Rd") }
 
-  expect close_day(accounts, stops, day(5, 6, collected: [garbage("Hill Rd")])).size == 5
+  caught_up = day(5, 6, collected: [garbage("Hill Rd")])
+  expect close_day(accounts, stops, caught_up) fails StillOwed { pickup: garbage("Hill Rd") }
+  expect close_day(after_days([day(4, 5), caught_up]), stops, day(6, 7)).size == 5
 }
 
 test "a street can't leave the city on the day that it's missed" {
@@ -59,6 +61,9 @@ test "a street can't leave the city on the day that it's missed" {
   expect close_day(accounts, stops, day(5, 6, promised: [garbage("Oak Ave")])) fails StillOwed {
     pickup: garbage("Oak Ave"),
   }
+
+  on_time = day(5, 6, collected: [garbage("Oak Ave")], promised: [garbage("Oak Ave")])
+  expect close_day(accounts, stops, on_time).size == 5
 }
 
 test "taking a pickup back keeps the misses from before and after it" {

@@ -146,6 +146,12 @@ fn ledger_after(
     identical(result.latest.plan, plan_day(city, result.latest.accounts, report, wait_days))
   }
 
+  claim if succeeds {
+    every pickup, _ in result.latest.accounts { city.stops.has(pickup) }
+  }
+
+  claim if succeeds and old previous is some(was) { keeps_owed_streets(city, was) }
+  claim if succeeds and replaced is some(was) { keeps_owed_streets(city, was) }
   claim if succeeds and replaced is some(was) {
     every pickup, account in was.accounts {
       if account.misses > 0 and not says_collected(old previous, city, report, pickup) {
@@ -207,18 +213,21 @@ fn sheets_replaced_by(plan: Plan, replaced: Evening) -> OldSheets {
 fn check_nothing_is_forgotten(replaced: Evening, accounts: Accounts, city: City, day: Day) {
   claim if succeeds {
     every pickup, was in replaced.accounts {
-      if was.misses > 0 and not day.collected.has(pickup) {
+      if was.misses > 0 {
         accounts.get(pickup) is some(now)
-          and (owes_as_much(now, was) or may_correct(replaced, city, day.date, pickup))
+          and (day.collected.has(pickup)
+            or owes_as_much(now, was)
+            or may_correct(replaced, city, day.date, pickup))
       }
     }
   }
 
   moved = moved_since(replaced.plan, city)
   for pickup, was in replaced.accounts {
-    if not was.is_owed() or day.collected.has(pickup) { continue }
+    if not was.is_owed() { continue }
 
     now = accounts.get(pickup) else fail has_to_stay(pickup, replaced.plan.street_name(pickup))
+    if day.collected.has(pickup) { continue }
     if now.misses >= was.misses and now.collected_on <= was.collected_on { continue }
 
     harm = "would forget that {city.stops[pickup].street} is owed a {pickup.waste.name} pickup"

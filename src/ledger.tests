@@ -134,17 +134,16 @@ test "an owed street can't leave the city by way of a correction" {
   expect replacing([(1, ""), (2, "next 2027-01-05")], 2, "next 2027-01-05", renamed) == refusal
 
   sunday: (Int, Str) = (3, "truck 7 garbage 9000 G1")
-  expect replacing([sunday, (4, "")], 4, "done truck 7\ndone route R1", renamed)
-    == "High Rd garbage 1"
+  expect replacing([sunday, (4, "")], 4, "done truck 7\ndone route R1", renamed) == refusal
 }
 
 test "a street that has left the city is spelled as in the last plan that had it" {
   shouted = with_street("Hill Rd", "HILL RD")
   removed = with_street("Hill Rd,G1,350\n", "")
   (city, name) = each((shouted, "HILL RD"), (removed, "Hill Rd"))
-  finished = Report.read("date 2027-01-05\ndone truck 7", city)
-  ledger = record(after([(4, "truck 7 garbage 9000 G2")]), city, finished, Choices {})
-  expect record(ledger, removed, Report.read("date 2027-01-05", removed), Choices {
+  finished = Report.read("date 2027-01-04\ndone truck 7", city)
+  ledger = record(after([(3, "truck 7 garbage 9000 G1")]), city, finished, Choices {})
+  expect record(ledger, removed, Report.read("date 2027-01-04", removed), Choices {
     replace: true,
   }) fails Problem {
     message: "{name} is still owed a garbage pickup, so it has to stay in streets.csv",
