@@ -363,3 +363,49 @@ test "if a correction sends out a spare that stayed in, its pickups are in doubt
     == "Elm St garbage 1, Hill Rd garbage 2"
   expect tuesday_after(fleets, "done truck 9\ndone route G2\nsheets new") == "Elm St garbage 1"
 }
+
+fn with_rows(rows: Str) -> City { City.read(routes_csv, "{streets_csv}\n{rows}") }
+
+test "the report applies to a section as to any row that wasn't on a truck" {
+  // Elm St is on truck 7, and Hill Rd isn't.
+  (lines, outcome) = each(
+    ("done truck 7", "Hill Rd garbage 1, Elm St north garbage 1"),
+    ("done truck 7\nblocked Elm St", "Elm St garbage 2, Hill Rd garbage 1, Elm St north garbage 1"),
+    ("done truck 7\nmissed garbage Elm St north", "Hill Rd garbage 1, Elm St north garbage 1"),
+    ("done truck 7\ndone garbage Elm St north", "Hill Rd garbage 1"),
+    ("done truck 7\ndone route G1", ""),
+    ("done truck 7\ndone route G1\nblocked Elm St north", "Elm St north garbage 1"),
+    (
+      "done truck 7\noverlooked 2026-12-28 garbage Elm St north",
+      "Hill Rd garbage 1, Elm St north garbage 2",
+    ),
+  )
+  split = with_rows("Elm St north,G1,70")
+  expect continuing([monday], 5, lines, split) == outcome
+  expect replacing([monday, (5, "done truck 7")], 5, lines, split) == outcome
+}
+
+test "a section may be on any route, and is missed again on that route's day" {
+  split = with_rows("HILL  rd north,G2,70\nHill Rd far south,G3,70")
+  expect continuing([monday], 5, "done truck 7", split)
+    == "Hill Rd garbage 1, HILL  rd north garbage 2, Hill Rd far south garbage 1"
+}
+
+test "a section belongs to the owed row with the longest name" {
+  (line, misses) = each(("", 2), ("done garbage Hill Rd north", 1))
+  split = with_rows("Hill Rd north,G2,70")
+  report = Report.read("date 2027-01-05\ndone truck 7\n{line}", split)
+  ledger = record(after([monday]), split, report, Choices {})
+
+  again = with_rows("Hill Rd north,G2,70\nHill Rd north end,G1,70")
+  expect owed_in(record(ledger, again, Report.read("date 2027-01-06", again), Choices {}))
+    .ends_with("Hill Rd north end garbage {misses}")
+}
+
+test "other new rows start with nothing owed" {
+  row = each("Hill Rdway,G1", "Hill,G1", "Upper Hill Rd,G1", "Hill Rd north,R1", "Oak Ave west,G1")
+
+  // Oak Ave is owed only from this day on.
+  lines = "done truck 7\n{each("missed", "overlooked 2026-12-29")} garbage Oak Ave"
+  expect continuing([monday], 5, lines, with_rows("{row},70")) == owed([monday, (5, lines)])
+}

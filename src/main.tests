@@ -988,3 +988,59 @@ test "a street that has been caught up can be renamed from the next evening on" 
     expect output_of("evening -", input: "date 2027-01-06\n").contains("Owed: 0 pickups")
   })
 }
+
+test "a street that's split into sections is owed in all of them" with scenarios {
+  in_town(() => {
+    write_streets("Long Rd,G1,1400,\n")
+    expect output_of("evening -", input: "date 2027-01-04\ntruck 7 garbage 1000 G2\n")
+      .contains("too heavy")
+    write_streets("Long Rd,G1,700,\nLong Rd north,G1,700,\n")
+    expect output_of("evening -", input: "date 2027-01-05\n").contains("""
+      Long Rd        garbage  G1     2026-12-28       1  900  no truck nearby
+      Long Rd north  garbage  G1     2026-12-28       1  900  no truck nearby
+      """)
+  })
+}
+
+test "a section has all the street's misses, but other new rows have none" with scenarios {
+  in_town(() => {
+    write_streets("Long Rd,G1,1400,\n")
+    _ = output_of("evening -", input: "date 2027-01-04\nnext 2027-01-11\n")
+    _ = output_of("evening -", input: "date 2027-01-11\ntruck 7 garbage 2000 G2\n")
+    write_streets(
+      "Long Rd,G1,700,\nLong Rd north,G1,700,\nLong Rdway,G1,70,\nLong Rd north,R1,140,\n"
+    )
+    report = "date 2027-01-12\ndone truck 7\ntruck 7 garbage 1700 G1\ntruck 8 garbage 1700 G2\n"
+    expect output_of("evening -", input: report) == """
+      PLAN for Wednesday 13 January 2027
+      Owed: 2 pickups, 3,200 kg. Of those, planned: 2 pickups, 3,200 kg.
+
+      Street         Waste    Route  Collected   Missed     kg  Plan
+      Long Rd        garbage  G1     2026-12-28       2  1,600  added to truck 7
+      Long Rd north  garbage  G1     2026-12-28       2  1,600  added to truck 8
+
+      TRUCK 7, garbage, route G1, Wednesday 13 January 2027
+      Planned load: 1,600 of 1,700 kg
+      Regular route: nothing to collect
+      Add:
+        Long Rd  route G1  1,600 kg  missed twice
+
+      TRUCK 8, garbage, route G2, Wednesday 13 January 2027
+      Planned load: 1,600 of 1,700 kg
+      Regular route: nothing to collect
+      Add:
+        Long Rd north  route G1  1,600 kg  missed twice
+
+      NOTICE TO RESIDENTS for Wednesday 13 January 2027
+
+      GARBAGE
+      We're catching up here. Put out all your bins by the morning of Wednesday 13 January 2027:
+        Long Rd
+        Long Rd north
+
+      RECYCLING
+      There's no pickup on this day.
+
+      """
+  })
+}
