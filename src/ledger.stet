@@ -7,6 +7,7 @@ import ./city { City, Key, Pickup, Stop, key_of }
 import ./plan { Entry, Plan }
 import ./problem { Problem }
 import ./report { Overlooked, Report, Work, problem_at }
+import ./sections { is_part_of, starting_account }
 import ./sheets { OldSheets, lacked, leaves_off, truck_of, with_sheets_of }
 import ./spares { plan_day }
 
@@ -57,6 +58,19 @@ pub fn record(take ledger: Ledger?, city: City, report: Report, choices: Choices
         result.latest.accounts.get(pickup) is some(now)
           and (now.collected_on <= account.collected_on
             or may_correct(was, city, report.date, pickup))
+      }
+    }
+  }
+
+  // Splitting an owed street leaves each new part owed, until a report says that it was collected.
+  claim if succeeds and before is some(was) {
+    every row, _ in city.stops {
+      if not was.accounts.has(row) and not says_collected(before, city, report, row) {
+        every whole, account in was.accounts {
+          if account.misses > 0 and is_part_of(row, whole) {
+            misses_in(result.latest.accounts, row) > 0
+          }
+        }
       }
     }
   }
@@ -599,7 +613,7 @@ spec fn has_reopened(was: Accounts, now: Accounts, lines: [Overlooked]) -> Bool 
 
 spec fn account_in(evening: Evening?, pickup: Pickup) -> Account? {
   was = evening else return none
-  was.accounts.get(pickup)
+  starting_account(was.accounts, pickup)
 }
 
 // A street's misses and last pickup after a report, and the misses that `overlooked` would restore.

@@ -17,9 +17,22 @@ pub table Bin  | street: Str | waste: Str {
   oak          | "Oak Ave"   | "garbage"
   pine         | "Pine St"   | "garbage"
   quay         | "Quay St"   | "garbage"
+  elm_north    | "Elm St north" | "garbage"
+  elm_end      | "Elm St north end" | "garbage"
   elm_bottles  | "Elm St"    | "recycling"
   hill_bottles | "Hill Rd"   | "recycling"
   yew_bottles  | "Yew Way"   | "recycling"
+  north_bottles | "Elm St north" | "recycling"
+}
+
+// The rows that a bin could have been split off from, longest first.
+pub fn Bin.wholes(self) -> List<Bin> {
+  match self {
+    :elm_north => [:elm]
+    :elm_end => [:elm_north, :elm]
+    :north_bottles => [:elm_bottles]
+    else => []
+  }
 }
 
 pub type Weekday = mon | tue | wed | thu | fri | sat | sun
@@ -40,7 +53,7 @@ pub data Route {
 pub data Row { route: Choice, kg_per_week: Weight, priority: Bool? = none }
 
 // These are in the order of Line and Bin.
-pub data Town { routes: [Route; 5], rows: [Row?; 8] }
+pub data Town { routes: [Route; 5], rows: [Row?; 11] }
 
 // The same as the helpers' town.
 pub fn Town.sample() -> Town {
@@ -58,7 +71,10 @@ pub fn Town.sample() -> Town {
       Row { route: 1, kg_per_week: 700 },
       Row { route: 1, kg_per_week: 700 },
       Row { route: 2, kg_per_week: 700 },
+      none,
+      none,
       Row { route: 0, kg_per_week: 140 },
+      none,
       none,
       none,
     ],

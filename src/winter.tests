@@ -35,7 +35,7 @@ type Turn {
   change: Edit? = none,
   timing: Timing = :on_time,
   overlooked: Bin? = none,
-  luck: [Luck; 8],
+  luck: [Luck; 11],
   done_routes: [Bool; 5] = [false; 5],
   sheets: Answer? = none,
   days_off: DaysOff,
@@ -115,10 +115,21 @@ fn Model.skip_days(edit self, timing: Timing, edit told: Told) {
   }
 }
 
-// A street that's new to the record has had its last two regular pickups.
+// A section of an owed street has had that street's visits, but was in no plan. Any other street
+// that's new to the record has had its last two regular pickups.
 fn Model.add_new_streets(edit self) {
+  owed = @curbs.keys().filter(bin => @curbs[bin].misses() > 0)
   for bin in @town.bins() {
     if @curbs.has(bin) { continue }
+    if bin.wholes().first_where(whole => owed.has(whole)) is some(whole) {
+      @curbs[bin] = Curb {
+        visits: @curbs[whole].visits,
+        can_take_back: @curbs[whole].can_take_back,
+      }
+
+      continue
+    }
+
     last = @town.regular_day(bin, @day, -1)
     @curbs[bin] = Curb { visits: [:emptied(@town.regular_day(bin, last, -1)), :emptied(last)] }
   }
@@ -304,7 +315,7 @@ fn row_under(paper: Str, title: Str, street: Str) -> Text? {
   var is_under_title = false
   for line in paper.lines() {
     if not line.starts_with("  ") { is_under_title = line.starts_with(title) }
-    if is_under_title and line.starts_with("  {street}") { return line }
+    if is_under_title and "{line}  ".starts_with("  {street}  ") { return line }
   }
 
   none
@@ -534,7 +545,7 @@ test "whichever streets are marked, they share a truck that's short of room by t
   // The day that's planned is G2's regular day, or the one after, in this week or the next.
   lorry = Lorry { line: each(:g1, :g2), capacity: each(8, 23), finishes: true }
   snow = Turn {
-    luck: [:usual; 8],
+    luck: [:usual; 11],
     days_off: each(0, 1, 7, 8),
     fleet: [lorry, none, none],
     wait_days: each(1, 14),
@@ -543,8 +554,25 @@ test "whichever streets are marked, they share a truck that's short of room by t
   _ = run_winter(town, [snow])
 }
 
+// Few generated winters add a section while its street is owed.
+test "whatever else happens, a street's sections are owed what it was" (
+  turns: [Turn; 3],
+  rows: [Row; 3],
+  is_reversed: Bool,
+) {
+  var sections: List<Bin> = [:elm_north, :elm_end, :north_bottles]
+  if is_reversed { sections.reverse() }
+
+  var winter: List<Turn> = [Turn { luck: [:usual; 11], days_off: 0, fleet: turns[0].fleet }]
+  for at, turn in turns {
+    winter.push(Turn { ..turn, change: :street(sections[at], rows[at]) })
+  }
+
+  _ = run_winter(Town.sample(), winter)
+}
+
 test "the town catches up after a week of snow" {
-  var turns: List<Turn> = [Turn { luck: [:blocked; 8], days_off: 6, fleet: [none; 3] }]
+  var turns: List<Turn> = [Turn { luck: [:blocked; 11], days_off: 6, fleet: [none; 3] }]
   for day in 12..26 {
     line: Line = if day % 7 == 4 { :g1 } else if day % 7 == 6 { :g3 } else { :g2 }
     fleet: [Lorry?; 3] = [
@@ -552,7 +580,7 @@ test "the town catches up after a week of snow" {
       Lorry { line: :r1, capacity: 9, finishes: true },
       none,
     ]
-    turns.push(Turn { luck: [:usual; 8], days_off: 0, fleet })
+    turns.push(Turn { luck: [:usual; 11], days_off: 0, fleet })
   }
 
   expect run_winter(Town.sample(), turns[..1]).curbs.all((_, curb) => curb.misses() == 1)
