@@ -47,8 +47,11 @@
   so it too can withdraw those of a first report or a holiday.
 - An edit to the city's files takes effect on the day that's reported next, though the last plan's
   promises still count. `done truck` settles only what was on that truck's sheet.
-- A street that's new to the record is taken to have had its last regular pickup. To start in the
-  middle of a backlog, date the first report on the first bad day, or use `overlooked`.
+- A street that's new to the record is taken to have had its last regular pickup, unless it's a section
+  of an owed one. To start in the middle of a backlog, date the first report on the first bad day, or use
+  `overlooked`.
+- A section can take back the last pickup that it started with by `overlooked`, if its street could.
+  In a correction, a row is new if the evening before the replaced one didn't have it.
 - Reports go in date order. A day can be skipped only if it had no regular or planned pickups, and
   its plan's trucks are then dropped, along with any spares that stayed in. Only the latest report can
   be replaced.

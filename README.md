@@ -40,6 +40,31 @@ you've entered its pickup.
   street has. List a long street in sections, since a row is never split between trucks.
   It may also have `priority`.
 
+### Splitting a street
+To split a street that's owed, keep its row, and add rows whose names begin with its name:
+
+    Long Rd,G1,700
+    Long Rd north,G1,700
+
+A row that's new to the record is a *section* if its name is an owed row's name followed by more words,
+with the same waste, on any route. "Owed" means before the reported day. If several rows match, the one
+with the longest name is taken. The section starts with that row's misses and last pickup, and the report
+then applies as to any row that wasn't on a truck. So `done truck` doesn't settle it, even if the street
+was on that truck, but `done route` or a `done` line of its own does.
+
+**Each section needs its own `blocked` line.** `blocked Long Rd` doesn't hold Long Rd north, and nor does
+it keep `done route` from settling it. The same goes for `missed` and `overlooked`.
+
+The rule goes only by names, so it has limits:
+- North Long Rd, Long Rdway and "Long Rd, north" aren't sections of Long Rd. Like any other new row, they
+  are taken to have had their last regular pickup. Use `overlooked` if they didn't.
+- Nor is a row a section if the street only becomes owed by the same report, even through `overlooked` or
+  in a correction. It's still missed if that's its own regular day.
+- A row that's already in the record keeps its own misses and last pickup.
+- A street that's really new, such as Long Rd East, is taken for a section while Long Rd is owed. It's
+  then owed until it's collected.
+- Weights and marks aren't handed on. Give each row its own `kg_per_week` and `priority`.
+
 ### Priority streets
 To mark a street that can't be kept waiting, put `yes` in its `priority` cell. `no`, an empty cell or no
 such column leaves it ordinary. Case and surrounding spaces don't matter, and `evening` refuses any other
@@ -137,7 +162,7 @@ being planned. `evening REPORT --wait-days 3` widens that for one evening, and 0
 ## What's proved, and what's only tested
 The proofs begin once the city's files, the report and the record have been read. They end at the new
 record and its plan, before those are turned into JSON or text. They take the city's files as they are
-that evening: weights are estimates from `kg_per_week`, and a street that's new to the record is taken
+that evening: weights are estimates from `kg_per_week`, and a new row that isn't a section is taken
 to have had its last regular pickup.
 
 Proved of every evening that's accepted:
@@ -146,6 +171,8 @@ Proved of every evening that's accepted:
   name, or by a finished truck or route that had it in the last plan, when it wasn't missed or blocked.
   The one exception is `--replace` for the same day or an earlier one. That starts again from the
   evening before, and so can take back the misses that the replaced report gave.
+- A section starts with the misses and last pickup of the longest owed row that it matches. So it's owed,
+  unless the report says that it was collected.
 - Without `sheets new`, `done truck` settles only streets that were on every sheet that the truck was
   given by that evening's report and its corrections. A spare that stayed in had an empty one.
   Repeating a correction keeps the doubt, and a new evening's plan starts with none. Plans that an
@@ -202,8 +229,8 @@ Only tested:
 
 Generated winters in generated towns compare the record, the refusals, the spares' routes, the status,
 the supplements and the notice with a separate model. They have every kind of report line, `--replace`,
-`--wait-days`, repeated reports, skipped days, renamed routes, priority marks and edits to the city's
-rows, but never remove a route.
+`--wait-days`, repeated reports, skipped days, renamed routes, priority marks, sections and edits to the
+city's rows, but never remove a route.
 Saving is tested against crashes, power cuts and runs at the same time, and reading against damaged
 records. A city of 25,000 streets takes under a second an evening. With ten spares on 250 routes after
 three days of snow it takes about a second, or several if every route is near every other.

@@ -7,7 +7,7 @@ import ./city { City, Key, Pickup, Stop, key_of }
 import ./plan { Entry, Plan }
 import ./problem { Problem }
 import ./report { Overlooked, Report, Work, problem_at }
-import ./sections { is_part_of, starting_account }
+import ./sections { is_part_of, starting_account, with_sections }
 import ./sheets { OldSheets, lacked, leaves_off, truck_of, with_sheets_of }
 import ./spares { plan_day }
 
@@ -192,6 +192,7 @@ fn ledger_after(
     start.plan.spares = []
   }
 
+  start.accounts = with_sections(start.accounts, city.stops)
   reopen_overlooked(edit start.accounts, city, report)
   day = finished_day(start, city, report)
   prove every pickup: Pickup {

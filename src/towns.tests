@@ -11,18 +11,18 @@ pub table Line | waste: Str {
   r2           | "recycling"
 }
 
-pub table Bin  | street: Str | waste: Str {
-  elm          | "Elm St"    | "garbage"
-  hill         | "Hill Rd"   | "garbage"
-  oak          | "Oak Ave"   | "garbage"
-  pine         | "Pine St"   | "garbage"
-  quay         | "Quay St"   | "garbage"
-  elm_north    | "Elm St north" | "garbage"
-  elm_end      | "Elm St north end" | "garbage"
-  elm_bottles  | "Elm St"    | "recycling"
-  hill_bottles | "Hill Rd"   | "recycling"
-  yew_bottles  | "Yew Way"   | "recycling"
-  north_bottles | "Elm St north" | "recycling"
+pub table Bin   | street: Str        | waste: Str {
+  elm           | "Elm St"           | "garbage"
+  hill          | "Hill Rd"          | "garbage"
+  oak           | "Oak Ave"          | "garbage"
+  pine          | "Pine St"          | "garbage"
+  quay          | "Quay St"          | "garbage"
+  elm_north     | "Elm St north"     | "garbage"
+  elm_end       | "Elm St north end" | "garbage"
+  elm_bottles   | "Elm St"           | "recycling"
+  hill_bottles  | "Hill Rd"          | "recycling"
+  yew_bottles   | "Yew Way"          | "recycling"
+  north_bottles | "Elm St north"     | "recycling"
 }
 
 // The rows that a bin could have been split off from, longest first.
