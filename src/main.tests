@@ -1044,3 +1044,69 @@ test "a section has all the street's misses, but other new rows have none" with 
       """
   })
 }
+
+test "a priority street that was caught up keeps its next regular pickup" with scenarios {
+  in_town(() => {
+    write_streets("Elm St,G1,700,\nClinic Rd,G1,700,yes\n")
+    report = "date 2027-01-04\ndone garbage Clinic Rd\nnext 2027-01-11\ntruck 7 garbage 1500 G1\n"
+    expect output_of("evening -", input: report) == """
+      PLAN for Monday 11 January 2027
+      Owed: 1 pickup, 1,400 kg. Of those, planned: 0 pickups, 0 kg.
+
+      Street  Waste    Route  Collected   Missed     kg  Plan
+      Elm St  garbage  G1     2026-12-28       1  1,400  no room
+
+      TRUCK 7, garbage, route G1, Monday 11 January 2027
+      Planned load: 700 of 1,500 kg
+      Regular route: 1 street, 700 kg
+      Leave out:
+        Elm St  no room
+
+      NOTICE TO RESIDENTS for Monday 11 January 2027
+
+      GARBAGE
+      If this is your regular day, put out your bins as usual, unless your street is below.
+      We're running late here. Keep your bins in until a new notice, or your next regular day:
+        Elm St  Monday 18 January 2027
+
+      """
+  })
+}
+
+test "a priority street that's merely due goes between those missed twice and once" with scenarios {
+  in_town(() => {
+    write_streets(
+      "Elm St,G1,700,\nClinic Rd,G2,700,yes\nCare Home Way,G2,700,yes\nHill Rd,G1,350,\n"
+    )
+    _ = output_of("evening -", input: "date 2027-01-04\ndone garbage Elm St\n")
+    _ = output_of("evening -", input: "date 2027-01-05\ndone route G2\nnext 2027-01-11\n")
+    expect output_of("evening -", input: "date 2027-01-11\ntruck 7 garbage 1550 G1\n") == """
+      PLAN for Tuesday 12 January 2027
+      Owed: 2 pickups, 1,550 kg. Of those, planned: 1 pickup, 750 kg.
+
+      Street         Waste    Route  Collected   Missed   kg  Plan
+      Hill Rd        garbage  G1     2026-12-28       2  750  added to truck 7
+      Elm St         garbage  G1     2027-01-04       1  800  no room
+      Clinic Rd      garbage  G2     2027-01-05       0  700  added to truck 7 (priority)
+      Care Home Way  garbage  G2     2027-01-05       0  700  no room (priority)
+
+      TRUCK 7, garbage, route G1, Tuesday 12 January 2027
+      Planned load: 1,450 of 1,550 kg
+      Regular route: nothing to collect
+      Add:
+        Clinic Rd  route G2  700 kg  due today
+        Hill Rd    route G1  750 kg  missed twice
+
+      NOTICE TO RESIDENTS for Tuesday 12 January 2027
+
+      GARBAGE
+      If this is your regular day, put out your bins as usual, unless your street is below.
+      We're catching up here. Put out all your bins by the morning of Tuesday 12 January 2027:
+        Hill Rd
+      We're running late here. Keep your bins in until a new notice, or your next regular day:
+        Care Home Way  Tuesday 19 January 2027
+        Elm St         Monday 18 January 2027
+
+      """
+  })
+}
