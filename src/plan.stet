@@ -82,8 +82,7 @@ pub fn Plan.new(city: City, accounts: Accounts, report: Report, wait_days: Size)
     if entry.has_priority { entry.decision is not :held(:can_wait) }
   }
 
-  // The most missed go first, and then those with priority, among a route's own streets and then in
-  // the room that's left.
+  // Streets go by their rank, among a route's own streets and then in the room that's left.
   claim every entry in result.entries {
     had_its_turn(entry, result.entries, city, report, wait_days)
   }
@@ -414,8 +413,9 @@ pub spec fn collects_as_much(entries: [Entry], placements: [Placement]) -> Bool 
   }
 }
 
-// More misses give a higher rank, and priority raises it by less than a miss does.
+// A higher rank goes first. Priority counts for more than a first miss, and for less than any other.
 spec fn rank_of(entry: Entry) -> Int {
+  if entry.misses < 2 { return entry.misses + if entry.has_priority { 2 } else { 0 } }
   2 * entry.misses + if entry.has_priority { 1 } else { 0 }
 }
 

@@ -50,8 +50,19 @@ pub fn assign(jobs: [Job], trucks: [Hauler]) -> List<Placement> {
   // No street is lost or listed twice.
   claim result.map(placed => placed.job) == jobs
 
-  // No mark puts a street ahead of one that was missed more often.
-  claim is_most_missed_first(result)
+  // No mark puts a street ahead of one that was missed twice or more, and more often than it was.
+  claim every later, placed in result {
+    if placed.job.misses >= 2 {
+      every earlier in 0..later { result[earlier].job.misses >= placed.job.misses }
+    }
+  }
+
+  // Being caught up can't put a priority street behind an ordinary one that was missed just once.
+  claim every later, placed in result {
+    if placed.job.has_priority {
+      every earlier in 0..later { result[earlier].job.has_priority or result[earlier].job.misses >= 2 }
+    }
+  }
 
   // No truck is overfilled.
   claim every at, truck in trucks { load(result, at) <= truck.capacity }
@@ -194,8 +205,9 @@ spec fn are_offers_in(offers: Offers, round: Round, trucks: [Hauler]) -> Bool {
   }
 }
 
-// More misses give a higher rank, and priority raises it by less than a miss does.
+// A higher rank goes first. Priority counts for more than a first miss, and for less than any other.
 pub spec fn rank_of(job: Job) -> Int {
+  if job.misses < 2 { return job.misses + if job.has_priority { 2 } else { 0 } }
   2 * job.misses + if job.has_priority { 1 } else { 0 }
 }
 

@@ -258,10 +258,16 @@ fn Model.is_needed(self, bin: Bin) -> Bool {
 fn Model.loading(self) -> Map<Bin, Int> {
   var loading = Map<Bin, Int>(), room: List<Int> = @fleet.map(lorry => lorry.capacity * 100)
   by_wait = @town.bins().sorted_by(bin => @curbs[bin].emptied_on())
-  queue = by_wait.filter(bin => @town.has_priority(bin))
-    + by_wait.filter(bin => not @town.has_priority(bin))
+  marked = by_wait.filter(bin => @town.has_priority(bin))
+  ordinary = by_wait.filter(bin => not @town.has_priority(bin))
+  groups = [
+    (marked + ordinary).filter(bin => @curbs[bin].misses() >= 2),
+    marked.filter(bin => @curbs[bin].misses() < 2),
+    ordinary.filter(bin => @curbs[bin].misses() < 2),
+  ]
+  queue = groups.flat_map(group => group.sorted_by(bin => -@curbs[bin].misses()))
   for is_regular_round in [true, false] {
-    for bin in queue.sorted_by(bin => -@curbs[bin].misses()) {
+    for bin in queue {
       for at in 0..@fleet.size {
         is_its_turn = if is_regular_round { @is_regular(bin, at) } else { @is_needed(bin) }
         if is_its_turn and not loading.has(bin) and @can_reach(bin, at) and @kg(bin) <= room[at] {
@@ -376,6 +382,16 @@ fn Model.load(self, at: Int, counts: fn(Bin) -> Bool) -> Int {
   @town.bins().sum(bin => if @curbs[bin].truck == at and counts(bin) { @kg(bin) } else { 0 })
 }
 
+// A mark counts for more than misses only if neither street was missed twice.
+fn Model.is_as_urgent(self, bin: Bin, other: Bin) -> Bool {
+  (ours, theirs) = (@curbs[bin].misses(), @curbs[other].misses())
+  if max(ours, theirs) < 2 and @town.has_priority(bin) != @town.has_priority(other) {
+    return @town.has_priority(bin)
+  }
+
+  ours >= theirs
+}
+
 fn Model.check_trucks(self) {
   loading = @loading()
   expect @curbs.all((bin, curb) => curb.truck == loading.get(bin))
@@ -386,7 +402,7 @@ fn Model.check_trucks(self) {
       if curb.truck == at { expect is_needed and @can_reach(bin, at) }
       if curb.truck is none and is_needed and @can_reach(bin, at) {
         ahead = @load(at, other => {
-          is_as_urgent = @curbs[other].misses() >= curb.misses()
+          is_as_urgent = @is_as_urgent(other, bin)
           if @is_regular(bin, at) {
             @is_regular(other, at) and is_as_urgent
           } else {
@@ -544,10 +560,12 @@ test "whichever streets are marked, they share a truck that's short of room by t
 
   // The day that's planned is G2's regular day, or the one after, in this week or the next.
   lorry = Lorry { line: each(:g1, :g2), capacity: each(8, 23), finishes: true }
+  spare = Spare { lorry: Lorry { ..lorry, capacity: 12 }, listed: [false; 5] }
   snow = Turn {
     luck: [:usual; 11],
     days_off: each(0, 1, 7, 8),
     fleet: [lorry, none, none],
+    spares: [each(none, spare), none, none],
     wait_days: each(1, 14),
   }
 
