@@ -1,18 +1,17 @@
 # Notes
 
 ## Open questions
-- Should a priority street also go before one that was missed more often? The ticket has it jump the
-  queue of those that have waited longest, and doesn't mention misses, which are compared first. So it
-  only goes ahead of streets that were missed as often, or less. Going before one missed twice when it
-  was missed once would break rule 4. But it also stays behind one missed once when it's merely due, and
-  behind one missed three times when it was missed twice. Those two could change without breaking rule 4.
+- Should a section wait for a `done` line of its own if its street was blocked that morning? The ticket
+  treats it as any row that wasn't on a truck, and gives each section its own `blocked` line. But the
+  report before couldn't name it, so `done route` leaves out Long Rd and settles Long Rd north, unless
+  that has a `blocked` or `missed` line.
 
 ## Rules that must always hold
 1. A missed street stays owed until that kind of waste is really collected there.
 2. No truck is planned to carry more than its capacity.
 3. No street is given to the wrong kind of truck, to one that isn't nearby, or to any while it's
    blocked.
-4. Among reachable streets that fit, those missed twice go before those missed once.
+4. Among reachable streets that fit, those missed twice go before those missed once, marked or not.
 5. Residents are told to put their bins out for a catch-up only if a crew has been told to come.
 6. An evening is recorded whole or not at all, and entering it twice doesn't count it twice. A report
    that's refused changes nothing.
@@ -61,11 +60,12 @@
   route has changed in streets.csv. To redo a first report in spite of this, remove catchup.json.
 - A street that's blocked or crowded out on its regular day gets a miss. Other days of waiting don't
   add one.
-- Three misses go before two, and so on. With equal misses, priority streets go first, and then the
-  longest waiting. A full tie goes by the order of streets.csv.
+- A full tie for a truck goes by the order of streets.csv. The status lists the most missed first,
+  whichever had its turn first.
 - A priority mark is an edit like any other: once it has changed, the latest report can be entered again
   only with `--replace`. A plan that was made before there were marks has none.
-- A route's streets that have no truck on their regular day may go to nearby trucks, after the owed ones.
+- A route's streets that have no truck on their regular day may go to nearby trucks, in the same order
+  as the owed ones. So one with priority goes before an ordinary street that was missed once.
 - `done WASTE STREET` counts even if the street is also listed as blocked. `done route` leaves out the
   streets that were blocked in the report before, too, even if that was several days ago.
 - `done route` is refused if it would settle a street that the last plan had on another route, or

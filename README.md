@@ -76,8 +76,9 @@ value. A mark is for one row, so here only Clinic Rd's garbage has priority:
     Clinic Rd,R1,140,no
 
 - It's never held with "can wait", whatever `--wait-days` says.
-- When room is short, it goes before streets that have waited longer, both on its regular day and for
-  catch-up. **A street that was missed more often still goes first.**
+- When room is short, it goes before ordinary streets that were missed once or have waited longer, both
+  on its regular day and for catch-up. **Among streets missed twice or more, the most missed still go
+  first, and they all go before the rest.** See [How it plans](#how-it-plans).
 - Its Plan cell ends with "(priority)" in the tables of `evening`, `status` and `streets`.
 
 A mark doesn't earn a pickup that's neither due nor owed, and catch-up still only gets the room that
@@ -153,8 +154,14 @@ were left out need `missed` lines.
 ## How it plans
 A street's waste builds up evenly from its last pickup. Each truck first takes its own route's streets,
 if it's their regular day. What room is left goes to the owed and left-over streets of that route and
-those near it. In both rounds the most missed go first, then priority streets, then the longest waiting,
-and each gets the first truck with room. That's not always the tightest packing.
+those near it. In both rounds the order is:
+
+1. Streets missed twice or more: the most missed first, and then those with priority.
+2. Priority streets missed once, and then those merely due.
+3. Ordinary streets missed once, and then those merely due.
+
+A tie goes to the longest waiting. Each street gets the first truck with room, which isn't always the
+tightest packing.
 
 An ordinary street that was missed just once waits for its regular day, if that's the day after the one
 being planned. `evening REPORT --wait-days 3` widens that for one evening, and 0 turns it off.
@@ -190,7 +197,7 @@ Proved of the plan that an evening makes:
 - A street that's due or owed has a truck, or else a reason that's true. No other street gets a truck.
 - A priority street is never held with "can wait", and nor is one that was missed twice or more. Either
   can still be left for another reason, such as "no room".
-- The most missed go first, and with equal misses, priority streets go first. But a truck's own regular
+- Streets go in the order of the three groups under "How it plans". But a truck's own regular
   pickups come before all that's added to it. So a street has "no room" only if both of these are true:
   - It wouldn't fit on any nearby truck, even without the added streets that come later in that order.
   - If it's the street's regular day, it wouldn't fit on any of its own route's trucks, even without all

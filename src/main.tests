@@ -1110,3 +1110,14 @@ test "a priority street that's merely due goes between those missed twice and on
       """
   })
 }
+
+test "a spare's plans are compared by their misses, whatever order the marks give" with scenarios {
+  in_town(() => {
+    write_city(
+      "G1,garbage,Mon,,\nG2,garbage,Mon,G3,\nG3,garbage,Tue,,\n",
+      "Elm St,G1,700,\nHill Rd,G2,70,\nClinic Rd,G3,70,yes\n",
+    )
+    expect output_of("evening -", input: "date 2027-01-04\nspare 9 garbage 900\n")
+      .contains("Spare truck 9 goes to route G2: 2 pickups, 150 kg.\n")
+  })
+}

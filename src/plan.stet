@@ -413,9 +413,12 @@ pub spec fn collects_as_much(entries: [Entry], placements: [Placement]) -> Bool 
   }
 }
 
-// A higher rank goes first. Priority counts for more than a first miss, and for less than any other.
+// A higher rank goes first. Priority counts for more than a first miss, but less than a later one.
 spec fn rank_of(entry: Entry) -> Int {
-  if entry.misses < 2 { return entry.misses + if entry.has_priority { 2 } else { 0 } }
+  if entry.misses < 2 {
+    return entry.misses + if entry.has_priority { 2 } else { 0 }
+  }
+
   2 * entry.misses + if entry.has_priority { 1 } else { 0 }
 }
 

@@ -36,11 +36,15 @@ fn Job.is_offered_in(self, round: Round) -> Bool {
   not @is_blocked and if round is :regular { @is_due } else { not @can_wait }
 }
 
-// The most missed go first, then those with priority, and then the longest waiting.
+// Streets missed twice or more go first, the most missed first. Then priority counts, then a single
+// miss, and then the longest wait.
 pub fn in_order(jobs: [Job]) -> List<Job> {
   claim is_permutation(result, jobs) and is_in_order(result)
 
-  jobs.sorted_by(job => (-job.misses, not job.has_priority, -job.days_waited))
+  jobs.sorted_by(job => {
+    repeated_misses = if job.misses >= 2 { job.misses } else { 0 }
+    (-repeated_misses, not job.has_priority, -job.misses, -job.days_waited)
+  })
 }
 
 // Returns the jobs, each with its truck if it has one.
@@ -60,7 +64,9 @@ pub fn assign(jobs: [Job], trucks: [Hauler]) -> List<Placement> {
   // Being caught up can't put a priority street behind an ordinary one that was missed just once.
   claim every later, placed in result {
     if placed.job.has_priority {
-      every earlier in 0..later { result[earlier].job.has_priority or result[earlier].job.misses >= 2 }
+      every earlier in 0..later {
+        result[earlier].job.has_priority or result[earlier].job.misses >= 2
+      }
     }
   }
 
@@ -205,9 +211,12 @@ spec fn are_offers_in(offers: Offers, round: Round, trucks: [Hauler]) -> Bool {
   }
 }
 
-// A higher rank goes first. Priority counts for more than a first miss, and for less than any other.
+// A higher rank goes first. Priority counts for more than a first miss, but less than a later one.
 pub spec fn rank_of(job: Job) -> Int {
-  if job.misses < 2 { return job.misses + if job.has_priority { 2 } else { 0 } }
+  if job.misses < 2 {
+    return job.misses + if job.has_priority { 2 } else { 0 }
+  }
+
   2 * job.misses + if job.has_priority { 1 } else { 0 }
 }
 
@@ -263,12 +272,6 @@ pub spec fn is_in_order(jobs: [Job]) -> Bool {
 spec fn is_highest_rank_first(plan: [Placement]) -> Bool {
   every later in 0..plan.size {
     every earlier in 0..later { rank_of(plan[earlier].job) >= rank_of(plan[later].job) }
-  }
-}
-
-pub spec fn is_most_missed_first(plan: [Placement]) -> Bool {
-  every later in 0..plan.size {
-    every earlier in 0..later { plan[earlier].job.misses >= plan[later].job.misses }
   }
 }
 

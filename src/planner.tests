@@ -67,10 +67,23 @@ test "among priority streets, a tie still goes to the longer wait and then the e
   expect planned(jobs.map(job => marked(job)), [truck("G2", 200)]) == "a:0 b:- c:0"
 }
 
-test "a priority street doesn't go before one that was missed more often" {
-  misses: Size = each(0, 1, 2)
-  more = due("b", 100, misses + 1)
-  jobs = [marked(due("a", 100, misses)), each(more, marked(more))]
+test "misses and marks give one order, on the regular day and for catch-up" {
+  order: [(Size, Bool)] = [
+    (3, true),
+    (3, false),
+    (2, true),
+    (2, false),
+    (1, true),
+    (0, true),
+    (1, false),
+    (0, false),
+  ]
+  later = each(1..order.size)
+  (behind, ahead) = (order[later], order[each(0..later)])
+  jobs = [
+    Job { ..due("a", 100, behind.0), has_priority: behind.1, days_waited: 400 },
+    Job { ..due("b", 100, ahead.0), has_priority: ahead.1 },
+  ]
   expect planned(jobs, [truck(each("G1", "G2"), 100)]) == "a:- b:0"
 }
 

@@ -166,14 +166,12 @@ type Score { misses: List<Size>, kg: Int }
 Score is Ordered
 
 fn Score.new(plan: [Placement]) -> Score {
-  claim if planner.is_most_missed_first(plan) { is_score_of(result, plan) }
+  claim is_score_of(result, plan)
 
   var score = Score { misses: [], kg: 0 }
   for next, placed in plan {
-    invariant if planner.is_most_missed_first(plan) {
-      is_score_of(score, plan[..next]) and every misses in score.misses {
-        every later in plan[next..] { misses >= later.job.misses }
-      }
+    invariant score.kg == planner.total_kg(plan[..next]) and every misses: Size {
+      score.misses.count_of(misses) == planner.pickups(plan[..next], misses)
     }
 
     if placed.truck is none { continue }
@@ -181,6 +179,7 @@ fn Score.new(plan: [Placement]) -> Score {
     score.kg += placed.job.kg
   }
 
+  score.misses.sort_by(misses => -misses)
   score
 }
 
