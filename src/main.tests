@@ -1121,3 +1121,38 @@ test "a spare's plans are compared by their misses, whatever order the marks giv
       .contains("Spare truck 9 goes to route G2: 2 pickups, 150 kg.\n")
   })
 }
+
+test "a zero-width space doesn't hide a row from blocked, or lose its saved misses" with scenarios {
+  in_town(() => {
+    write_streets("Hill Rd\u{200b},G1,700,\nHill Rd,R1,140,\n")
+    _ = output_of("evening -", input: "date 2027-01-04\ndone route R1\ntruck 7 garbage 2000 G2\n")
+
+    // An earlier version kept the character in the record's keys.
+    saved = read_file("catchup.json") else panic("an evening was entered")
+    earlier = saved.replace(`rd","waste":"garbage`, "rd\u{200b}" + `","waste":"garbage`)
+    write_file("catchup.json", each(saved, earlier))
+
+    report = "date 2027-01-05\ndone truck 7\nblocked Hill Rd\ntruck 7 garbage 2000 G1\n"
+    expect output_of("evening -", input: report) == """
+      PLAN for Wednesday 6 January 2027
+      Owed: 1 pickup, 900 kg. Of those, planned: 0 pickups, 0 kg.
+
+      Street   Waste    Route  Collected   Missed   kg  Plan
+      Hill Rd\u{200b}  garbage  G1     2026-12-28       2  900  blocked
+
+      TRUCK 7, garbage, route G1, Wednesday 6 January 2027
+      Planned load: 0 of 2,000 kg
+      Regular route: nothing to collect
+
+      NOTICE TO RESIDENTS for Wednesday 6 January 2027
+
+      GARBAGE
+      We can't reach these streets. Keep your bins in until a new notice, or your next regular day:
+        Hill Rd\u{200b}  Monday 11 January 2027
+
+      RECYCLING
+      There's no pickup on this day.
+
+      """
+  })
+}
