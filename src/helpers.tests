@@ -1,4 +1,5 @@
 import time { Date }
+import unicode
 import ./accounts { Day, close_day }
 import ./city { City, Pickup, key_of }
 import ./plan { Plan }
@@ -40,4 +41,24 @@ pub fn plan_for(day: Int, lines: Str, wait_days: Size = 1) -> Plan {
   report = Report.read("date 2027-01-04\nnext {january(day)}\n{lines}", town())
   snow = Day { date: report.date, next: report.next, promised: Set(), collected: Set() }
   Plan(town(), close_day(Map(), town().stops, snow), report, wait_days)
+}
+
+// Every character that has one of Unicode's properties.
+pub fn chars_with(property: Str) -> List<Char> {
+  ranges = unicode.property_ranges(property) else panic("Unicode has this property")
+  var chars = List<Char>()
+  for range in ranges.chunks(2) {
+    for code in range[0]..=range[1] {
+      chars.push(Char.of(u32(code)) else panic("it's a character"))
+    }
+  }
+
+  chars
+}
+
+pub fn invisible_chars() -> List<Char> { chars_with("Default_Ignorable_Code_Point") }
+
+// The name with `extra` at each place in turn, including both ends.
+pub fn spellings(name: Str, extra: Char) -> List<Text> {
+  List.filled_by(name.size + 1, at => "{name[..at]}{extra}{name[at..]}")
 }

@@ -1,4 +1,8 @@
-import ./helpers { garbage, january, plan_for, recycling, town }
+import ./accounts { Day, close_day }
+import ./helpers {
+  garbage, invisible_chars, january, plan_for, recycling, routes_csv, spellings, town,
+}
+import ./problem { Problem }
 
 fn Plan.of(self, pickup: Pickup) -> Entry {
   @entries.first_where(entry => entry.pickup == pickup) else panic("the town has it")
@@ -22,6 +26,30 @@ test "a blocked street is held for both kinds of waste" {
   plan = plan_for(5, "blocked Elm St\ntruck 7 garbage 9000 G1\ntruck 8 recycling 9000 R1")
   expect plan.of(garbage("Elm St")).decision == :held(:blocked)
   expect plan.of(recycling("Elm St")).decision == :held(:blocked)
+}
+
+// Monday's plan for a street whose garbage row, recycling row and blocked line have these names.
+fn plan_when_blocked(names: [Str]) -> Plan {
+  city = City.read(routes_csv, "street,route,kg_per_week\n{names[0]},G1,700\n{names[1]},R1,70")
+  trucks = "truck 7 garbage 9000 G1\ntruck 8 recycling 9000 R1"
+  report = Report.read("date 2027-01-03\nblocked {names[2]}\n{trucks}", city)
+  sunday = Day { date: report.date, next: report.next, promised: Set(), collected: Set() }
+  Plan(city, close_day(Map(), city.stops, sunday), report, 1)
+}
+
+test "a blocked street gets no truck, whatever invisible character its name has, and wherever" {
+  for invisible in invisible_chars() {
+    for name in spellings("A B", invisible) + ["A {invisible} B", "{invisible} A B {invisible}"] {
+      for names in [[name, "A B", "A B"], ["A B", "A B", name]] {
+        if invisible.is_unsafe_to_print() {
+          expect plan_when_blocked(names) fails Problem { .. }
+        } else {
+          expect plan_when_blocked(names).entries.map(entry => (entry.street, entry.decision))
+            == [(names[0], :held(:blocked)), (names[1], :held(:blocked))]
+        }
+      }
+    }
+  }
 }
 
 test "a route whose truck has broken down is shared with its neighbors" {

@@ -1,7 +1,7 @@
 import time { Date }
 import ./accounts { Account }
 import ./crews
-import ./helpers { garbage, town }
+import ./helpers { garbage, spellings, town }
 import ./ledger { Choices, record }
 import ./notice
 import ./papers
@@ -40,4 +40,21 @@ test "a record that can be read never causes a panic" (change: Damage, replace: 
   last_pickup = (kept.previous else kept.latest).accounts[garbage("Quay St")].collected_on
   line = each("done truck 7", "overlooked {last_pickup} garbage Quay St")
   _ = enter(kept, "date 2027-01-05\n{line}", replace) catch Problem(_) { return }
+}
+
+test "every key in an earlier version's record is read as today's" {
+  var ledger: Ledger? = none
+  for day in ["date 2027-01-04", "date 2027-01-05\nsheets new\ndone truck North"] {
+    lines = "{day}\nblocked Hill Rd\ntruck North garbage"
+    ledger = enter(enter(ledger, "{lines} 2200 G2"), "{lines} 9000 G2", replace: true)
+  }
+
+  // Names have capitals here, so these can only be keys.
+  kept = ledger else panic("there's a report")
+  key = each("elm st", "hill rd", "oak ave", "north")
+  saved = json.encode(kept)
+  expect saved.contains(key)
+  for earlier in spellings(key, each('\u{200b}', '\u{ad}', '\u{2060}', '\u{feff}')) {
+    expect decode(saved.replace(key, earlier)) == kept
+  }
 }
