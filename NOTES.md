@@ -10,7 +10,7 @@
 1. A missed street stays owed until that kind of waste is really collected there.
 2. No truck is planned to carry more than its capacity.
 3. No street is given to the wrong kind of truck, to one that isn't nearby, or to any while it's
-   blocked.
+   blocked, whatever invisible characters its name has.
 4. Among reachable streets that fit, those missed twice go before those missed once, marked or not.
 5. Residents are told to put their bins out for a catch-up only if a crew has been told to come.
 6. An evening is recorded whole or not at all, and entering it twice doesn't count it twice. A report
@@ -85,7 +85,10 @@
   stays owed until a larger truck is entered or it's reported as done.
 - A street can't be renamed or removed if it was promised for the reported day and not collected.
 - Routes are near each other if either one's row says so, and have to collect the same kind of waste.
-- Names are matched without regard to case or spacing. A street has one route for each kind of waste.
+- A street has one route for each kind of waste, so two rows of a kind whose names match are refused. If
+  a saved record has both, the street keeps the higher count of misses.
+- The characters that show as nothing are Unicode's default ignorable ones. A row whose name has nothing
+  else is refused as having none.
 - A refusal spells a street as streets.csv or the last plan does. A report's line that names no street
   in streets.csv, or no truck in the plan, is quoted as it was typed.
 - Built-up waste is rounded up to a whole kg. Typed weights run from 1 to 1,000,000 kg, and years from

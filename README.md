@@ -40,6 +40,10 @@ you've entered its pickup.
   street has. List a long street in sections, since a row is never split between trucks.
   It may also have `priority`.
 
+Names of streets, routes and trucks are matched without regard to case, spacing or characters that show
+as nothing, such as a zero-width space or a soft hyphen. The papers spell a street as streets.csv does.
+Control characters and marks that change the direction of text are refused.
+
 ### Splitting a street
 To split a street that's owed, keep its row, and add rows whose names begin with its name:
 

@@ -13,8 +13,8 @@ pub const max_kg = 1_000_000
 // A weight that someone typed.
 pub type Kilograms = Int where 1 <= it <= max_kg
 
-// A name without the case and spacing that it was typed in. Names are compared only in this form,
-// and never shown in it.
+// A name without the case, spacing and invisible characters that it was typed with. Names are
+// compared only in this form, and never shown in it.
 pub type Key = distinct Text
 
 // One kind of waste on one street. This is the thing that's collected, missed and owed.
@@ -34,7 +34,15 @@ pub data Stop {
 // Both are in the order of their files.
 pub type City { pub readonly routes: Map<Key, Route>, pub readonly stops: Map<Pickup, Stop> }
 
-pub fn key_of(name: Str) -> Key { Key(unicode.name_key(unicode.words(name).join(" "))) }
+pub fn key_of(name: Str) -> Key {
+  Key(unicode.name_key(unicode.words(visible(name)).join(" ")))
+}
+
+// Leaves out the characters that show as nothing, such as a zero-width space or a soft hyphen.
+fn visible(text: Str) -> Text {
+  if text.is_ascii() { return text }
+  unicode.split_where(text, c => unicode.is_default_ignorable(c)).join("")
+}
 
 pub fn read_waste(word: Str) -> Waste? { Waste.from_name(word.lower_ascii()) }
 
@@ -115,9 +123,11 @@ fn read_routes(text: Str) -> Map<Key, Route> {
   var routes = Map<Key, Route>()
   for row in rows {
     name = row.cell("route")
-    if name.words().count() != 1 { fail row.problem("a route's name has to be one word") }
-
     key = key_of(name)
+    if name.words().count() != 1 or key == Key("") {
+      fail row.problem("a route's name has to be one word")
+    }
+
     if routes.has(key) { fail row.problem("route {name} is listed twice") }
 
     waste =
@@ -156,13 +166,14 @@ fn read_stops(text: Str, routes: Map<Key, Route>) -> Map<Pickup, Stop> {
   var stops = Map<Pickup, Stop>()
   for row in rows {
     street = row.cell("street")
-    if street.is_empty() { fail row.problem("the street has no name") }
+    street_key = key_of(street)
+    if street_key == Key("") { fail row.problem("the street has no name") }
 
     route_key = key_of(row.cell("route"))
     route = routes.get(route_key) else fail row.problem("there's no route {row.cell("route")}")
     kg_per_week = read_kilograms(row.cell("kg_per_week"))
       else fail row.problem("kg_per_week has to be a whole number from 1 to 1000000")
-    pickup = Pickup { street: key_of(street), waste: route.waste }
+    pickup = Pickup { street: street_key, waste: route.waste }
     if stops.has(pickup) {
       fail row.problem("{street} already has a {route.waste.name} route")
     }

@@ -1,6 +1,7 @@
 import ./helpers { garbage, january, recycling, routes_csv, streets_csv, town }
 
 expect key_of(" ÉLM   st ") == key_of("Élm St") and key_of("Elm St") != key_of("Elm Sq")
+expect key_of("E\u{200b}\u{301}lm St") == key_of("Élm St")
 
 test "a street has a stop for each kind of waste" {
   city = town()
@@ -30,6 +31,8 @@ test "a mistake in routes.csv is named with its line" {
   (row, message) = each(
     ("g1,garbage,Mon,,", "route g1 is listed twice"),
     ("G 4,garbage,Mon,,", "a route's name has to be one word"),
+    ("G\u{200b}1,garbage,Mon,,", "route G\u{200b}1 is listed twice"),
+    ("\u{200b},garbage,Mon,,", "a route's name has to be one word"),
     ("G4,glass,Mon,,", "waste has to be garbage or recycling"),
     ("G4,garbage,,,", "days needs a weekday, such as Mon"),
     ("G4,garbage,Mon Thr,,", "Thr isn't a weekday"),
@@ -44,6 +47,9 @@ test "a mistake in streets.csv is named with its line" {
   (row, message) = each(
     ("ELM ST,G2,70", "ELM ST already has a garbage route"),
     (",G2,70", "the street has no name"),
+    ("Elm St\u{2060},G2,70", "Elm St\u{2060} already has a garbage route"),
+    ("\u{200b} \u{feff},G2,70", "the street has no name"),
+    ("Ash St\u{200e},G2,70", "street has a character that can't be printed"),
     ("Ash St,G9,70", "there's no route G9"),
     ("Ash St,G2,0", "kg_per_week has to be a whole number from 1 to 1000000"),
     ("Ash St,G2,1000001", "kg_per_week has to be a whole number from 1 to 1000000"),

@@ -7,6 +7,7 @@ import ./city { City, Key, Pickup, key_of, max_kg }
 import ./ledger { Evening, Ledger }
 import ./plan { Entry, Plan }
 import ./problem { Problem }
+import ./sheets { OldSheets }
 
 pub data Damaged { reason: Text }
 
@@ -68,19 +69,30 @@ fn is_possible_entry(entry: Entry, plan: Plan) -> Bool {
   entry.kg <= max_kg * time.days_between(entry.collected_on, plan.day)
 }
 
-// An earlier version's record may have keys with no-break spaces and the like in them.
+// An earlier version's record may have keys with no-break spaces or invisible characters in them.
 fn refresh_keys(edit evening: Evening) {
   var refreshed: Accounts = Map()
   for pickup, account in evening.accounts {
     // If two streets turn out to be one, it keeps the higher count of misses.
-    edit kept =
-      refreshed.get_or_insert(Pickup { ..pickup, street: current(pickup.street) }, account)
+    edit kept = refreshed.get_or_insert(current_pickup(pickup), account)
     if account.misses > kept.misses { kept = account }
   }
 
   evening.accounts = refreshed
   evening.plan.blocked = Set.of(evening.plan.blocked.map(street => current(street)))
-  for edit entry in evening.plan.entries { entry.pickup.street = current(entry.pickup.street) }
+  for edit entry in evening.plan.entries { entry.pickup = current_pickup(entry.pickup) }
+
+  var sheets: OldSheets = Map()
+  for truck, pickups in evening.old_sheets {
+    // If two trucks turn out to be one, it was given the sheets of both.
+    sheet = Set.of(pickups.map(pickup => current_pickup(pickup)))
+    edit common = sheets.get_or_insert(current(truck), sheet)
+    common = common.intersection(sheet)
+  }
+
+  evening.old_sheets = sheets
 }
 
 fn current(key: Key) -> Key { key_of(Text(key)) }
+
+fn current_pickup(pickup: Pickup) -> Pickup { Pickup { ..pickup, street: current(pickup.street) } }

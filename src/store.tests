@@ -58,3 +58,19 @@ test "every key in an earlier version's record is read as today's" {
     expect decode(saved.replace(key, earlier)) == kept
   }
 }
+
+test "rows and trucks that turn out to be one keep their misses and their doubt" {
+  var ledger = enter(none, "date 2027-01-04")
+  (plain, pasted) = (garbage("Oak Ave"), Pickup { street: Key("oak ave\u{200b}"), waste: :garbage })
+  owed = ledger.latest.accounts[garbage("Elm St")]
+  ledger.latest.accounts[pasted] = ledger.latest.accounts[plain]
+  ledger.latest.accounts[each(plain, pasted)] = owed
+
+  (first, second) = each(("7", "7\u{ad}"), ("7\u{ad}", "7"))
+  ledger.latest.old_sheets[Key(first)] = Set.of([pasted, garbage("Elm St")])
+  ledger.latest.old_sheets[Key(second)] = Set.of([plain, garbage("Hill Rd")])
+
+  kept = decode(json.encode(ledger)).latest
+  expect kept.accounts[plain] == owed and kept.accounts.size == town().stops.size
+  expect kept.old_sheets == Map.of_pairs([(Key("7"), Set.of([plain]))])
+}
