@@ -1156,3 +1156,30 @@ test "a zero-width space doesn't hide a row from blocked, or lose its saved miss
       """
   })
 }
+
+test "a no-break space after the priority heading doesn't drop the marks" with scenarios {
+  in_town(() => {
+    write_file("streets.csv", "street,route,kg_per_week,priority\u{a0}\nClinic Rd,G1,700,yes\n")
+    report = "date 2027-01-04\ntruck 7 garbage 2000 G2\n"
+    expect output_of("evening - --wait-days 14", input: report) == """
+      PLAN for Tuesday 5 January 2027
+      Owed: 1 pickup, 800 kg. Of those, planned: 1 pickup, 800 kg.
+
+      Street     Waste    Route  Collected   Missed   kg  Plan
+      Clinic Rd  garbage  G1     2026-12-28       1  800  added to truck 7 (priority)
+
+      TRUCK 7, garbage, route G2, Tuesday 5 January 2027
+      Planned load: 800 of 2,000 kg
+      Regular route: nothing to collect
+      Add:
+        Clinic Rd  route G1  800 kg  missed once
+
+      NOTICE TO RESIDENTS for Tuesday 5 January 2027
+
+      GARBAGE
+      We're catching up here. Put out all your bins by the morning of Tuesday 5 January 2027:
+        Clinic Rd
+
+      """
+  })
+}
