@@ -1,4 +1,6 @@
-import ./helpers { garbage, january, recycling, routes_csv, streets_csv, town }
+import ./helpers {
+  chars_with, garbage, invisible_chars, january, recycling, routes_csv, streets_csv, town,
+}
 
 expect key_of(" ÉLM   st ") == key_of("Élm St") and key_of("Elm St") != key_of("Elm Sq")
 expect key_of("E\u{200b}\u{301}lm St") == key_of("Élm St")
@@ -87,4 +89,28 @@ test "any other priority is refused with its line" {
   streets = "street,route,kg_per_week,priority\nElm St,G1,700,no\nClinic Rd,G2,350,{cell}\n"
   expect complaint(routes_csv, streets)
     == "streets.csv, line 3: priority has to be yes, no or empty"
+}
+
+// A town with a priority street, whose headings are all spelled by `spell`.
+fn with_headings(spell: fn(Str) -> Text) -> City {
+  files = [routes_csv, "street,route,kg_per_week,priority\nClinic Rd,G1,700,yes"].map(file => {
+    lines = file.lines()
+    headings = lines[0].split(',').map(heading => `"` + spell(heading) + `"`)
+    "{headings.join(",")}\n{lines[1..].join("\n")}"
+  })
+
+  City.read(files[0], files[1])
+}
+
+test "no space around a heading, and no invisible character in one, changes the city" {
+  plain = with_headings(heading => heading)
+  expect plain.stops[garbage("Clinic Rd")].has_priority
+  for space in chars_with("White_Space") {
+    expect with_headings(heading => "{space}{heading}{space}") == plain
+  }
+
+  for mark in invisible_chars() {
+    expect with_headings(heading => "{mark} {heading[..2]}{mark}{heading[2..]}\u{a0}{mark}")
+      == plain
+  }
 }
