@@ -42,7 +42,8 @@ you've entered its pickup.
 
 Names of streets, routes and trucks are matched without regard to case, spacing or characters that show
 as nothing, such as a zero-width space or a soft hyphen. The papers spell a street as streets.csv does.
-Control characters and marks that change the direction of text are refused.
+Control characters and marks that change the direction of text are refused. Headings in both files ignore
+case, surrounding spaces of any kind, and characters that show as nothing.
 
 ### Splitting a street
 To split a street that's owed, keep its row, and add rows whose names begin with its name:

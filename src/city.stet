@@ -78,7 +78,7 @@ fn read_rows(file: Str, text: Str, required: [Str], optional: [Str] = []) -> Lis
   var rows = List<Row>()
   {
     var reader = csv.named_reader(text, ',')
-    reader.rename_columns(name => name.trim().lower_ascii())
+    reader.rename_columns(name => unicode.trim(visible(name)).lower_ascii())
     for column in required {
       if not reader.names.has(column) { fail at_line(file, 1, "there's no column {column}") }
     }
