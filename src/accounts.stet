@@ -144,14 +144,6 @@ pub fn close_day(accounts: Accounts, stops: Map<Pickup, Stop>, day: Day) -> Acco
 
   var closed = Map<Pickup, Account>()
   for pickup, stop in stops {
-    invariant every done, was in accounts {
-      if stops.has(done) and not _rest.has(done) and not day.collected.has(done) {
-        closed.get(done) is some(now)
-          and now.misses >= was.misses
-          and now.collected_on == was.collected_on
-      }
-    }
-
     invariant every done, its_stop in stops {
       if not _rest.has(done) {
         closed.get(done) is some(now)

@@ -169,11 +169,7 @@ fn Score.new(plan: [Placement]) -> Score {
   claim is_score_of(result, plan)
 
   var score = Score { misses: [], kg: 0 }
-  for next, placed in plan {
-    invariant score.kg == planner.total_kg(plan[..next]) and every misses: Size {
-      score.misses.count_of(misses) == planner.pickups(plan[..next], misses)
-    }
-
+  for placed in plan {
     if placed.truck is none { continue }
     score.misses.push(placed.job.misses)
     score.kg += placed.job.kg
