@@ -4,7 +4,8 @@
 - Should a section wait for a `done` line of its own if its street was blocked that morning? The ticket
   treats it as any row that wasn't on a truck, and gives each section its own `blocked` line. But the
   report before couldn't name it, so `done route` leaves out Long Rd and settles Long Rd north, unless
-  that has a `blocked` or `missed` line.
+  that has a `blocked` or `missed` line. Likewise `done route` settles a new section on another route than
+  its street's, where a street that had moved there would need a line of its own.
 
 ## Rules that must always hold
 1. A missed street stays owed until that kind of waste is really collected there.
@@ -82,7 +83,7 @@
 - `missed` is refused for a street that's neither owed nor expected that day. Any other is owed
   afterward, even if its route went out on another day than its own.
 - A pickup is all or nothing. A street that's too heavy for any nearby truck is shown as such, and
-  stays owed until a larger truck is entered or it's reported as done.
+  stays owed until it's reported as done. It needs a larger truck, or to be split into sections.
 - A street can't be renamed or removed if it was promised for the reported day and not collected.
 - Routes are near each other if either one's row says so, and have to collect the same kind of waste.
 - A street has one route for each kind of waste, so two rows of a kind whose names match are refused. If

@@ -58,7 +58,7 @@ then applies as to any row that wasn't on a truck. So `done truck` doesn't settl
 was on that truck, but `done route` or a `done` line of its own does.
 
 **Each section needs its own `blocked` line.** `blocked Long Rd` doesn't hold Long Rd north, and nor does
-it keep `done route` from settling it. The same goes for `missed` and `overlooked`.
+it keep `done route` from settling it. Each needs its own `missed` and `overlooked` lines too.
 
 The rule goes only by names, so it has limits:
 - North Long Rd, Long Rdway and "Long Rd, north" aren't sections of Long Rd. Like any other new row, they
@@ -184,7 +184,7 @@ Proved of every evening that's accepted:
   The one exception is `--replace` for the same day or an earlier one. That starts again from the
   evening before, and so can take back the misses that the replaced report gave.
 - A section starts with the misses and last pickup of the longest owed row that it matches. So it's owed,
-  unless the report says that it was collected.
+  unless the report has it as done, by name or by its own route, which needn't be its street's.
 - Without `sheets new`, `done truck` settles only streets that were on every sheet that the truck was
   given by that evening's report and its corrections. A spare that stayed in had an empty one.
   Repeating a correction keeps the doubt, and a new evening's plan starts with none. Plans that an
@@ -231,8 +231,10 @@ Checked on every call, with a proof that the check can't be bypassed. A report i
 - change a day that has been entered, without `--replace`
 
 Only tested:
-- reading the files and reports, including the priority marks, matching names, and which routes are near
+- reading the files and reports, including the headings, the priority marks and which routes are near
   each other
+- matching names, in the record too. So it's proved that a row whose name matches a `blocked` line gets no
+  truck, but only tested that invisible characters don't stop it from matching
 - that a valid report is accepted, and that `--replace` and `--wait-days` are passed on
 - that the longest waiting goes first where misses and marks are equal, which truck a street gets if
   several have room, and which route a spare gets if several are equally good
