@@ -1,18 +1,13 @@
 # Notes
 
-## Open questions
-- Should a section wait for a `done` line of its own if its street was blocked that morning? The ticket
-  treats it as any row that wasn't on a truck, and gives each section its own `blocked` line. But the
-  report before couldn't name it, so `done route` leaves out Long Rd and settles Long Rd north, unless
-  that has a `blocked` or `missed` line. Likewise `done route` settles a new section on another route than
-  its street's, where a street that had moved there would need a line of its own.
-
 ## Rules that must always hold
-1. A missed street stays owed until that kind of waste is really collected there.
-2. No truck is planned to carry more than its capacity.
-3. No street is given to the wrong kind of truck, to one that isn't nearby, or to any while it's
-   blocked, whatever invisible characters its name has.
-4. Among reachable streets that fit, those missed twice go before those missed once, marked or not.
+1. A missed street stays owed until that kind of waste is really collected there. So it can't leave
+   streets.csv while the record has it as owed, whatever the report says.
+2. No truck, ordinary or spare, is planned to carry more than its capacity.
+3. No street is given to a truck or a spare of the wrong kind, to one that isn't nearby, or to any while
+   it's blocked, whatever invisible characters its name has.
+4. Among reachable streets that fit, those missed twice go before those missed once, marked or not, on
+   ordinary trucks and on spares.
 5. Residents are told to put their bins out for a catch-up only if a crew has been told to come.
 6. An evening is recorded whole or not at all, and entering it twice doesn't count it twice. A report
    that's refused changes nothing.
@@ -20,11 +15,7 @@
    given by that evening's report and its corrections.
 8. No other allowed route would have given a better plan when a spare was placed, and it stays in only
    if none would have helped.
-9. Every rule for trucks holds for spares: capacity, kind, nearness, blocked streets and the order of
-   misses.
-10. A priority street that's owed is never held back just because its regular day is near.
-11. A city with no priority marks gets exactly the papers that it got before there were marks.
-12. A street can't leave streets.csv while the record has it as owed, whatever the report says.
+9. A priority street that's owed is never held back just because its regular day is near.
 
 ## Other rules
 - A miss is any day on which a pickup was promised, by the calendar or by a plan, and didn't happen, so
@@ -73,7 +64,9 @@
   under another name for it, unless that route is done too. The street needs its own `done` or `missed`.
 - `done route` is the supervisor's word that the whole route was collected, whichever sheet the crew had.
   It settles a street that's in doubt, even with `sheets old`, though it's no excuse for leaving out the
-  `sheets` line. It's also accepted for a route whose truck a correction took away.
+  `sheets` line. It's also accepted for a route whose truck a correction took away. It settles a new
+  section unless that has its own `blocked` or `missed` line, even if its street was blocked that morning
+  or is on another route.
 - A replaced plan brings doubt whatever day it was for, and even if its truck of that name had another
   route, another kind of waste or nothing to collect, or was a spare that stayed in. A truck that no
   replaced plan had brings none.
