@@ -1,6 +1,6 @@
 // These tests run the real main on a simulated machine.
 import server/scenarios {
-  CommandResult, check_all_or_nothing, check_concurrent, read_file, run_command, write_file,
+  check_all_or_nothing, check_concurrent, read_file, run_command, write_file,
 }
 import ./helpers { routes_csv, streets_csv }
 
@@ -22,6 +22,26 @@ fn output_of(arguments: Str, input: Str = "") -> Text {
   ran = run_command(arguments, input: input)
   expect ran.exit_code == 0 and ran.stderr == ""
   ran.stdout
+}
+
+// Returns the message of a command that has to fail, print no papers and leave the record alone.
+fn refusal_of(arguments: Str, input: Str = "", exit_code: Int = 1) -> Text {
+  before = read_file("catchup.json")
+  ran = run_command(arguments, input: input)
+  expect ran.exit_code == exit_code and ran.stdout == ""
+  expect read_file("catchup.json") == before
+  expect ran.stderr.starts_with("catchup: ") and ran.stderr.ends_with("\n")
+  ran.stderr.trim_prefix("catchup: ").trim_suffix("\n")
+}
+
+fn saved_record() -> Text {
+  read_file("catchup.json") else panic("an evening was entered")
+}
+
+// Changes the record's text, as damage would, or to make it like an earlier version's.
+fn edit_record(was: Str, now: Str) {
+  expect saved_record().contains(was)
+  write_file("catchup.json", saved_record().replace(was, now))
 }
 
 test "what's owed is remembered from one run to the next" with scenarios {
@@ -79,14 +99,9 @@ test "a refused report changes nothing, and --replace corrects one" with scenari
   in_town(() => {
     _ = output_of("evening monday")
     _ = output_of("evening tuesday")
-    saved = read_file("catchup.json")
-    expect run_command("evening -", input: "date 2027-01-06\nblocked Elm") == CommandResult {
-      exit_code: 1,
-      stderr: "catchup: the report, line 2: there's no street Elm\n",
-    }
-
-    expect run_command("evening snow").exit_code == 1
-    expect read_file("catchup.json") == saved
+    expect refusal_of("evening -", input: "date 2027-01-06\nblocked Elm")
+      == "the report, line 2: there's no street Elm"
+    expect refusal_of("evening snow").contains("has been entered already")
     expect output_of("evening snow --replace").contains("Owed: 4 pickups")
   })
 }
@@ -94,10 +109,7 @@ test "a refused report changes nothing, and --replace corrects one" with scenari
 test "tomorrow's report with --replace doesn't wipe out today's misses" with scenarios {
   in_town(() => {
     _ = output_of("evening monday")
-    saved = read_file("catchup.json")
-    ran = run_command("evening snow --replace")
-    expect ran.exit_code == 1 and ran.stdout == "" and ran.stderr.contains("Elm St is owed")
-    expect read_file("catchup.json") == saved
+    expect refusal_of("evening snow --replace").contains("Elm St is owed")
   })
 }
 
@@ -107,10 +119,7 @@ test "--wait-days and --dir reach the plan" with scenarios {
     write_file("north/streets.csv", streets_csv)
     expect output_of("--dir north evening monday --wait-days 6").contains("can wait for 2027-01-11")
     expect read_file("north/catchup.json") is not none
-    expect run_command("status") == CommandResult {
-      exit_code: 1,
-      stderr: "catchup: no evening has been entered in this folder yet\n",
-    }
+    expect refusal_of("status") == "no evening has been entered in this folder yet"
   })
 }
 
@@ -127,18 +136,15 @@ test "the earliest and latest dates and the largest weights are handled" with sc
 test "a damaged record is reported, and never overwritten" with scenarios {
   in_town(() => {
     write_file("catchup.json", "\{")
-    ran = run_command(each("status", "evening monday", "evening monday --replace"))
-    expect ran.exit_code == 3 and ran.stderr.starts_with("catchup: catchup.json can't be read: ")
-    expect read_file("catchup.json") == "\{"
+    command = each("status", "evening monday", "evening monday --replace")
+    expect refusal_of(command, exit_code: 3).starts_with("catchup.json can't be read: ")
   })
 }
 
 test "a report that isn't UTF-8 is refused" with scenarios {
   in_town(() => {
     write_file("latin", concat(["date 2027-01-04\nblocked ", [0xc9], "lm St\n"]))
-    expect run_command("evening latin")
-      == CommandResult { exit_code: 1, stderr: "catchup: the report isn't UTF-8 text\n" }
-    expect read_file("catchup.json") is none
+    expect refusal_of("evening latin") == "the report isn't UTF-8 text"
   })
 }
 
@@ -159,8 +165,7 @@ test "wrong arguments and missing files have their own exit codes" with scenario
   in_town(() => {
     expect run_command("evening").exit_code == 2
     expect run_command("evening monday --wait-days -1").exit_code == 2
-    expect run_command("evening friday")
-      == CommandResult { exit_code: 3, stderr: "catchup: friday: no such file or folder\n" }
+    expect refusal_of("evening friday", exit_code: 3) == "friday: no such file or folder"
   })
 }
 
@@ -201,15 +206,12 @@ test "a record that has no-break spaces in its keys is carried on" with scenario
   in_town(() => {
     _ = output_of("evening -", input: "{monday}blocked Hill Rd")
     report = "{tuesday}done route G1"
-    before = read_file("catchup.json")
+    before = saved_record()
     printed = output_of("evening -", input: report)
-    (saved, command) =
-      each((before, "evening -"), (read_file("catchup.json"), "evening - --replace"))
-    record = saved else panic("an evening was entered")
-    write_file(
-      "catchup.json",
-      record.replace("elm st", "elm\u{a0}st").replace("hill rd", "hill\u{a0}rd"),
-    )
+    (saved, command) = each((before, "evening -"), (saved_record(), "evening - --replace"))
+    write_file("catchup.json", saved)
+    edit_record("elm st", "elm\u{a0}st")
+    edit_record("hill rd", "hill\u{a0}rd")
     expect output_of(command, input: report) == printed
   })
 }
@@ -217,13 +219,10 @@ test "a record that has no-break spaces in its keys is carried on" with scenario
 test "a record that's good JSON but contradicts itself is reported as damaged" with scenarios {
   in_town(() => {
     _ = output_of("evening monday")
-    saved = read_file("catchup.json") else panic("an evening was entered")
     (was, now) = each((`"added":0`, `"added":1`), ("2026-12-28", "2028-12-28"))
-    write_file("catchup.json", saved.replace(was, now))
-    expect run_command(each("evening tuesday", "status")) == CommandResult {
-      exit_code: 3,
-      stderr: "catchup: catchup.json can't be read: its trucks, dates or counts don't agree\n",
-    }
+    edit_record(was, now)
+    expect refusal_of(each("evening tuesday", "status"), exit_code: 3)
+      == "catchup.json can't be read: its trucks, dates or counts don't agree"
   })
 }
 
@@ -259,21 +258,16 @@ const finished_tuesday: Str =
 
 test "a finished truck doesn't settle a street that only a correction gave it" with scenarios {
   after_late_correction(() => {
-    saved = read_file("catchup.json")
-    expect run_command("evening -", input: finished_tuesday) == CommandResult {
-      exit_code: 1,
-      stderr: "catchup: a correction put Mill Lane on truck 7, so say which sheets the crews had: "
-        + "add the line sheets new, or sheets old\n",
-    }
-
-    expect read_file("catchup.json") == saved
+    expect refusal_of("evening -", input: finished_tuesday)
+      == "a correction put Mill Lane on truck 7, so say which sheets the crews had: "
+        + "add the line sheets new, or sheets old"
   })
 }
 
 test "the supervisor says which sheets the crews had, and can change the answer" with scenarios {
   after_late_correction(() => {
     _ = output_of("evening -", input: corrected_monday)
-    expect run_command("evening -", input: finished_tuesday).exit_code == 1
+    expect refusal_of("evening -", input: finished_tuesday).contains("which sheets")
 
     on_old_sheets = output_of("evening -", input: "sheets old\n{finished_tuesday}")
     expect on_old_sheets.starts_with("""
@@ -302,7 +296,7 @@ test "the supervisor says which sheets the crews had, and can change the answer"
 
 test "a record from before old sheets were kept has nothing in doubt" with scenarios {
   after_late_correction(() => {
-    saved = read_file("catchup.json") else panic("an evening was entered")
+    saved = saved_record()
     (without_sheets, rest) = saved.cut_text(`,"old_sheets":`)
     expect rest is not none
     write_file("catchup.json", "{without_sheets}}}")
@@ -314,10 +308,8 @@ test "a refusal spells a street that has left streets.csv as the last plan did" 
   in_town(() => {
     _ = output_of("evening monday")
     write_file("streets.csv", streets_csv.replace("Elm St,G1,700\n", ""))
-    expect run_command("evening snow") == CommandResult {
-      exit_code: 1,
-      stderr: "catchup: Elm St is still owed a garbage pickup, so it has to stay in streets.csv\n",
-    }
+    expect refusal_of("evening snow")
+      == "Elm St is still owed a garbage pickup, so it has to stay in streets.csv"
   })
 }
 
@@ -507,14 +499,9 @@ test "a spare takes a regular route that has no truck, but none of another kind"
       There's no pickup on this day.
 
       """
-    expect run_command(
-      "evening -",
-      input: "date 2027-01-05\ndone truck 9\nspare 9 garbage 1500 G1 R1\n",
-    )
-      == CommandResult {
-        exit_code: 1,
-        stderr: "catchup: the report, line 3: a garbage truck can't work on route R1\n",
-      }
+    next_report = "date 2027-01-05\ndone truck 9\nspare 9 garbage 1500 G1 R1\n"
+    expect refusal_of("evening -", input: next_report)
+      == "the report, line 3: a garbage truck can't work on route R1"
   })
 }
 
@@ -601,11 +588,9 @@ test "spares are reported like other trucks, and a correction places them afresh
       There's no pickup on this day.
 
       """
-    expect run_command("evening -", input: "date 2027-01-06\ndone truck 9\n") == CommandResult {
-      exit_code: 1,
-      stderr: "catchup: a correction put Elm St on truck 9, so say which sheets the crews had: "
-        + "add the line sheets new, or sheets old\n",
-    }
+    expect refusal_of("evening -", input: "date 2027-01-06\ndone truck 9\n")
+      == "a correction put Elm St on truck 9, so say which sheets the crews had: "
+        + "add the line sheets new, or sheets old"
   })
 }
 
@@ -613,9 +598,7 @@ test "a record from before spares were kept is carried on" with scenarios {
   in_town(() => {
     _ = output_of("evening monday")
     status = output_of("status")
-    saved = read_file("catchup.json") else panic("an evening was entered")
-    expect saved.contains(`,"spares":[]`)
-    write_file("catchup.json", saved.replace(`,"spares":[]`, ""))
+    edit_record(`,"spares":[]`, "")
     expect output_of("status") == status
     expect output_of("evening monday").starts_with(status)
     expect output_of("evening -", input: "{tuesday}spare 9 garbage 450")
@@ -633,12 +616,8 @@ const twice_weekly_routes: Str = "G1,garbage,Mon Wed,,\nG2,garbage,Mon Wed,,\n"
 test "an evening is refused if a priority is neither yes nor no" with scenarios {
   in_town(() => {
     write_city(twice_weekly_routes, "Elm St,G1,700,no\nClinic Rd,G2,350,high\n")
-    expect run_command("evening -", input: "date 2027-01-04\n") == CommandResult {
-      exit_code: 1,
-      stderr: "catchup: streets.csv, line 3: priority has to be yes, no or empty\n",
-    }
-
-    expect read_file("catchup.json") is none
+    expect refusal_of("evening -", input: "date 2027-01-04\n")
+      == "streets.csv, line 3: priority has to be yes, no or empty"
   })
 }
 
@@ -690,7 +669,7 @@ test "a new mark shows only once a report is entered or replaced" with scenarios
     _ = output_of("evening monday")
     streets = output_of("streets")
     write_file("streets.csv", all_marked())
-    expect run_command("evening monday").exit_code == 1
+    expect refusal_of("evening monday").contains("has been entered already")
     expect output_of("streets") == streets
 
     _ = output_of("evening monday --replace")
@@ -715,9 +694,7 @@ test "a new mark shows only once a report is entered or replaced" with scenarios
 test "a record from before marks were kept is carried on" with scenarios {
   in_town(() => {
     printed = output_of("evening monday")
-    saved = read_file("catchup.json") else panic("an evening was entered")
-    expect saved.contains(`,"has_priority":false`)
-    write_file("catchup.json", saved.replace(`,"has_priority":false`, ""))
+    edit_record(`,"has_priority":false`, "")
     expect printed.starts_with(output_of("status"))
     expect output_of("evening monday") == printed
 
@@ -928,21 +905,15 @@ fn with_hill_rd_on_truck(scene: fn()) {
   })
 }
 
-fn expect_hill_rd_to_stay(arguments: Str, report: Str) {
-  saved = read_file("catchup.json")
-  expect run_command(arguments, input: report) == CommandResult {
-    exit_code: 1,
-    stderr: "catchup: Hill Rd is still owed a garbage pickup, so it has to stay in streets.csv\n",
-  }
-
-  expect read_file("catchup.json") == saved
-}
+const hill_rd_has_to_stay: Str =
+  "Hill Rd is still owed a garbage pickup, so it has to stay in streets.csv"
 
 test "an owed street can't be renamed, even if its truck is done" with scenarios {
   with_hill_rd_on_truck(() => {
     write_streets("Hill Road,G1,700,\n")
     line = each("blocked Hill Road", "")
-    expect_hill_rd_to_stay("evening -", "date 2027-01-05\ndone truck 7\n{line}\n")
+    expect refusal_of("evening -", input: "date 2027-01-05\ndone truck 7\n{line}\n")
+      == hill_rd_has_to_stay
   })
 }
 
@@ -951,7 +922,10 @@ test "nor can it be renamed on its regular day, and then reported as missed" wit
     write_streets("Hill Rd,G1,700,\n")
     _ = output_of("evening -", input: "date 2027-01-04\nnext 2027-01-11\ntruck 7 garbage 2000 G1\n")
     write_streets("Hill Road,G1,700,\n")
-    expect_hill_rd_to_stay("evening -", "date 2027-01-11\ndone truck 7\nmissed garbage Hill Road\n")
+    expect refusal_of(
+      "evening -",
+      input: "date 2027-01-11\ndone truck 7\nmissed garbage Hill Road\n",
+    ) == hill_rd_has_to_stay
   })
 }
 
@@ -975,7 +949,7 @@ test "nor can a correction split it under two new names" with scenarios {
       """
     write_streets("Hill Rd upper,G1,350,\nHill Rd lower,G1,350,\n")
     report = "date 2027-01-05\ndone truck 7\nblocked Hill Rd upper\n"
-    expect_hill_rd_to_stay("evening - --replace", report)
+    expect refusal_of("evening - --replace", input: report) == hill_rd_has_to_stay
   })
 }
 
@@ -984,7 +958,7 @@ test "a street that has been caught up can be renamed from the next evening on" 
     report = "date 2027-01-05\ndone truck 7\n"
     _ = output_of("evening -", input: report)
     write_streets("Hill Road,G1,700,\n")
-    expect_hill_rd_to_stay("evening - --replace", report)
+    expect refusal_of("evening - --replace", input: report) == hill_rd_has_to_stay
     expect output_of("evening -", input: "date 2027-01-06\n").contains("Owed: 0 pickups")
   })
 }
@@ -1128,9 +1102,8 @@ test "a zero-width space doesn't hide a row from blocked, or lose its saved miss
     _ = output_of("evening -", input: "date 2027-01-04\ndone route R1\ntruck 7 garbage 2000 G2\n")
 
     // An earlier version kept the character in the record's keys.
-    saved = read_file("catchup.json") else panic("an evening was entered")
-    earlier = saved.replace(`rd","waste":"garbage`, "rd\u{200b}" + `","waste":"garbage`)
-    write_file("catchup.json", each(saved, earlier))
+    key_end = `","waste":"garbage`
+    edit_record("rd{key_end}", "rd{each("", "\u{200b}")}{key_end}")
 
     report = "date 2027-01-05\ndone truck 7\nblocked Hill Rd\ntruck 7 garbage 2000 G1\n"
     expect output_of("evening -", input: report) == """
