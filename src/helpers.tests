@@ -30,6 +30,15 @@ pub const streets_csv: Str = """
   Elm St,R1,140
   """
 
+// The text of routes.csv with these rows.
+pub fn routes_file(rows: Str) -> Text { "route,waste,days,near,alternate_week\n{rows}" }
+
+// The text of streets.csv with these rows. It has a `priority` column if they have a fourth cell.
+pub fn streets_file(rows: Str) -> Text {
+  has_marks = rows.lines().any(row => row.count(",") == 3)
+  "street,route,kg_per_week{if has_marks { ",priority" } else { "" }}\n{rows}"
+}
+
 pub fn town() -> City { City.read(routes_csv, streets_csv) }
 
 pub fn garbage(street: Str) -> Pickup { Pickup { street: key_of(street), waste: :garbage } }

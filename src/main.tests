@@ -2,7 +2,7 @@
 import server/scenarios {
   check_all_or_nothing, check_concurrent, read_file, run_command, write_file,
 }
-import ./helpers { routes_csv, streets_csv }
+import ./helpers { routes_csv, routes_file, streets_csv, streets_file }
 
 const monday: Str = "date 2027-01-04\ndone route R1\ntruck 7 garbage 2200 G2\n"
 const tuesday: Str = "date 2027-01-05\ndone truck 7\ntruck 7 garbage 2000 G3\n"
@@ -17,6 +17,10 @@ fn in_town(scene: fn()) {
   ]
   scenarios.run(main, autostart: false, files: files, scene)
 }
+
+fn write_routes(rows: Str) { write_file("routes.csv", routes_file(rows)) }
+
+fn write_streets(rows: Str) { write_file("streets.csv", streets_file(rows)) }
 
 fn output_of(arguments: Str, input: Str = "") -> Text {
   ran = run_command(arguments, input: input)
@@ -125,7 +129,7 @@ test "--wait-days and --dir reach the plan" with scenarios {
 
 test "the earliest and latest dates and the largest weights are handled" with scenarios {
   in_town(() => {
-    write_file("streets.csv", "street,route,kg_per_week\nElm St,R1,1000000\n")
+    write_streets("Elm St,R1,1000000\n")
     report = "date 0001-01-01\nnext 9998-12-31\ntruck 7 recycling 1000000 R1"
     _ = output_of("evening -", input: report)
     expect output_of("status").contains("too heavy for any nearby truck")
@@ -229,7 +233,7 @@ test "a record that's good JSON but contradicts itself is reported as damaged" w
 // The README's town, where Monday's correction puts Mill Lane on truck 7 in place of Elm St.
 fn after_late_correction(scene: fn()) {
   in_town(() => {
-    write_file("streets.csv", example_streets)
+    write_streets(example_streets)
     expect output_of("evening -", input: snowy_monday).contains("Add:\n  Elm St ")
     expect output_of("evening - --replace", input: corrected_monday).contains("Add:\n  Mill Lane ")
     scene()
@@ -237,7 +241,6 @@ fn after_late_correction(scene: fn()) {
 }
 
 const example_streets: Str = """
-  street,route,kg_per_week
   Elm St,G1,700
   Hill Rd,G1,350
   Mill Lane,G1,560
@@ -315,7 +318,6 @@ test "a refusal spells a street that has left streets.csv as the last plan did" 
 
 // G1 is near G2, and G3 stands alone.
 const harbor_routes: Str = """
-  route,waste,days,near,alternate_week
   G1,garbage,Mon,G2,
   G2,garbage,Tue,,
   G3,garbage,Mon,,
@@ -323,7 +325,6 @@ const harbor_routes: Str = """
   """
 
 const harbor_streets: Str = """
-  street,route,kg_per_week
   Elm St,G1,700
   Mill Lane,G1,560
   Oak Ave,G2,700
@@ -335,8 +336,8 @@ const harbor_streets: Str = """
 
 fn in_harbor_town(scene: fn()) {
   in_town(() => {
-    write_file("routes.csv", harbor_routes)
-    write_file("streets.csv", harbor_streets)
+    write_routes(harbor_routes)
+    write_streets(harbor_streets)
     scene()
   })
 }
@@ -465,7 +466,7 @@ test "spares are placed in turn, and an edit to the city doesn't move them" with
 
       """
 
-    write_file("routes.csv", harbor_routes.replace("G3,garbage,Mon,", "G3,garbage,Mon,G1"))
+    write_routes(harbor_routes.replace("G3,garbage,Mon,", "G3,garbage,Mon,G1"))
     expect output_of("status") == status
   })
 }
@@ -508,7 +509,7 @@ test "a spare takes a regular route that has no truck, but none of another kind"
 test "a spare's figures are those of the final plan" with scenarios {
   in_harbor_town(() => {
     // Truck a is placed for Oak Ave, but that's truck b's own street, and b adds Mill Lane too.
-    write_file("streets.csv", "street,route,kg_per_week\nMill Lane,G1,700\nOak Ave,G2,700\n")
+    write_streets("Mill Lane,G1,700\nOak Ave,G2,700\n")
     report = "date 2027-01-04\nspare a garbage 700 G1\nspare b garbage 1500 G2"
     expect output_of("evening -", input: report).contains("""
       Spare truck a goes to route G1: 0 pickups, 0 kg.
@@ -606,16 +607,12 @@ test "a record from before spares were kept is carried on" with scenarios {
   })
 }
 
-fn write_city(routes: Str, streets: Str) {
-  write_file("routes.csv", "route,waste,days,near,alternate_week\n{routes}")
-  write_file("streets.csv", "street,route,kg_per_week,priority\n{streets}")
-}
-
 const twice_weekly_routes: Str = "G1,garbage,Mon Wed,,\nG2,garbage,Mon Wed,,\n"
 
 test "an evening is refused if a priority is neither yes nor no" with scenarios {
   in_town(() => {
-    write_city(twice_weekly_routes, "Elm St,G1,700,no\nClinic Rd,G2,350,high\n")
+    write_routes(twice_weekly_routes)
+    write_streets("Elm St,G1,700,no\nClinic Rd,G2,350,high\n")
     expect refusal_of("evening -", input: "date 2027-01-04\n")
       == "streets.csv, line 3: priority has to be yes, no or empty"
   })
@@ -623,10 +620,8 @@ test "an evening is refused if a priority is neither yes nor no" with scenarios 
 
 test "a priority street that's blocked or doesn't fit is left out, and marked" with scenarios {
   in_town(() => {
-    write_city(
-      "G1,garbage,Mon,G2,\nG2,garbage,Tue,,\n",
-      "Clinic Rd,G1,700,yes\nHill Rd,G1,70,yes\nElm St,G1,140,\nOak Ave,G2,700,\n",
-    )
+    write_routes("G1,garbage,Mon,G2,\nG2,garbage,Tue,,\n")
+    write_streets("Clinic Rd,G1,700,yes\nHill Rd,G1,70,yes\nElm St,G1,140,\nOak Ave,G2,700,\n")
     report = "date 2027-01-04\nblocked Hill Rd\ntruck 7 garbage 1000 G2\n"
     expect output_of("evening -", input: report) == """
       PLAN for Tuesday 5 January 2027
@@ -658,17 +653,14 @@ test "a priority street that's blocked or doesn't fit is left out, and marked" w
   })
 }
 
-// The helpers' town, with every row marked.
-fn all_marked() -> Text {
-  rows = streets_csv.lines()[1..].map(row => "{row},yes\n")
-  "street,route,kg_per_week,priority\n{rows.join("")}"
-}
+// The rows of the helpers' town, each with a mark.
+fn all_marked() -> Text { streets_csv.lines()[1..].map(row => "{row},yes\n").join("") }
 
 test "a new mark shows only once a report is entered or replaced" with scenarios {
   in_town(() => {
     _ = output_of("evening monday")
     streets = output_of("streets")
-    write_file("streets.csv", all_marked())
+    write_streets(all_marked())
     expect refusal_of("evening monday").contains("has been entered already")
     expect output_of("streets") == streets
 
@@ -698,7 +690,7 @@ test "a record from before marks were kept is carried on" with scenarios {
     expect printed.starts_with(output_of("status"))
     expect output_of("evening monday") == printed
 
-    write_file("streets.csv", all_marked())
+    write_streets(all_marked())
     expect output_of("evening tuesday").contains("450  no truck nearby (priority)\n")
   })
 }
@@ -708,7 +700,7 @@ const clinic_routes: Str =
 
 test "a priority street never waits for its regular day, even if it gets no truck" with scenarios {
   in_town(() => {
-    write_file("routes.csv", "route,waste,days,near,alternate_week\n{clinic_routes}")
+    write_routes(clinic_routes)
     write_file(
       "streets.csv",
       """
@@ -756,7 +748,8 @@ test "a priority street never waits for its regular day, even if it gets no truc
 test "a priority street draws a spare, and moving the mark doesn't change that plan"
     with scenarios {
   in_town(() => {
-    write_city(twice_weekly_routes, "Elm St,G1,700,\nClinic Rd,G2,350,yes\nMill Lane,G2,280,\n")
+    write_routes(twice_weekly_routes)
+    write_streets("Elm St,G1,700,\nClinic Rd,G2,350,yes\nMill Lane,G2,280,\n")
     status = """
       PLAN for Tuesday 5 January 2027
       Owed: 3 pickups, 1,140 kg. Of those, planned: 1 pickup, 300 kg.
@@ -787,14 +780,15 @@ test "a priority street draws a spare, and moving the mark doesn't change that p
 
       """
 
-    write_city(twice_weekly_routes, "Elm St,G1,700,yes\nClinic Rd,G2,350,\nMill Lane,G2,280,\n")
+    write_streets("Elm St,G1,700,yes\nClinic Rd,G2,350,\nMill Lane,G2,280,\n")
     expect output_of("status") == status
   })
 }
 
 test "a priority street jumps the queue for catch-up, for the marked kind of waste" with scenarios {
   in_town(() => {
-    write_city(clinic_routes, """
+    write_routes(clinic_routes)
+    write_streets("""
       Elm St,G1,700,
       Mill Lane,G2,700,
       Clinic Rd,G2,980,yes
@@ -849,10 +843,8 @@ test "a priority street jumps the queue for catch-up, for the marked kind of was
 
 test "a mark gets room on the regular day, but earns no pickup on another" with scenarios {
   in_town(() => {
-    write_city(
-      "G1,garbage,Tue,,\nG2,garbage,Fri,G1,\n",
-      "Elm St,G1,600,\nMill Lane,G1,300,\nClinic Rd,G1,500,yes\nSchool Rd,G2,70,yes\n",
-    )
+    write_routes("G1,garbage,Tue,,\nG2,garbage,Fri,G1,\n")
+    write_streets("Elm St,G1,600,\nMill Lane,G1,300,\nClinic Rd,G1,500,yes\nSchool Rd,G2,70,yes\n")
     report = "date 2027-01-04\ntruck 7 garbage 1000 G1\n"
     expect output_of("evening -", input: report) == """
       PLAN for Tuesday 5 January 2027
@@ -880,20 +872,14 @@ test "a mark gets room on the regular day, but earns no pickup on another" with 
 
 test "a street missed twice still goes before a priority street missed once" with scenarios {
   in_town(() => {
-    write_city(
-      "G1,garbage,Mon Tue,G2,\nG2,garbage,Mon,,\n",
-      "Clinic Rd,G2,700,yes\nElm St,G1,700,\n",
-    )
+    write_routes("G1,garbage,Mon Tue,G2,\nG2,garbage,Mon,,\n")
+    write_streets("Clinic Rd,G2,700,yes\nElm St,G1,700,\n")
     report = "date 2027-01-04\nnext 2027-01-06\ntruck 7 garbage 900 G2\n"
     expect output_of("evening -", input: report).contains("""
       Elm St     garbage  G1     2026-12-29       2  800  added to truck 7
       Clinic Rd  garbage  G2     2026-12-28       1  900  no room (priority)
       """)
   })
-}
-
-fn write_streets(rows: Str) {
-  write_file("streets.csv", "street,route,kg_per_week,priority\n{rows}")
 }
 
 // Monday's pickup is missed, and Hill Rd is added to Tuesday's truck.
@@ -1087,10 +1073,8 @@ test "a priority street that's merely due goes between those missed twice and on
 
 test "a spare's plans are compared by their misses, whatever order the marks give" with scenarios {
   in_town(() => {
-    write_city(
-      "G1,garbage,Mon,,\nG2,garbage,Mon,G3,\nG3,garbage,Tue,,\n",
-      "Elm St,G1,700,\nHill Rd,G2,70,\nClinic Rd,G3,70,yes\n",
-    )
+    write_routes("G1,garbage,Mon,,\nG2,garbage,Mon,G3,\nG3,garbage,Tue,,\n")
+    write_streets("Elm St,G1,700,\nHill Rd,G2,70,\nClinic Rd,G3,70,yes\n")
     expect output_of("evening -", input: "date 2027-01-04\nspare 9 garbage 900\n")
       .contains("Spare truck 9 goes to route G2: 2 pickups, 150 kg.\n")
   })

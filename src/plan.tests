@@ -1,6 +1,6 @@
 import ./accounts { Day, close_day }
 import ./helpers {
-  garbage, invisible_chars, january, plan_for, recycling, routes_csv, spellings, town,
+  garbage, invisible_chars, january, plan_for, recycling, routes_csv, spellings, streets_file, town,
 }
 import ./problem { Problem }
 
@@ -30,7 +30,7 @@ test "a blocked street is held for both kinds of waste" {
 
 // Monday's plan for a street whose garbage row, recycling row and blocked line have these names.
 fn plan_when_blocked(names: [Str]) -> Plan {
-  city = City.read(routes_csv, "street,route,kg_per_week\n{names[0]},G1,700\n{names[1]},R1,70")
+  city = City.read(routes_csv, streets_file("{names[0]},G1,700\n{names[1]},R1,70"))
   trucks = "truck 7 garbage 9000 G1\ntruck 8 recycling 9000 R1"
   report = Report.read("date 2027-01-03\nblocked {names[2]}\n{trucks}", city)
   sunday = Day { date: report.date, next: report.next, promised: Set(), collected: Set() }

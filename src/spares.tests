@@ -1,9 +1,8 @@
 import ./accounts { Account }
-import ./helpers { january }
+import ./helpers { january, routes_file, streets_file }
 
 // G1 is near G2, and G3 stands alone. G2 runs on the Tuesday that's planned.
 const routes: Str = """
-  route,waste,days,near,alternate_week
   G1,garbage,Mon,G2,
   G2,garbage,Tue,,
   G3,garbage,Fri,,
@@ -13,10 +12,10 @@ const routes: Str = """
 type Street = (Str, Int, Size)
 
 fn plan_with(streets: [Street], lines: Str, wait_days: Size = 1) -> Plan {
-  var rows = "street,route,kg_per_week\n"
+  var rows = ""
   for at, (route, kg, _) in streets { rows += "Street {at},{route},{kg}\n" }
 
-  city = City.read(routes, rows)
+  city = City.read(routes_file(routes), streets_file(rows))
   var accounts: Accounts = Map()
   for at, pickup in city.stops.keys() {
     accounts[pickup] = Account { collected_on: january(-2), misses: streets[at].2 }
