@@ -1,13 +1,13 @@
-// These tests run the real main on a simulated machine.
-import server/scenarios {
-  check_all_or_nothing, check_concurrent, read_file, run_command, write_file,
-}
+// Runs the real main on a simulated machine. These are the tests of the commands and their options,
+// and end_to_end/ has the rest by subject, with the helpers that are here.
+import server/scenarios { read_file, run_command, write_file }
 import ./helpers { routes_csv, routes_file, streets_csv, streets_file }
 
-const monday: Str = "date 2027-01-04\ndone route R1\ntruck 7 garbage 2200 G2\n"
-const tuesday: Str = "date 2027-01-05\ndone truck 7\ntruck 7 garbage 2000 G3\n"
+pub const monday: Str = "date 2027-01-04\ndone route R1\ntruck 7 garbage 2200 G2\n"
+pub const tuesday: Str = "date 2027-01-05\ndone truck 7\ntruck 7 garbage 2000 G3\n"
 
-fn in_town(scene: fn()) {
+// The helpers' town, with three reports in files. None has been entered yet.
+pub fn in_town(scene: fn()) {
   files: [(Str, [u8])] = [
     ("routes.csv", routes_csv),
     ("streets.csv", streets_csv),
@@ -18,18 +18,18 @@ fn in_town(scene: fn()) {
   scenarios.run(main, autostart: false, files: files, scene)
 }
 
-fn write_routes(rows: Str) { write_file("routes.csv", routes_file(rows)) }
+pub fn write_routes(rows: Str) { write_file("routes.csv", routes_file(rows)) }
 
-fn write_streets(rows: Str) { write_file("streets.csv", streets_file(rows)) }
+pub fn write_streets(rows: Str) { write_file("streets.csv", streets_file(rows)) }
 
-fn output_of(arguments: Str, input: Str = "") -> Text {
+pub fn output_of(arguments: Str, input: Str = "") -> Text {
   ran = run_command(arguments, input: input)
   expect ran.exit_code == 0 and ran.stderr == ""
   ran.stdout
 }
 
 // Returns the message of a command that has to fail, print no papers and leave the record alone.
-fn refusal_of(arguments: Str, input: Str = "", exit_code: Int = 1) -> Text {
+pub fn refusal_of(arguments: Str, input: Str = "", exit_code: Int = 1) -> Text {
   before = read_file("catchup.json")
   ran = run_command(arguments, input: input)
   expect ran.exit_code == exit_code and ran.stdout == ""
@@ -38,12 +38,12 @@ fn refusal_of(arguments: Str, input: Str = "", exit_code: Int = 1) -> Text {
   ran.stderr.trim_prefix("catchup: ").trim_suffix("\n")
 }
 
-fn saved_record() -> Text {
+pub fn saved_record() -> Text {
   read_file("catchup.json") else panic("an evening was entered")
 }
 
 // Changes the record's text, as damage would, or to make it like an earlier version's.
-fn edit_record(was: Str, now: Str) {
+pub fn edit_record(was: Str, now: Str) {
   expect saved_record().contains(was)
   write_file("catchup.json", saved_record().replace(was, now))
 }
@@ -137,31 +137,10 @@ test "the earliest and latest dates and the largest weights are handled" with sc
   })
 }
 
-test "a damaged record is reported, and never overwritten" with scenarios {
-  in_town(() => {
-    write_file("catchup.json", "\{")
-    command = each("status", "evening monday", "evening monday --replace")
-    expect refusal_of(command, exit_code: 3).starts_with("catchup.json can't be read: ")
-  })
-}
-
 test "a report that isn't UTF-8 is refused" with scenarios {
   in_town(() => {
     write_file("latin", concat(["date 2027-01-04\nblocked ", [0xc9], "lm St\n"]))
     expect refusal_of("evening latin") == "the report isn't UTF-8 text"
-  })
-}
-
-test "whatever fails, a first evening or a correction is recorded whole or not at all"
-    with scenarios {
-  in_town(() => {
-    if each(false, true) {
-      check_all_or_nothing("evening monday")
-    } else {
-      _ = output_of("evening monday")
-      _ = output_of("evening tuesday")
-      check_all_or_nothing("evening snow --replace")
-    }
   })
 }
 
@@ -170,30 +149,6 @@ test "wrong arguments and missing files have their own exit codes" with scenario
     expect run_command("evening").exit_code == 2
     expect run_command("evening monday --wait-days -1").exit_code == 2
     expect refusal_of("evening friday", exit_code: 3) == "friday: no such file or folder"
-  })
-}
-
-test "whatever fails, an evening is recorded whole or not at all" with scenarios {
-  in_town(() => {
-    _ = output_of("evening monday")
-    check_all_or_nothing("evening tuesday")
-  })
-}
-
-table Concurrent | arguments: Str {
-  enter          | "evening tuesday"
-  enter_another  | "evening snow"
-  correct        | "evening monday --replace --wait-days 6"
-  look           | "status"
-}
-
-test "two commands at once act as if one ran after the other" (
-  first: Concurrent,
-  second: Concurrent,
-) with scenarios {
-  in_town(() => {
-    _ = output_of("evening monday")
-    check_concurrent(first.arguments, second.arguments)
   })
 }
 
@@ -217,16 +172,6 @@ test "a record that has no-break spaces in its keys is carried on" with scenario
     edit_record("elm st", "elm\u{a0}st")
     edit_record("hill rd", "hill\u{a0}rd")
     expect output_of(command, input: report) == printed
-  })
-}
-
-test "a record that's good JSON but contradicts itself is reported as damaged" with scenarios {
-  in_town(() => {
-    _ = output_of("evening monday")
-    (was, now) = each((`"added":0`, `"added":1`), ("2026-12-28", "2028-12-28"))
-    edit_record(was, now)
-    expect refusal_of(each("evening tuesday", "status"), exit_code: 3)
-      == "catchup.json can't be read: its trucks, dates or counts don't agree"
   })
 }
 
