@@ -1,7 +1,6 @@
 // Runs the real main on a simulated machine. These are the tests of the commands and their options,
 // and end_to_end/ has the rest by subject, with the helpers that are here.
 import server/scenarios { read_file, run_command, write_file }
-import ./end_to_end/priority { all_marked }
 import ./helpers { routes_csv, routes_file, streets_csv, streets_file }
 
 pub const monday: Str = "date 2027-01-04\ndone route R1\ntruck 7 garbage 2200 G2\n"
@@ -100,24 +99,6 @@ test "an evening prints the papers, and each can be printed again" with scenario
   })
 }
 
-test "a refused report changes nothing, and --replace corrects one" with scenarios {
-  in_town(() => {
-    _ = output_of("evening monday")
-    _ = output_of("evening tuesday")
-    expect refusal_of("evening -", input: "date 2027-01-06\nblocked Elm")
-      == "the report, line 2: there's no street Elm"
-    expect refusal_of("evening snow").contains("has been entered already")
-    expect output_of("evening snow --replace").contains("Owed: 4 pickups")
-  })
-}
-
-test "tomorrow's report with --replace doesn't wipe out today's misses" with scenarios {
-  in_town(() => {
-    _ = output_of("evening monday")
-    expect refusal_of("evening snow --replace").contains("Elm St is owed")
-  })
-}
-
 test "--wait-days and --dir reach the plan" with scenarios {
   in_town(() => {
     write_file("north/routes.csv", routes_csv)
@@ -162,127 +143,12 @@ test "a blocked street gets no truck, whatever kind of space its name was pasted
   })
 }
 
-test "a record that has no-break spaces in its keys is carried on" with scenarios {
-  in_town(() => {
-    _ = output_of("evening -", input: "{monday}blocked Hill Rd")
-    report = "{tuesday}done route G1"
-    before = saved_record()
-    printed = output_of("evening -", input: report)
-    (saved, command) = each((before, "evening -"), (saved_record(), "evening - --replace"))
-    write_file("catchup.json", saved)
-    edit_record("elm st", "elm\u{a0}st")
-    edit_record("hill rd", "hill\u{a0}rd")
-    expect output_of(command, input: report) == printed
-  })
-}
-
-// The README's town, where Monday's correction puts Mill Lane on truck 7 in place of Elm St.
-fn after_late_correction(scene: fn()) {
-  in_town(() => {
-    write_streets(example_streets)
-    expect output_of("evening -", input: snowy_monday).contains("Add:\n  Elm St ")
-    expect output_of("evening - --replace", input: corrected_monday).contains("Add:\n  Mill Lane ")
-    scene()
-  })
-}
-
-const example_streets: Str = """
-  Elm St,G1,700
-  Hill Rd,G1,350
-  Mill Lane,G1,560
-  Church St,G1,420
-  Oak Ave,G2,700
-  Pine St,G2,700
-  Quay St,G3,840
-  Elm St,R1,140
-  Hill Rd,R1,70
-  Oak Ave,R1,140
-  """
-
-const snowy_monday: Str = "date 2027-01-04\ndone route R1\ndone garbage Church St\nblocked Hill Rd\ntruck 7 garbage 2400 G2\n"
-const corrected_monday: Str = snowy_monday + "done garbage Elm St\n"
-
-const finished_tuesday: Str =
-  "date 2027-01-05\ndone truck 7\ntruck 7 garbage 1800 G3\ntruck 9 garbage 1400 G1\n"
-
-test "a finished truck doesn't settle a street that only a correction gave it" with scenarios {
-  after_late_correction(() => {
-    expect refusal_of("evening -", input: finished_tuesday)
-      == "a correction put Mill Lane on truck 7, so say which sheets the crews had: "
-        + "add the line sheets new, or sheets old"
-  })
-}
-
-test "the supervisor says which sheets the crews had, and can change the answer" with scenarios {
-  after_late_correction(() => {
-    _ = output_of("evening -", input: corrected_monday)
-    expect refusal_of("evening -", input: finished_tuesday).contains("which sheets")
-
-    on_old_sheets = output_of("evening -", input: "sheets old\n{finished_tuesday}")
-    expect on_old_sheets.starts_with("""
-      PLAN for Wednesday 6 January 2027
-      Owed: 3 pickups, 1,330 kg. Of those, planned: 2 pickups, 1,170 kg.
-
-      Street     Waste      Route  Collected   Missed   kg  Plan
-      Mill Lane  garbage    G1     2026-12-28       2  720  added to truck 9
-      Hill Rd    garbage    G1     2026-12-28       1  450  added to truck 9
-      Hill Rd    recycling  R1     2026-12-21       1  160  no truck nearby
-
-      """)
-    expect output_of("evening - --replace", input: "sheets new\n{finished_tuesday}").starts_with("""
-      PLAN for Wednesday 6 January 2027
-      Owed: 2 pickups, 610 kg. Of those, planned: 1 pickup, 450 kg.
-
-      Street   Waste      Route  Collected   Missed   kg  Plan
-      Hill Rd  garbage    G1     2026-12-28       1  450  added to truck 9
-      Hill Rd  recycling  R1     2026-12-21       1  160  no truck nearby
-
-      """)
-    expect output_of("evening - --replace", input: "{finished_tuesday}missed garbage Mill Lane")
-      == on_old_sheets
-  })
-}
-
-test "a record from before old sheets were kept has nothing in doubt" with scenarios {
-  after_late_correction(() => {
-    saved = saved_record()
-    (without_sheets, rest) = saved.cut_text(`,"old_sheets":`)
-    expect rest is not none
-    write_file("catchup.json", "{without_sheets}}}")
-    expect not output_of("evening -", input: finished_tuesday).contains("Mill Lane")
-  })
-}
-
 test "a refusal spells a street that has left streets.csv as the last plan did" with scenarios {
   in_town(() => {
     _ = output_of("evening monday")
     write_file("streets.csv", streets_csv.replace("Elm St,G1,700\n", ""))
     expect refusal_of("evening snow")
       == "Elm St is still owed a garbage pickup, so it has to stay in streets.csv"
-  })
-}
-
-test "a record from before spares were kept is carried on" with scenarios {
-  in_town(() => {
-    _ = output_of("evening monday")
-    status = output_of("status")
-    edit_record(`,"spares":[]`, "")
-    expect output_of("status") == status
-    expect output_of("evening monday").starts_with(status)
-    expect output_of("evening -", input: "{tuesday}spare 9 garbage 450")
-      .contains("Spare truck 9 goes to route G1: 1 pickup, 450 kg.\n")
-  })
-}
-
-test "a record from before marks were kept is carried on" with scenarios {
-  in_town(() => {
-    printed = output_of("evening monday")
-    edit_record(`,"has_priority":false`, "")
-    expect printed.starts_with(output_of("status"))
-    expect output_of("evening monday") == printed
-
-    write_streets(all_marked())
-    expect output_of("evening tuesday").contains("450  no truck nearby (priority)\n")
   })
 }
 
@@ -401,40 +267,6 @@ test "a section has all the street's misses, but other new rows have none" with 
       We're catching up here. Put out all your bins by the morning of Wednesday 13 January 2027:
         Long Rd
         Long Rd north
-
-      RECYCLING
-      There's no pickup on this day.
-
-      """
-  })
-}
-
-test "a zero-width space doesn't hide a row from blocked, or lose its saved misses" with scenarios {
-  in_town(() => {
-    write_streets("Hill Rd\u{200b},G1,700,\nHill Rd,R1,140,\n")
-    _ = output_of("evening -", input: "date 2027-01-04\ndone route R1\ntruck 7 garbage 2000 G2\n")
-
-    // An earlier version kept the character in the record's keys.
-    key_end = `","waste":"garbage`
-    edit_record("rd{key_end}", "rd{each("", "\u{200b}")}{key_end}")
-
-    report = "date 2027-01-05\ndone truck 7\nblocked Hill Rd\ntruck 7 garbage 2000 G1\n"
-    expect output_of("evening -", input: report) == """
-      PLAN for Wednesday 6 January 2027
-      Owed: 1 pickup, 900 kg. Of those, planned: 0 pickups, 0 kg.
-
-      Street   Waste    Route  Collected   Missed   kg  Plan
-      Hill Rd\u{200b}  garbage  G1     2026-12-28       2  900  blocked
-
-      TRUCK 7, garbage, route G1, Wednesday 6 January 2027
-      Planned load: 0 of 2,000 kg
-      Regular route: nothing to collect
-
-      NOTICE TO RESIDENTS for Wednesday 6 January 2027
-
-      GARBAGE
-      We can't reach these streets. Keep your bins in until a new notice, or your next regular day:
-        Hill Rd\u{200b}  Monday 11 January 2027
 
       RECYCLING
       There's no pickup on this day.
