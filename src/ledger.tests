@@ -107,7 +107,7 @@ test "the next day's report can't wipe out the first one's misses by --replace" 
       + "Enter a new day without --replace"
 }
 
-test "nor can it wipe out an overlooked pickup" {
+test "the next day's report can't wipe out an overlooked pickup by --replace" {
   reports: [(Int, Str)] = [(6, "done route G3"), (7, "overlooked 2027-01-06 garbage Quay St")]
   expect replacing(reports, 8, "").contains("would forget that Quay St is owed")
   expect replacing(reports, 8, reports[1].1) == "Quay St garbage 1"

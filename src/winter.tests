@@ -548,7 +548,9 @@ test "the papers keep every rule through any winter" (turns: List<Turn>) {
   _ = run_winter(Town.sample(), turns)
 }
 
-test "and they do in any town" (town: Town, turns: List<Turn>) { _ = run_winter(town, turns) }
+test "the papers keep every rule in any town" (town: Town, turns: List<Turn>) {
+  _ = run_winter(town, turns)
+}
 
 // Few generated winters have marked and ordinary streets competing for the last of the room.
 test "whichever streets are marked, they share a truck that's short of room by the rules" {
