@@ -34,3 +34,12 @@ if [ -c /dev/full ]; then
   "$PROGRAM" notice > /dev/full 2> /dev/null || code=$?
   [ "$code" = 4 ]
 fi
+
+# A link that leads out of the folder is refused.
+mkdir linked
+cp routes.csv monday.txt linked
+ln -s ../streets.csv linked/streets.csv
+code=0
+(cd linked && "$PROGRAM" evening monday.txt) > out 2> refusal || code=$?
+[ "$code" = 3 ]
+grep -q 'streets.csv: access is denied' refusal
