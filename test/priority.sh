@@ -2,22 +2,10 @@
 # Three days of snow in a city of 25,000 streets on 250 routes, where the last tenth of streets.csv
 # has priority.
 set -eu
+. "$(dirname "$0")/city.sh"
 
-awk 'BEGIN {
-  split("Mon Tue Wed Thu Fri", days)
-  print "route,waste,days,near,alternate_week" > "routes.csv"
-  print "street,route,kg_per_week,priority" > "streets.csv"
-  print "date 2027-01-04\nnext 2027-01-07" > "report"
-  for (r = 0; r < 250; r++) {
-    near = "G" (r + 1) % 250 " G" (r + 2) % 250 " G" (r + 3) % 250
-    print "G" r ",garbage," days[r % 5 + 1] "," near "," > "routes.csv"
-    if (r % 5 == 3) print "truck t" r " garbage 21000 G" r > "report"
-  }
-  for (s = 0; s < 25000; s++) {
-    print "Street " s ",G" s % 250 ",140," (s < 22500 ? "" : "yes") > "streets.csv"
-  }
-  for (n = 0; n < 10; n++) print "spare s" n " garbage 10000" > "report"
-}'
+write_city routes=250 reach=3 min_kg=140 max_kg=140 marked=2500
+{ printf 'date 2027-01-04\nnext 2027-01-07\n'; trucks_on Thu 21000; spares 10000; } > report
 
 # There's room for all 1,500 owed priority streets, but only for some of the others.
 "$PROGRAM" evening report --wait-days 0 > out

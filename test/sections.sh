@@ -2,19 +2,11 @@
 # After a week of snow, each of 25,000 streets is split in two. The new rows are pasted in, with a
 # zero-width space in each name.
 set -eu
+. "$(dirname "$0")/city.sh"
 
-awk 'BEGIN {
-  split("Mon Tue Wed Thu Fri", days)
-  print "route,waste,days,near,alternate_week" > "routes.csv"
-  print "street,route,kg_per_week" > "streets.csv"
-  print "date 2027-01-11" > "report"
-  for (r = 0; r < 250; r++) print "G" r ",garbage," days[r % 5 + 1] ",," > "routes.csv"
-  for (s = 0; s < 25000; s++) {
-    print "Street " s ",G" s % 250 ",70" > "streets.csv"
-    print "Street\342\200\213 " s " north,G" s % 250 ",70" > "sections"
-    print "blocked Street " s " north" > "report"
-  }
-}'
+write_city routes=250 min_kg=70 max_kg=70
+awk -F '[ ,]' 'NR > 1 { print "Street\342\200\213 " $2 " north," $3 "," $4 }' streets.csv > sections
+{ echo 'date 2027-01-11'; awk -F, 'NR > 1 { print "blocked " $1 " north" }' streets.csv; } > report
 
 printf 'date 2027-01-04\nnext 2027-01-11\n' | "$PROGRAM" evening - > out
 grep -q '^Owed: 25,000 pickups' out

@@ -2,33 +2,18 @@
 # A large city catches up after a week of snow: 25,000 streets, each with two kinds of waste, on
 # 1,000 routes. Each day's trucks have about half a load to spare.
 set -eu
+. "$(dirname "$0")/city.sh"
 
-awk 'BEGIN {
-  split("Mon Tue Wed Thu Fri", days)
-  print "route,waste,days,near,alternate_week" > "routes.csv"
-  print "street,route,kg_per_week" > "streets.csv"
-  split("garbage recycling", kinds)
-  for (k = 1; k <= 2; k++) {
-    for (r = 0; r < 500; r++) {
-      near = kinds[k] (r + 1) % 500 " " kinds[k] (r + 2) % 500
-      print kinds[k] r "," kinds[k] "," days[r % 5 + 1] "," near "," > "routes.csv"
-    }
-    for (s = 0; s < 25000; s++) print "Street " s "," kinds[k] s % 500 "," 70 + s % 141 > "streets.csv"
-  }
-}'
+write_city routes=500 reach=2 min_kg=70 max_kg=210 recycling=1
 
-# Prints a line in the given format for each route that runs on a weekday, where 0 is Monday.
-each_route() {
-  awk -v day="$1" -v format="$2" 'BEGIN {
-    for (r = day; r < 500; r += 5) {
-      printf format "\n", "garbage" r, "garbage", "garbage" r
-      printf format "\n", "recycling" r, "recycling", "recycling" r
-    }
-  }'
-}
+# Prints the lines that report every truck in the latest papers as done.
+all_trucks_done() { sed -n 's/^TRUCK \([^,]*\),.*/done truck \1/p' out; }
+
+# The weekday of a day in January 2027, whose 4th is a Monday.
+weekday() { echo Mon Tue Wed Thu Fri | cut -d ' ' -f $((($1 - 4) % 7 + 1)); }
 
 start=$(date +%s)
-{ printf 'date 2027-01-04\nnext 2027-01-11\n'; each_route 0 'truck %s %s 11000 %s'; } > report
+{ printf 'date 2027-01-04\nnext 2027-01-11\n'; trucks_on Mon 11000; } > report
 
 # The trucks are first entered as too small, so the correction leaves part of each sheet in doubt.
 sed 's/ 11000 / 7000 /' report | "$PROGRAM" evening - > out
@@ -36,8 +21,7 @@ sed 's/ 11000 / 7000 /' report | "$PROGRAM" evening - > out
 grep -q '^Owed: 50,000 pickups' out
 
 code=0
-{ echo 'date 2027-01-11'; each_route 0 'done truck %s'; } \
-  | "$PROGRAM" evening - 2> refusal || code=$?
+{ echo 'date 2027-01-11'; all_trucks_done; } | "$PROGRAM" evening - 2> refusal || code=$?
 [ "$code" = 1 ]
 grep -q 'sheets new, or sheets old' refusal
 
@@ -45,8 +29,8 @@ for day in 11 12 13 14 15 18 19 20 21 22; do
   next=$((day % 7 == 1 ? day + 3 : day + 1))
   {
     printf 'date 2027-01-%s\nnext 2027-01-%s\nsheets new\n' "$day" "$next"
-    sed -n 's/^TRUCK \([^,]*\),.*/done truck \1/p' out
-    each_route $(((next - 4) % 7)) 'truck %s %s 11000 %s'
+    all_trucks_done
+    trucks_on "$(weekday "$next")" 11000
   } > report
   "$PROGRAM" evening report > out
   grep '^Owed' out

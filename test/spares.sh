@@ -2,24 +2,14 @@
 # Ten spare trucks after three days of snow, in a city of 25,000 streets on 250 routes. It's tried
 # with each route near its neighbors, and then near all the others, which is the slowest kind.
 set -eu
+. "$(dirname "$0")/city.sh"
 
 for reach in 2 125; do
   rm -f catchup.json
-  awk -v reach="$reach" 'BEGIN {
-    split("Mon Tue Wed Thu Fri", days)
-    print "route,waste,days,near,alternate_week" > "routes.csv"
-    print "street,route,kg_per_week" > "streets.csv"
-    print "date 2027-01-04\nnext 2027-01-07" > "ordinary"
-    for (r = 0; r < 250; r++) {
-      near = ""
-      for (step = 1; step <= reach; step++) near = near " G" (r + step) % 250
-      print "G" r ",garbage," days[r % 5 + 1] "," near "," > "routes.csv"
-      if (r % 5 == 3) print "truck t" r " garbage 15000 G" r > "ordinary"
-    }
-    for (s = 0; s < 25000; s++) print "Street " s ",G" s % 250 "," 70 + s % 141 > "streets.csv"
-  }'
+  write_city routes=250 reach="$reach" min_kg=70 max_kg=210
+  { printf 'date 2027-01-04\nnext 2027-01-07\n'; trucks_on Thu 15000; } > ordinary
+  { cat ordinary; spares 10000; } > report
 
-  { cat ordinary; for n in 0 1 2 3 4 5 6 7 8 9; do echo "spare s$n garbage 10000"; done; } > report
   start=$(date +%s)
   "$PROGRAM" evening report > out
   seconds=$(($(date +%s) - start))
