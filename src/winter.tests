@@ -52,7 +52,14 @@ type Curb {
   can_take_back: Bool = true,
   promised_on: Int? = none,  // by the plan
   route: Text? = none,       // its name in the plan
-  truck: Int? = none,
+  truck: Int? = none,        // a position in the fleet
+}
+
+// A lorry that the plan sends out. `route` is what its line was called in that plan.
+type Crew { name: Int, line: Line, route: Text, capacity_kg: Int, finishes: Bool }
+
+fn Lorry.crew(self, name: Int, line: Line, town: Town) -> Crew {
+  Crew { name, line, route: town.name_of(line), capacity_kg: @capacity * 100, finishes: @finishes }
 }
 
 type Sheet { truck: Int, bins: List<Bin> }
@@ -62,9 +69,7 @@ type Model {
   day: Int = 4,
   reported_on: Int? = none,
   curbs: Map<Bin, Curb> = Map(),
-  fleet: List<Lorry> = [],
-  fleet_routes: List<Text> = [],  // their names in the plan
-  fleet_names: List<Int> = [],
+  fleet: List<Crew> = [],
   spares: Map<Int, Lorry> = Map(),  // by name, whether or not they went out
   handed_out: List<Sheet> = [],     // by the latest report and all that it replaced
   blocked: Set<Text> = Set(),
@@ -84,6 +89,8 @@ fn Curb.emptied_on(self) -> Int { @last_pickup().1 }
 fn Curb.misses(self) -> Int { @visits.size - 1 - @last_pickup().0 }
 
 fn Model.is_due(self, bin: Bin) -> Bool { @town.is_due(bin, @day) }
+
+fn Model.position_of(self, name: Int) -> Size? { @fleet.find_where(crew => crew.name == name) }
 
 fn Model.kg(self, bin: Bin) -> Int {
   (@town.row(bin).kg_per_week * (@day - @curbs[bin].emptied_on()) + 6) / 7
@@ -109,8 +116,6 @@ fn Model.skip_days(edit self, timing: Timing, edit told: Told) {
 
   if @day != planned {
     @fleet = []
-    @fleet_routes = []
-    @fleet_names = []
     @spares = Map()
   }
 }
@@ -151,18 +156,19 @@ fn Model.work(edit self, turn: Turn, edit told: Told) {
   @blocked =
     Set.of(@town.bins().filter(bin => turn.luck[Int(bin)] == :blocked).map(bin => "{bin.street}"))
   for street in @blocked { told.lines.push("blocked {street}") }
-  for at, lorry in @fleet {
-    if lorry.finishes { told.lines.push("done truck {@fleet_names[at]}") }
+  for crew in @fleet {
+    if crew.finishes { told.lines.push("done truck {crew.name}") }
   }
 
   for name, lorry in @spares {
-    if lorry.finishes and not @fleet_names.has(name) { told.lines.push("done truck {name}") }
+    if lorry.finishes and @position_of(name) is none { told.lines.push("done truck {name}") }
   }
 
   if turn.sheets is some(answer) { told.lines.push("sheets {answer.name}") }
 
   done_routes = Line.all.filter(
-    line => turn.done_routes[Int(line)] and not @fleet_routes.has(@town.name_of(line))
+    line => turn.done_routes[Int(line)]
+      and not @fleet.any(crew => crew.route == @town.name_of(line))
   )
   done_names = done_routes.map(line => @town.name_of(line))
   for name in done_names { told.lines.push("done route {name}") }
@@ -174,7 +180,7 @@ fn Model.work(edit self, turn: Turn, edit told: Told) {
     edit curb = @curbs[bin]
     was_owed = curb.misses() > 0
     truck_finished = curb.truck is some(at) and @fleet.get(at)?.finishes == true
-    truck_name = @fleet_names.get(curb.truck else -1)
+    truck_name = @fleet.get(curb.truck else -1)?.name
     is_in_doubt = @handed_out.any(sheet => truck_name == sheet.truck and not sheet.bins.has(bin))
     truck_came = truck_finished and (not is_in_doubt or turn.sheets == :new)
     route_came =
@@ -228,19 +234,18 @@ fn Model.live(edit self, turn: Turn) -> Told {
   @reported_on = @day
   @day = next
   @wait_days = turn.wait_days
-  @fleet = turn.fleet.filter_map(lorry => lorry)
-  @fleet_names = List.filled_by(@fleet.size, at => at)
-  truck_lines = @fleet_names.map(at => {
-    lorry = @fleet[at]
-    "truck {at} {lorry.line.waste} {lorry.capacity * 100} {@town.name_of(lorry.line)}"
-  })
+  @fleet = []
+  for name, lorry in turn.fleet.filter_map(lorry => lorry) {
+    @fleet.push(lorry.crew(name, lorry.line, @town))
+  }
 
+  truck_lines =
+    @fleet.map(crew => "truck {crew.name} {crew.line.waste} {crew.capacity_kg} {crew.route}")
   @spares = Map()
   for at, spare in turn.spares.filter_map(spare => spare) {
     @add_spare(truck_lines.size + at, spare, edit told)
   }
 
-  @fleet_routes = @fleet.map(lorry => @town.name_of(lorry.line))
   told.lines.append(truck_lines)
   told
 }
@@ -256,7 +261,7 @@ fn Model.is_needed(self, bin: Bin) -> Bool {
 
 // Each bin's truck, as README.md's "How it plans" has it.
 fn Model.loading(self) -> Map<Bin, Int> {
-  var loading = Map<Bin, Int>(), room: List<Int> = @fleet.map(lorry => lorry.capacity * 100)
+  var loading = Map<Bin, Int>(), room: List<Int> = @fleet.map(crew => crew.capacity_kg)
   by_wait = @town.bins().sorted_by(bin => @curbs[bin].emptied_on())
   marked = by_wait.filter(bin => @town.has_priority(bin))
   ordinary = by_wait.filter(bin => not @town.has_priority(bin))
@@ -307,13 +312,12 @@ fn Model.add_spare(edit self, name: Int, spare: Spare, edit told: Told) {
   @spares[name] = lorry
 
   allowed = if listed.is_empty() { of_its_kind } else { listed }
-  trials = allowed.map(line => Model { ..self, fleet: @fleet + [Lorry { ..lorry, line }] })
+  trials = allowed.map(line => Model { ..self, fleet: @fleet + [lorry.crew(name, line, @town)] })
   best = trials.filter(
     trial => trial.is_better_than(self) and not trials.any(other => other.is_better_than(trial))
   )
   chosen = best.sorted_by(trial => -trial.own_streets_on_last_truck()).first() else return
   @fleet = chosen.fleet
-  @fleet_names.push(name)
 }
 
 // A street's row in the indented list under a title.
@@ -339,9 +343,9 @@ fn Model.read_sheets(edit self, paper: Str) {
   sheets = paper.split_text("\n\n").list()
   for bin in @town.bins() {
     var takers = List<Int>()
-    for at, lorry in @fleet {
+    for at, crew in @fleet {
       is_on_route = @is_regular(bin, at) and not lists(sheets[at], "Leave out:", bin.street)
-      is_added = lorry.line.waste == bin.waste and lists(sheets[at], "Add:", bin.street)
+      is_added = crew.line.waste == bin.waste and lists(sheets[at], "Add:", bin.street)
       if is_on_route or is_added { takers.push(at) }
     }
 
@@ -356,20 +360,19 @@ fn Model.read_sheets(edit self, paper: Str) {
   }
 
   for name, _ in @spares {
-    if not @fleet_names.has(name) { @handed_out.push(Sheet { truck: name, bins: [] }) }
+    if @position_of(name) is none { @handed_out.push(Sheet { truck: name, bins: [] }) }
   }
 
   expect paper.count("TRUCK ") == @fleet.size
-  for at, lorry in @fleet {
-    name = @fleet_names[at]
+  for at, crew in @fleet {
     @handed_out.push(Sheet {
-      truck: name,
+      truck: crew.name,
       bins: @town.bins().filter(bin => @curbs[bin].truck == at),
     })
 
     expect sheets[at].starts_with(
-      "TRUCK {name}, {lorry.line.waste}, route {@fleet_routes[at]}, {in_words(january(@day))}\n"
-        + "Planned load: {@load(at, _ => true).with_commas()} of {(lorry.capacity * 100).with_commas()} kg\n"
+      "TRUCK {crew.name}, {crew.line.waste}, route {crew.route}, {in_words(january(@day))}\n"
+        + "Planned load: {@load(at, _ => true).with_commas()} of {crew.capacity_kg.with_commas()} kg\n"
     )
   }
 }
@@ -395,8 +398,8 @@ fn Model.is_as_urgent(self, bin: Bin, other: Bin) -> Bool {
 fn Model.check_trucks(self) {
   loading = @loading()
   expect @curbs.all((bin, curb) => curb.truck == loading.get(bin))
-  for at, lorry in @fleet {
-    expect @load(at, _ => true) <= lorry.capacity * 100
+  for at, crew in @fleet {
+    expect @load(at, _ => true) <= crew.capacity_kg
     for bin, curb in @curbs {
       is_needed = @is_needed(bin)
       if curb.truck == at { expect is_needed and @can_reach(bin, at) }
@@ -410,7 +413,7 @@ fn Model.check_trucks(self) {
           }
         })
 
-        expect ahead + @kg(bin) > lorry.capacity * 100
+        expect ahead + @kg(bin) > crew.capacity_kg
       }
     }
   }
@@ -459,10 +462,10 @@ fn Model.check_marks(self, paper: Str) {
 
 fn Model.check_spares(self, paper: Str) {
   expected = @spares.map((name, _) => {
-    at = @fleet_names.find(name) else return "Spare truck {name} stays in."
+    at = @position_of(name) else return "Spare truck {name} stays in."
     pickups = @curbs.count((_, curb) => curb.truck == at).with_noun("pickup")
     kg = @load(at, _ => true).with_commas()
-    "Spare truck {name} goes to route {@fleet_routes[at]}: {pickups}, {kg} kg."
+    "Spare truck {name} goes to route {@fleet[at].route}: {pickups}, {kg} kg."
   })
 
   expect paper.split_text("\n\n").list()[0].lines()[2..].join("\n") == expected.join("\n")
