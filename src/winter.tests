@@ -150,80 +150,132 @@ fn Model.overlook(edit self, bin: Bin, edit told: Told) {
   curb.can_take_back = false
 }
 
-// The trucks go out. A street that has left the town's files can't be named in the report.
-fn Model.work(edit self, turn: Turn, edit told: Told) {
-  was_blocked = copy @blocked
-  @blocked =
-    Set.of(@town.bins().filter(bin => turn.luck[Int(bin)] == :blocked).map(bin => "{bin.street}"))
-  for street in @blocked { told.lines.push("blocked {street}") }
+fn Model.blocked_by(self, turn: Turn) -> Set<Text> {
+  Set.of(@town.bins().filter(bin => turn.luck[Int(bin)] == :blocked).map(bin => "{bin.street}"))
+}
+
+// The names of the routes that are reported as done, which are never those that had a truck.
+fn Model.done_routes(self, turn: Turn) -> List<Text> {
+  names = Line.all.filter(line => turn.done_routes[Int(line)]).map(line => @town.name_of(line))
+  names.filter(name => not @fleet.any(crew => crew.route == name))
+}
+
+// How the day went at one curb.
+type Outcome {
+  bin: Bin,
+  luck: Luck,
+  is_listed: Bool,  // in the town's files
+  was_owed: Bool,
+  is_promised: Bool,
+  is_left: Bool,  // it's missed or blocked, whoever came
+  truck_finished: Bool,
+  is_in_doubt: Bool,
+  truck_came: Bool,  // it finished, and surely had the street on its sheet
+  route_came: Bool,
+  has_moved: Bool,  // the plan had it on a route that isn't done
+}
+
+// A plan's crews are dropped if its day is skipped.
+fn Model.crew_of(self, curb: Curb) -> Crew? { @fleet.get(try curb.truck) }
+
+fn Model.outcome(self, bin: Bin, turn: Turn) -> Outcome {
+  curb = @curbs[bin]
+  is_listed = @town.bins().has(bin)
+  crew = @crew_of(curb)
+  truck_finished = crew?.finishes == true
+  is_in_doubt = @handed_out.any(sheet => crew?.name == sheet.truck and not sheet.bins.has(bin))
+  done_routes = @done_routes(turn)
+
+  // A street that has left the town's files can't be named in the report.
+  luck: Luck = if is_listed { turn.luck[Int(bin)] } else { :usual }
+  Outcome {
+    bin,
+    luck,
+    is_listed,
+    was_owed: curb.misses() > 0,
+    is_promised: curb.promised_on == @day or (is_listed and @is_due(bin)),
+    is_left: luck == :missed or @blocked_by(turn).has(bin.street),
+    truck_finished,
+    is_in_doubt,
+    truck_came: truck_finished and (not is_in_doubt or turn.sheets == :new),
+    route_came: is_listed
+      and done_routes.has(@town.name_of(@town.line_of(bin)))
+      and not @blocked.has(bin.street),
+    has_moved: curb.route is some(name) and not done_routes.has(name),
+  }
+}
+
+fn Outcome.is_collected(self) -> Bool {
+  @luck == :done_anyway or ((@truck_came or @route_came) and not @is_left)
+}
+
+fn Outcome.is_a_miss(self) -> Bool {
+  not @is_collected() and (@is_promised or (@luck == :missed and @route_came and not @was_owed))
+}
+
+// Whether the report has to be refused for the sake of this curb.
+fn Outcome.is_refused(self, sheets: Answer?) -> Bool {
+  if not @is_listed and (@was_owed or @is_a_miss()) { return true }
+  if @is_left or @luck == :done_anyway { return false }
+  if @truck_finished and @is_in_doubt and sheets is none { return true }
+
+  // A route's crew can't be taken to have gone to a street that it has gained since the plan.
+  @route_came and @has_moved and not @truck_came
+}
+
+// The report's lines about the day's work.
+fn Model.work_lines(self, turn: Turn, outcomes: [Outcome]) -> List<Text> {
+  var lines = @blocked_by(turn).map(street => "blocked {street}")
   for crew in @fleet {
-    if crew.finishes { told.lines.push("done truck {crew.name}") }
+    if crew.finishes { lines.push("done truck {crew.name}") }
   }
 
   for name, lorry in @spares {
-    if lorry.finishes and @position_of(name) is none { told.lines.push("done truck {name}") }
+    if lorry.finishes and @position_of(name) is none { lines.push("done truck {name}") }
   }
 
-  if turn.sheets is some(answer) { told.lines.push("sheets {answer.name}") }
+  if turn.sheets is some(answer) { lines.push("sheets {answer.name}") }
+  for name in @done_routes(turn) { lines.push("done route {name}") }
+  for outcome in outcomes {
+    named = "{outcome.bin.waste} {outcome.bin.street}"
+    was_expected = outcome.is_promised or outcome.route_came or outcome.was_owed
+    if outcome.luck == :done_anyway { lines.push("done {named}") }
+    if outcome.luck == :missed and was_expected { lines.push("missed {named}") }
+  }
 
-  done_routes = Line.all.filter(
-    line => turn.done_routes[Int(line)]
-      and not @fleet.any(crew => crew.route == @town.name_of(line))
-  )
-  done_names = done_routes.map(line => @town.name_of(line))
-  for name in done_names { told.lines.push("done route {name}") }
+  lines
+}
 
-  for bin in @curbs.keys() {
-    is_listed = @town.bins().has(bin)
-    luck: Luck = if is_listed { turn.luck[Int(bin)] } else { :usual }
-    is_promised = @curbs[bin].promised_on == @day or (is_listed and @is_due(bin))
-    edit curb = @curbs[bin]
-    was_owed = curb.misses() > 0
-    truck_finished = curb.truck is some(at) and @fleet.get(at)?.finishes == true
-    truck_name = @fleet.get(curb.truck else -1)?.name
-    is_in_doubt = @handed_out.any(sheet => truck_name == sheet.truck and not sheet.bins.has(bin))
-    truck_came = truck_finished and (not is_in_doubt or turn.sheets == :new)
-    route_came =
-      is_listed and done_routes.has(@town.line_of(bin)) and not was_blocked.has(bin.street)
-    if luck == :done_anyway { told.lines.push("done {bin.waste} {bin.street}") }
-    if luck == :missed and (is_promised or route_came or curb.misses() > 0) {
-      told.lines.push("missed {bin.waste} {bin.street}")
-    }
-
-    is_left = luck == :missed or @blocked.has(bin.street)
-    if truck_finished and is_in_doubt and turn.sheets is none {
-      if not is_left and luck != :done_anyway { told.is_valid = false }
-    }
-
-    if luck == :done_anyway or ((truck_came or route_came) and not is_left) {
+fn Model.move_streets_on(edit self, outcomes: [Outcome]) {
+  for outcome in outcomes {
+    edit curb = @curbs[outcome.bin]
+    if outcome.is_a_miss() { curb.visits.push(:missed) }
+    if outcome.is_collected() {
       curb.visits.push(:emptied(@day))
       curb.can_take_back = true
-      told.collected.add(bin)
-
-      // A route's crew can't be taken to have gone to a street that it has gained since the plan.
-      is_guess = curb.route is some(name) and not done_names.has(name)
-      if is_guess and not truck_came and luck != :done_anyway { told.is_valid = false }
-    } else if is_promised or (luck == :missed and route_came and curb.misses() == 0) {
-      curb.visits.push(:missed)
     }
-
-    if not is_listed and (was_owed or curb.misses() > 0) { told.is_valid = false }
   }
 
   bins = @town.bins()
   @curbs.retain((bin, _) => bins.has(bin))
 }
 
-// Lives through the day and the days off after it.
-fn Model.live(edit self, turn: Turn) -> Told {
-  var told = Told {}
-  if turn.change is some(change) { @town.apply(change) }
-  @skip_days(turn.timing, edit told)
-  @add_new_streets()
-  if turn.overlooked is some(bin) { @overlook(bin, edit told) }
-  @work(turn, edit told)
+// The trucks go out.
+fn Model.work(edit self, turn: Turn, edit told: Told) {
+  outcomes = @curbs.keys().map(bin => @outcome(bin, turn))
+  told.lines.append(@work_lines(turn, outcomes))
+  told.collected.extend(
+    outcomes.filter(outcome => outcome.is_collected()).map(outcome => outcome.bin)
+  )
+  if outcomes.any(outcome => outcome.is_refused(turn.sheets)) { told.is_valid = false }
 
-  next = @day + turn.days_off + 1
+  @move_streets_on(outcomes)
+  @blocked = @blocked_by(turn)
+}
+
+// Each regular day before the next working day is a miss.
+fn Model.take_days_off(edit self, days_off: DaysOff, edit told: Told) {
+  next = @day + days_off + 1
   told.lines.append(["date {january(@day)}", "next {january(next)}"])
   for bin in @town.bins() {
     for day in @day + 1..next {
@@ -233,6 +285,10 @@ fn Model.live(edit self, turn: Turn) -> Told {
 
   @reported_on = @day
   @day = next
+}
+
+// The `truck` lines are typed last, though their trucks come before the spares.
+fn Model.line_up_fleet(edit self, turn: Turn, edit told: Told) {
   @wait_days = turn.wait_days
   @fleet = []
   for name, lorry in turn.fleet.filter_map(lorry => lorry) {
@@ -247,6 +303,18 @@ fn Model.live(edit self, turn: Turn) -> Told {
   }
 
   told.lines.append(truck_lines)
+}
+
+// Lives through the day and the days off after it.
+fn Model.live(edit self, turn: Turn) -> Told {
+  var told = Told {}
+  if turn.change is some(change) { @town.apply(change) }
+  @skip_days(turn.timing, edit told)
+  @add_new_streets()
+  if turn.overlooked is some(bin) { @overlook(bin, edit told) }
+  @work(turn, edit told)
+  @take_days_off(turn.days_off, edit told)
+  @line_up_fleet(turn, edit told)
   told
 }
 
