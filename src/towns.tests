@@ -25,6 +25,10 @@ pub table Bin   | street: Str        | waste: Str {
   north_bottles | "Elm St north"     | "recycling"
 }
 
+// What's generated for each line or bin is an array of this size, so that none is left without.
+pub const line_count = Line.all.size
+pub const bin_count = Bin.all.size
+
 // The rows that a bin could have been split off from, longest first.
 pub fn Bin.wholes(self) -> List<Bin> {
   match self {
@@ -53,7 +57,7 @@ pub data Route {
 pub data Row { route: Choice, kg_per_week: Weight, priority: Bool? = none }
 
 // These are in the order of Line and Bin.
-pub data Town { routes: [Route; 5], rows: [Row?; 11] }
+pub data Town { routes: [Route; line_count], rows: [Row?; bin_count] }
 
 // The same as the helpers' town.
 pub fn Town.sample() -> Town {

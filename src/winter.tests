@@ -10,17 +10,20 @@ import ./papers
 import ./problem { Problem }
 import ./report { Report }
 import ./store
-import ./towns { Bin, Edit, Line, Row, Town }
+import ./towns { Bin, Edit, Line, Row, Town, bin_count, line_count }
 
 type Hundreds = Int where 1 <= it <= 40
 type DaysOff = Int where 0 <= it <= 8
 type WaitDays = Int where 0 <= it <= 14
-type Luck = usual | also_usual | missed | blocked | done_anyway
 type Lorry { line: Line, capacity: Hundreds, finishes: Bool }
 type Answer = new | old
 
+// `also_usual` here and `also_on_time` below mean the same as the cases before them. They make
+// those twice as likely to be generated, so that a winter has ordinary days between its troubles.
+type Luck = usual | also_usual | missed | blocked | done_anyway
+
 // Its lorry's line only gives its kind. It's limited to any lines of that kind that are `listed`.
-type Spare { lorry: Lorry, listed: [Bool; 5] }
+type Spare { lorry: Lorry, listed: [Bool; line_count] }
 
 // The day that's reported: the planned one, the first with pickups from then on, or the one after.
 type Timing = on_time | also_on_time | after_quiet_days | too_late
@@ -35,8 +38,8 @@ type Turn {
   change: Edit? = none,
   timing: Timing = :on_time,
   overlooked: Bin? = none,
-  luck: [Luck; 11],
-  done_routes: [Bool; 5] = [false; 5],
+  luck: [Luck; bin_count],
+  done_routes: [Bool; line_count] = [false; line_count],
   sheets: Answer? = none,
   days_off: DaysOff,
   fleet: [Lorry?; 3],
@@ -633,9 +636,9 @@ test "whichever streets are marked, they share a truck that's short of room by t
 
   // The day that's planned is G2's regular day, or the one after, in this week or the next.
   lorry = Lorry { line: each(:g1, :g2), capacity: each(8, 23), finishes: true }
-  spare = Spare { lorry: Lorry { ..lorry, capacity: 12 }, listed: [false; 5] }
+  spare = Spare { lorry: Lorry { ..lorry, capacity: 12 }, listed: [false; line_count] }
   snow = Turn {
-    luck: [:usual; 11],
+    luck: [:usual; bin_count],
     days_off: each(0, 1, 7, 8),
     fleet: [lorry, none, none],
     spares: [each(none, spare), none, none],
@@ -654,7 +657,7 @@ test "whatever else happens, a street's sections are owed what it was" (
   var sections: List<Bin> = [:elm_north, :elm_end, :north_bottles]
   if is_reversed { sections.reverse() }
 
-  var winter: List<Turn> = [Turn { luck: [:usual; 11], days_off: 0, fleet: turns[0].fleet }]
+  var winter: List<Turn> = [Turn { luck: [:usual; bin_count], days_off: 0, fleet: turns[0].fleet }]
   for at, turn in turns {
     winter.push(Turn { ..turn, change: :street(sections[at], rows[at]) })
   }
@@ -663,7 +666,7 @@ test "whatever else happens, a street's sections are owed what it was" (
 }
 
 test "the town catches up after a week of snow" {
-  var turns: List<Turn> = [Turn { luck: [:blocked; 11], days_off: 6, fleet: [none; 3] }]
+  var turns: List<Turn> = [Turn { luck: [:blocked; bin_count], days_off: 6, fleet: [none; 3] }]
   for day in 12..26 {
     line: Line = if day % 7 == 4 { :g1 } else if day % 7 == 6 { :g3 } else { :g2 }
     fleet: [Lorry?; 3] = [
@@ -671,7 +674,7 @@ test "the town catches up after a week of snow" {
       Lorry { line: :r1, capacity: 9, finishes: true },
       none,
     ]
-    turns.push(Turn { luck: [:usual; 11], days_off: 0, fleet })
+    turns.push(Turn { luck: [:usual; bin_count], days_off: 0, fleet })
   }
 
   expect run_winter(Town.sample(), turns[..1]).curbs.all((_, curb) => curb.misses() == 1)
