@@ -26,12 +26,12 @@ fn supplement(plan: Plan, at: Size, crew: Crew) -> Text {
     "Regular route: {regular.size.with_noun("street")}, {weight(regular).with_commas()} kg\n"
   }
 
-  sheet += section(
+  sheet += street_list(
     "Expect extra on:",
     regular.filter(entry => entry.misses > 0).map(entry => row(entry)),
   )
-  sheet += section("Leave out:", left.map(entry => [entry.street, why_left(entry, plan)]))
-  sheet += section("Add:", added.map(entry => row(entry)))
+  sheet += street_list("Leave out:", left.map(entry => [entry.street, why_left(entry, plan)]))
+  sheet += street_list("Add:", added.map(entry => row(entry)))
   sheet
 }
 
@@ -53,6 +53,6 @@ fn why_left(entry: Entry, plan: Plan) -> Text {
   if entry.decision == :held(:blocked) { "blocked" } else { "no room" }
 }
 
-fn section(title: Str, rows: [List<Text>]) -> Text {
+fn street_list(title: Str, rows: [List<Text>]) -> Text {
   layout.titled_table(title, rows, [:left, :left, :right])
 }

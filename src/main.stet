@@ -4,7 +4,7 @@ import io
 import ./crews
 import ./ledger { Choices }
 import ./notice
-import ./papers
+import ./tables
 import ./problem { Problem }
 import ./report { Report }
 import ./store { Damaged }
@@ -55,15 +55,15 @@ fn enter_evening(folder: Path, source: Path?, options: EveningOptions) -> Text {
   choices = Choices { replace: options.replace, wait_days: options.wait_days }
   saved = store.update_ledger(folder, kept => ledger.record(kept, city, report, choices))
   plan = saved.latest.plan
-  [papers.status(plan), crews.supplements(plan), notice.for_residents(plan)].join("\n")
+  [tables.status(plan), crews.supplements(plan), notice.for_residents(plan)].join("\n")
 }
 
 fn run(options: Options) -> Text {
   folder: Path = options.dir?.path() else "."
   match options.command {
     :evening(source, evening) => enter_evening(folder, source.path(), evening)
-    :status => papers.status(store.read_plan(folder))
-    :streets => papers.all_streets(store.read_plan(folder))
+    :status => tables.status(store.read_plan(folder))
+    :streets => tables.all_streets(store.read_plan(folder))
     :crews => crews.supplements(store.read_plan(folder))
     :notice => notice.for_residents(store.read_plan(folder))
   }

@@ -60,8 +60,9 @@ pub fn Plan.street_name(self, pickup: Pickup) -> Str? {
   @entries.first_where(entry => entry.pickup == pickup)?.street
 }
 
-// Plans the day after a report with its `trucks`. A street that has no priority and was missed just
-// once waits for its regular day if that's at most `wait_days` later.
+// Plans the day after a report with its `trucks` alone. This ignores the report's `spares`, so an
+// evening calls spares.plan_day, which places them first. A street that has no priority and was
+// missed just once waits for its regular day if that's at most `wait_days` later.
 pub fn Plan.new(city: City, accounts: Accounts, report: Report, wait_days: Size) -> Plan {
   claim result.day == report.next and result.blocked == report.work.blocked
   claim result.crews.size == report.trucks.size
@@ -429,8 +430,8 @@ spec fn load_ahead(entries: [Entry], at: Int, rank: Int, round: Round) -> Int {
 
 spec fn goes_ahead(entry: Entry, at: Int, rank: Int, round: Round) -> Bool {
   match entry.decision {
-    :regular(truck) => truck == at and (round is :spare or rank_of(entry) >= rank)
-    :added(truck) => truck == at and round is :spare and rank_of(entry) >= rank
+    :regular(truck) => truck == at and (round is :catch_up or rank_of(entry) >= rank)
+    :added(truck) => truck == at and round is :catch_up and rank_of(entry) >= rank
     :held(_) | :not_needed => false
   }
 }
@@ -448,7 +449,7 @@ spec fn had_its_turn(
     if entry.decision is :held(_)
         and can_reach(truck, entry, city, report)
         and not may_wait(entry, report.next, wait_days) {
-      round: Round = if is_regular(truck, entry, city) { :regular } else { :spare }
+      round: Round = if is_regular(truck, entry, city) { :regular } else { :catch_up }
       load_ahead(entries, at, rank_of(entry), round) + entry.kg > truck.capacity
     }
   }

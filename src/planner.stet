@@ -22,8 +22,8 @@ pub data Job {
 // `truck` is a position in the list of trucks.
 pub data Placement { job: Job, truck: Size? }
 
-// Trucks take their own route's streets first, and then fill what's spare.
-pub type Round = regular | spare
+// Trucks take their own route's streets first, and then catch up on others in the room that's left.
+pub type Round = regular | catch_up
 
 // For each route, the positions of the trucks that its streets are offered to in a round, in order.
 type Offers = Map<Size, List<Size>>
@@ -85,7 +85,7 @@ pub fn assign(jobs: [Job], trucks: [Hauler]) -> List<Placement> {
 
   // A street that can't wait is left out only if it wouldn't fit on any truck that can reach it,
   // even with all the catch-up work of a lower rank taken off.
-  claim is_fair(result, trucks, :spare)
+  claim is_fair(result, trucks, :catch_up)
 
   // A street loses its regular pickup only to streets of its own route whose rank is at least as
   // high. So catch-up work never displaces it.
@@ -95,7 +95,7 @@ pub fn assign(jobs: [Job], trucks: [Hauler]) -> List<Placement> {
   var room: List<Int> = trucks.map(truck => Int(truck.capacity))
 
   fill(edit plan, edit room, trucks, :regular)
-  fill(edit plan, edit room, trucks, :spare)
+  fill(edit plan, edit room, trucks, :catch_up)
   plan
 }
 
@@ -104,7 +104,7 @@ pub fn assign(jobs: [Job], trucks: [Hauler]) -> List<Placement> {
 fn fill(edit plan: List<Placement>, edit room: List<Int>, trucks: [Hauler], round: Round) {
   proved require is_highest_rank_first(plan) and is_sound(plan, room, trucks)
   proved require every placed in plan {
-    if placed.truck is some(at) { round is :spare and is_regular(trucks[at], placed.job) }
+    if placed.truck is some(at) { round is :catch_up and is_regular(trucks[at], placed.job) }
   }
 
   claim has_same_jobs(plan, old plan) and is_sound(plan, room, trucks)
@@ -166,7 +166,7 @@ fn offers_in(round: Round, trucks: [Hauler]) -> Offers {
         trucks[..at] + [Hauler { ..truck, near: truck.near[..next] }],
       )
 
-      if round is :spare or route == truck.route { offers.get_or_insert(route, []).push(at) }
+      if round is :catch_up or route == truck.route { offers.get_or_insert(route, []).push(at) }
     }
   }
 
@@ -207,7 +207,7 @@ spec fn are_offers_in(offers: Offers, round: Round, trucks: [Hauler]) -> Bool {
     (offers.get(route) is some(offered) and offered.has(at))
       == (trucks.get(at) is some(truck)
         and truck.near.has(route)
-        and (round is :spare or truck.route == route))
+        and (round is :catch_up or truck.route == route))
   }
 }
 
@@ -224,7 +224,7 @@ pub spec fn rank_of(job: Job) -> Int {
 spec fn goes_ahead(job: Job, truck: Hauler, rank: Int, round: Round) -> Bool {
   match round {
     :regular => is_regular(truck, job) and rank_of(job) >= rank
-    :spare => is_regular(truck, job) or rank_of(job) >= rank
+    :catch_up => is_regular(truck, job) or rank_of(job) >= rank
   }
 }
 

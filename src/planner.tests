@@ -40,7 +40,7 @@ fn planned(jobs: [Job], trucks: [Hauler]) -> Text {
     .join(" ")
 }
 
-test "catch-up work fills the spare capacity exactly, and no further" {
+test "catch-up work fills the room that's left exactly, and no further" {
   expect planned([owed("a", 300), due("b", 700)], [truck("G2", 1000)]) == "a:0 b:0"
   expect planned([owed("a", 301, misses: 2), due("b", 700)], [truck("G2", 1000)]) == "a:- b:0"
 }

@@ -4,7 +4,7 @@ import ./crews
 import ./helpers { garbage, spellings, town }
 import ./ledger { Choices, record }
 import ./notice
-import ./papers
+import ./tables
 import ./plan { Crew, Entry }
 import ./report { Report }
 
@@ -34,7 +34,7 @@ test "a record that can be read never causes a panic" (change: Damage, replace: 
 
   kept = decode(json.encode(ledger)) catch Damaged(_) { return }
   plan = kept.latest.plan
-  _ = papers.status(plan) + papers.all_streets(plan)
+  _ = tables.status(plan) + tables.all_streets(plan)
   _ = crews.supplements(plan) + notice.for_residents(plan)
 
   last_pickup = (kept.previous else kept.latest).accounts[garbage("Quay St")].collected_on

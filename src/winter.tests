@@ -6,7 +6,7 @@ import ./crews
 import ./helpers { january }
 import ./ledger { Choices, Ledger }
 import ./notice
-import ./papers
+import ./tables
 import ./problem { Problem }
 import ./report { Report }
 import ./store
@@ -550,10 +550,10 @@ fn Model.check(edit self, recorded: Ledger) {
   @read_sheets(crews.supplements(plan))
   @check_trucks()
   @check_notice(notice.for_residents(plan))
-  @check_status(papers.status(plan))
-  @check_spares(papers.status(plan))
-  @check_marks(papers.status(plan))
-  @check_marks(papers.all_streets(plan))
+  @check_status(tables.status(plan))
+  @check_spares(tables.status(plan))
+  @check_marks(tables.status(plan))
+  @check_marks(tables.all_streets(plan))
   expect not (crews.supplements(plan) + notice.for_residents(plan)).contains("priority")
 }
 

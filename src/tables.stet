@@ -1,4 +1,4 @@
-// What's printed for the supervisor.
+// The supervisor's tables: the status, and the list of all the streets.
 import unicode
 import ./calendar { in_words }
 import ./plan { Entry, Plan }
