@@ -8,7 +8,9 @@ import ./plan { Entry, Plan }
 import ./problem { Problem }
 import ./report { Overlooked, Report, Work, problem_at }
 import ./sections { is_part_of, starting_account, with_sections }
-import ./sheets { OldSheets, lacked, leaves_off, truck_of, with_sheets_of }
+import ./sheets {
+  OldSheets, new_sheet_lacks, old_sheet_lacks, sheet_lines, truck_of, with_sheets_of,
+}
 import ./spares { plan_day }
 
 // How things stood after the report for `date`. The crews may have had `old_sheets`, from the plans
@@ -95,7 +97,7 @@ pub fn record(take ledger: Ledger?, city: City, report: Report, choices: Choices
           and not is_on_done_route(city, report.work, pickup) {
         any crew in was.plan.crews {
           report.work.done_trucks.has(key_of(crew.truck))
-            and not was_left_off(was, key_of(crew.truck), pickup)
+            and not any_sheet_lacks(was, key_of(crew.truck), pickup)
         }
       }
     }
@@ -105,11 +107,11 @@ pub fn record(take ledger: Ledger?, city: City, report: Report, choices: Choices
   // own.
   claim if succeeds {
     every truck: Key, pickup: Pickup {
-      was_left_off(result.latest, truck, pickup)
-        == (leaves_off(result.latest.plan, truck, pickup)
+      any_sheet_lacks(result.latest, truck, pickup)
+        == (new_sheet_lacks(result.latest.plan, truck, pickup)
           or (latest is some(was)
             and (choices.replace or report.date <= was.date)
-            and was_left_off(was, truck, pickup)))
+            and any_sheet_lacks(was, truck, pickup)))
     }
   }
 
@@ -177,9 +179,9 @@ fn ledger_after(
 
   claim if succeeds {
     every truck: Key, pickup: Pickup {
-      was_left_off(result.latest, truck, pickup)
-        == (leaves_off(result.latest.plan, truck, pickup)
-          or (replaced is some(was) and was_left_off(was, truck, pickup)))
+      any_sheet_lacks(result.latest, truck, pickup)
+        == (new_sheet_lacks(result.latest.plan, truck, pickup)
+          or (replaced is some(was) and any_sheet_lacks(was, truck, pickup)))
     }
   }
 
@@ -399,17 +401,15 @@ fn check_sheets_are_known(start: Evening, work: Work) {
 
   if work.sheets is not none { return }
 
-  names = start.plan.crews.map(crew => key_of(crew.truck))
-  for entry in start.plan.entries {
-    at = entry.truck() else continue
-    pickup = entry.pickup
-    if not work.done_trucks.has(names[at]) { continue }
-    if not lacked(start.old_sheets, names[at], pickup) { continue }
+  for line in sheet_lines(start.plan, start.old_sheets) {
+    if not line.is_in_doubt or not work.done_trucks.has(line.truck) { continue }
+
+    pickup = line.entry.pickup
     if work.done.has(pickup) or work.missed.has(pickup) or work.blocked.has(pickup.street) {
       continue
     }
 
-    doubt = "a correction put {entry.street} on truck {start.plan.crews[at].truck}"
+    doubt = "a correction put {line.entry.street} on truck {line.crew.truck}"
     fail Problem {
       message: "{doubt}, so say which sheets the crews had: add the line sheets new, or sheets old",
     }
@@ -442,19 +442,17 @@ fn done_by_trucks(start: Evening, work: Work) -> Set<Pickup> {
     every pickup: Pickup { result.has(pickup) == is_on_done_truck(start, work, pickup) }
   }
 
-  trucks = start.plan.truck_names()
+  trucks = start.plan.crew_and_spare_names()
   for name, typed in work.done_trucks {
     if not trucks.has(name) {
       fail problem_at(typed.line, "the plan for this day has no truck {typed.name}")
     }
   }
 
-  names = start.plan.crews.map(crew => key_of(crew.truck))
   var done = Set<Pickup>()
-  for entry in start.plan.entries {
-    at = entry.truck() else continue
-    was_sent = work.sheets == :new or not lacked(start.old_sheets, names[at], entry.pickup)
-    if was_sent and work.done_trucks.has(names[at]) { done.add(entry.pickup) }
+  for line in sheet_lines(start.plan, start.old_sheets) {
+    was_sent = work.sheets == :new or not line.is_in_doubt
+    if was_sent and work.done_trucks.has(line.truck) { done.add(line.entry.pickup) }
   }
 
   done
@@ -513,8 +511,8 @@ spec fn owes_as_much(now: Account, was: Account) -> Bool {
 }
 
 // Whether any sheet that this truck was given on this evening, old or new, lacked this pickup.
-spec fn was_left_off(evening: Evening, truck: Key, pickup: Pickup) -> Bool {
-  lacked(evening.old_sheets, truck, pickup) or leaves_off(evening.plan, truck, pickup)
+spec fn any_sheet_lacks(evening: Evening, truck: Key, pickup: Pickup) -> Bool {
+  old_sheet_lacks(evening.old_sheets, truck, pickup) or new_sheet_lacks(evening.plan, truck, pickup)
 }
 
 // Without `sheets new`, the pickup has to have been on every sheet that the truck was given.
@@ -523,7 +521,7 @@ spec fn is_on_done_truck(evening: Evening, work: Work, pickup: Pickup) -> Bool {
     entry.pickup == pickup
       and truck_of(entry, evening.plan) is some(truck)
       and work.done_trucks.has(truck)
-      and (work.sheets == :new or not was_left_off(evening, truck, pickup))
+      and (work.sheets == :new or not any_sheet_lacks(evening, truck, pickup))
   }
 }
 
@@ -531,7 +529,7 @@ spec fn is_on_done_truck(evening: Evening, work: Work, pickup: Pickup) -> Bool {
 spec fn has_to_ask(evening: Evening, work: Work) -> Bool {
   work.sheets is none and any entry in evening.plan.entries {
     truck_of(entry, evening.plan) is some(truck)
-      and was_left_off(evening, truck, entry.pickup)
+      and any_sheet_lacks(evening, truck, entry.pickup)
       and is_done(work, entry.pickup, work.done_trucks.has(truck))
       and not work.done.has(entry.pickup)
   }

@@ -51,8 +51,8 @@ pub fn Plan.promised_day(self, entry: Entry) -> Date {
   if entry.is_due or entry.truck() is not none { @day } else { entry.next_regular }
 }
 
-// Every truck that was given a sheet or told to stay in.
-pub fn Plan.truck_names(self) -> List<Key> {
+// The trucks that go out, and then all the spares, including those that stay in.
+pub fn Plan.crew_and_spare_names(self) -> List<Key> {
   @crews.map(crew => key_of(crew.truck)) + @spares.map(name => key_of(name))
 }
 
