@@ -4,18 +4,16 @@ import time { Date }
 import ./accounts { Account, Accounts, Day, close_day, misses_in }
 import ./calendar
 import ./city { City, Key, Pickup, Stop, key_of }
-import ./plan { Entry, Plan }
-import ./problem { Problem }
-import ./report { Overlooked, Report, Work, problem_at }
-import ./sections { is_part_of, starting_account, with_sections }
-import ./sheets {
-  OldSheets, new_sheet_lacks, old_sheet_lacks, sheet_lines, truck_of, with_sheets_of,
+import ./collection {
+  expected_on, finished_day, has_to_ask, is_on_done_route, says_collected, was_promised,
 }
+import ./evening { Evening, any_sheet_lacks }
+import ./plan { Plan }
+import ./problem { Problem }
+import ./report { Overlooked, Report, problem_at }
+import ./sections { is_part_of, starting_account, with_sections }
+import ./sheets { OldSheets, new_sheet_lacks, with_sheets_of }
 import ./spares { plan_day }
-
-// How things stood after the report for `date`. The crews may have had `old_sheets`, from the plans
-// that this evening's corrections replaced.
-pub data Evening { date: Date, accounts: Accounts, plan: Plan, old_sheets: OldSheets = Map() }
 
 // The evening before the latest is kept so that the latest can be entered again.
 pub data Ledger { latest: Evening, previous: Evening? }
@@ -318,169 +316,6 @@ fn reopen_overlooked(edit accounts: Accounts, city: City, report: Report) {
   }
 }
 
-fn finished_day(start: Evening, city: City, report: Report) -> Day {
-  claim if succeeds { result.date == report.date and result.next == report.next }
-  claim if succeeds { not has_to_ask(start, report.work) }
-  claim if succeeds {
-    every pickup: Pickup { result.missed.has(pickup) == report.work.missed.has(pickup) }
-  }
-
-  claim if succeeds {
-    every pickup: Pickup {
-      result.promised.has(pickup) == promises(start.plan, report.date, pickup)
-    }
-  }
-
-  claim if succeeds {
-    every pickup: Pickup {
-      result.collected.has(pickup)
-        == (is_done(
-          report.work,
-          pickup,
-          is_on_done_truck(start, report.work, pickup)
-            or (is_on_done_route(city, report.work, pickup)
-              and was_on_done_route(start.plan, report.work, pickup)),
-        ))
-    }
-  }
-
-  work = report.work
-  promised = promised_by(start.plan, report.date)
-  by_trucks = done_by_trucks(start, work)
-  covered = by_trucks.union(done_by_routes(start.plan, city, work))
-  done = collected(covered, work)
-  check_moved_streets(start.plan, work, done.difference(by_trucks))
-  check_sheets_are_known(start, work)
-
-  // A line that would change nothing is probably about another street or another day.
-  for pickup, line in work.missed {
-    stop = city.stops[pickup]
-    is_expected = promised.has(pickup) or covered.has(pickup) or stop.schedule.runs_on(report.date)
-    is_owed = start.accounts.get(pickup) is some(account) and account.is_owed()
-    if not is_expected and not is_owed {
-      fail problem_at(
-        line,
-        "{stop.street} had no {pickup.waste.name} pickup on this day. For an earlier one, use overlooked",
-      )
-    }
-  }
-
-  Day {
-    date: report.date,
-    next: report.next,
-    promised,
-    collected: done,
-    missed: Set.of(work.missed.keys()),
-  }
-}
-
-// If a street has changed routes since the plan, only the supervisor knows whether its new route's
-// crew went there. `settled` is what would count as collected, though no finished truck had it.
-fn check_moved_streets(plan: Plan, work: Work, settled: Set<Pickup>) {
-  claim fails == any entry in plan.entries {
-    settled.has(entry.pickup)
-      and not work.done.has(entry.pickup)
-      and not work.done_routes.has(key_of(entry.route))
-  }
-
-  for entry in plan.entries {
-    if not settled.has(entry.pickup) or work.done.has(entry.pickup) { continue }
-    if work.done_routes.has(key_of(entry.route)) { continue }
-
-    moved = "{entry.street} was on route {entry.route} in the last plan"
-    named = "{entry.pickup.waste.name} {entry.street}"
-    fail Problem {
-      message: "{moved}, so it needs a line of its own: done {named}, or missed {named}",
-    }
-  }
-}
-
-// Only the supervisor knows whether the crews went out before a correction, so nothing is assumed.
-fn check_sheets_are_known(start: Evening, work: Work) {
-  claim fails == has_to_ask(start, work)
-
-  if work.sheets is not none { return }
-
-  for line in sheet_lines(start.plan, start.old_sheets) {
-    if not line.is_in_doubt or not work.done_trucks.has(line.truck) { continue }
-
-    pickup = line.entry.pickup
-    if work.done.has(pickup) or work.missed.has(pickup) or work.blocked.has(pickup.street) {
-      continue
-    }
-
-    doubt = "a correction put {line.entry.street} on truck {line.crew.truck}"
-    fail Problem {
-      message: "{doubt}, so say which sheets the crews had: add the line sheets new, or sheets old",
-    }
-  }
-}
-
-fn promised_by(plan: Plan, date: Date) -> Set<Pickup> {
-  claim every pickup: Pickup { result.has(pickup) == promises(plan, date, pickup) }
-
-  Set.of(plan.entries.filter(entry => plan.promised_day(entry) == date).map(entry => entry.pickup))
-}
-
-// `covered` is what the finished trucks and routes were meant to collect.
-fn collected(covered: Set<Pickup>, work: Work) -> Set<Pickup> {
-  claim every pickup: Pickup {
-    result.has(pickup)
-      == (work.done.has(pickup)
-        or (covered.has(pickup)
-          and not work.missed.has(pickup)
-          and not work.blocked.has(pickup.street)))
-  }
-
-  var reached = copy covered
-  reached.retain(pickup => not work.missed.has(pickup) and not work.blocked.has(pickup.street))
-  reached.union(work.done)
-}
-
-fn done_by_trucks(start: Evening, work: Work) -> Set<Pickup> {
-  claim if succeeds {
-    every pickup: Pickup { result.has(pickup) == is_on_done_truck(start, work, pickup) }
-  }
-
-  trucks = start.plan.crew_and_spare_names()
-  for name, typed in work.done_trucks {
-    if not trucks.has(name) {
-      fail problem_at(typed.line, "the plan for this day has no truck {typed.name}")
-    }
-  }
-
-  var done = Set<Pickup>()
-  for line in sheet_lines(start.plan, start.old_sheets) {
-    was_sent = work.sheets == :new or not line.is_in_doubt
-    if was_sent and work.done_trucks.has(line.truck) { done.add(line.entry.pickup) }
-  }
-
-  done
-}
-
-fn done_by_routes(plan: Plan, city: City, work: Work) -> Set<Pickup> {
-  claim if succeeds {
-    every pickup: Pickup {
-      result.has(pickup)
-        == (is_on_done_route(city, work, pickup) and not plan.blocked.has(pickup.street))
-    }
-  }
-
-  // That crew's sheet may have told it to leave some of the route's streets.
-  for crew in plan.crews {
-    if work.done_routes.get(key_of(crew.route)) is some(line) {
-      fail problem_at(line, "route {crew.route} had a truck, so write: done truck {crew.truck}")
-    }
-  }
-
-  var done = Set<Pickup>()
-  for pickup, stop in city.stops {
-    if work.done_routes.has(stop.route) and not plan.blocked.has(pickup.street) { done.add(pickup) }
-  }
-
-  done
-}
-
 // The rest of this file defines the claims' terms.
 
 // The evening whose accounts and plan a report starts from.
@@ -508,71 +343,6 @@ spec fn has_moved(plan: Plan, city: City, pickup: Pickup) -> Bool {
 
 spec fn owes_as_much(now: Account, was: Account) -> Bool {
   now.misses >= was.misses and now.collected_on <= was.collected_on
-}
-
-// Whether any sheet that this truck was given on this evening, old or new, lacked this pickup.
-spec fn any_sheet_lacks(evening: Evening, truck: Key, pickup: Pickup) -> Bool {
-  old_sheet_lacks(evening.old_sheets, truck, pickup) or new_sheet_lacks(evening.plan, truck, pickup)
-}
-
-// Without `sheets new`, the pickup has to have been on every sheet that the truck was given.
-spec fn is_on_done_truck(evening: Evening, work: Work, pickup: Pickup) -> Bool {
-  any entry in evening.plan.entries {
-    entry.pickup == pickup
-      and truck_of(entry, evening.plan) is some(truck)
-      and work.done_trucks.has(truck)
-      and (work.sheets == :new or not any_sheet_lacks(evening, truck, pickup))
-  }
-}
-
-// Whether a report with no `sheets` line relies on `done truck` for a pickup that's in doubt.
-spec fn has_to_ask(evening: Evening, work: Work) -> Bool {
-  work.sheets is none and any entry in evening.plan.entries {
-    truck_of(entry, evening.plan) is some(truck)
-      and any_sheet_lacks(evening, truck, entry.pickup)
-      and is_done(work, entry.pickup, work.done_trucks.has(truck))
-      and not work.done.has(entry.pickup)
-  }
-}
-
-spec fn is_on_done_route(city: City, work: Work, pickup: Pickup) -> Bool {
-  city.stops.get(pickup) is some(stop) and work.done_routes.has(stop.route)
-}
-
-// Whether the finished routes would have covered this street, as things stood in the plan.
-spec fn was_on_done_route(plan: Plan, work: Work, pickup: Pickup) -> Bool {
-  not plan.blocked.has(pickup.street) and every entry in plan.entries {
-    if entry.pickup == pickup { work.done_routes.has(key_of(entry.route)) }
-  }
-}
-
-spec fn is_done(work: Work, pickup: Pickup, is_covered: Bool) -> Bool {
-  work.done.has(pickup)
-    or (is_covered and not work.missed.has(pickup) and not work.blocked.has(pickup.street))
-}
-
-// Whether the report says that this kind of waste was collected on this street.
-spec fn says_collected(before: Evening?, city: City, report: Report, pickup: Pickup) -> Bool {
-  by_truck = before is some(was)
-    and was.plan.day == report.date
-    and is_on_done_truck(was, report.work, pickup)
-  by_route = is_on_done_route(city, report.work, pickup)
-    and if before is some(was) { was_on_done_route(was.plan, report.work, pickup) }
-  is_done(report.work, pickup, by_truck or by_route)
-}
-
-// The day on which a plan leads a street to expect its next pickup.
-spec fn expected_on(entry: Entry, plan: Plan) -> Date {
-  if entry.is_due or entry.decision is :regular(_) | :added(_) { return plan.day }
-  entry.next_regular
-}
-
-spec fn promises(plan: Plan, date: Date, pickup: Pickup) -> Bool {
-  any entry in plan.entries { entry.pickup == pickup and expected_on(entry, plan) == date }
-}
-
-spec fn was_promised(before: Evening?, date: Date, pickup: Pickup) -> Bool {
-  before is some(was) and promises(was.plan, date, pickup)
 }
 
 spec fn skips_no_pickup(plan: Plan, city: City, date: Date) -> Bool {

@@ -4,7 +4,8 @@ import json
 import time { Date }
 import ./accounts { Account, Accounts }
 import ./city { City, Key, Pickup, key_of, max_kg }
-import ./ledger { Evening, Ledger }
+import ./evening { Evening }
+import ./ledger { Ledger }
 import ./plan { Entry, Plan }
 import ./problem { Problem }
 import ./sheets { OldSheets }
