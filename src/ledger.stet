@@ -2,16 +2,14 @@
 import json { Json }
 import time { Date }
 import ./accounts { Account, Accounts, Day, close_day, misses_in }
-import ./calendar
 import ./city { City, Key, Pickup, Stop, key_of }
-import ./collection {
-  expected_on, finished_day, has_to_ask, is_on_done_route, says_collected, was_promised,
-}
+import ./collection { finished_day, has_to_ask, is_on_done_route, says_collected, was_promised }
 import ./evening { Evening, any_sheet_lacks }
+import ./morning { is_overlooked, misses_reopened, morning_of, skips_no_pickup }
 import ./plan { Plan }
 import ./problem { Problem }
-import ./report { Overlooked, Report, problem_at }
-import ./sections { is_part_of, starting_account, with_sections }
+import ./report { Report }
+import ./sections { is_part_of, starting_account }
 import ./sheets { OldSheets, new_sheet_lacks, with_sheets_of }
 import ./spares { plan_day }
 
@@ -183,17 +181,7 @@ fn ledger_after(
     }
   }
 
-  var start = copy previous else fresh_start(report.date)
-  check_no_day_is_skipped(start.plan, city, report.date)
-
-  // The trucks of a day that was skipped had nothing to collect.
-  if start.plan.day != report.date {
-    start.plan.crews = []
-    start.plan.spares = []
-  }
-
-  start.accounts = with_sections(start.accounts, city.stops)
-  reopen_overlooked(edit start.accounts, city, report)
+  start = morning_of(previous, city, report)
   day = finished_day(start, city, report)
   prove every pickup: Pickup {
     day.collected.has(pickup) == says_collected(previous, city, report, pickup)
@@ -273,49 +261,6 @@ fn moved_since(plan: Plan, city: City) -> Set<Pickup> {
   Set.of(moved.map(entry => entry.pickup))
 }
 
-fn fresh_start(day: Date) -> Evening {
-  plan = Plan { day, crews: [], blocked: Set(), entries: [] }
-  Evening { date: calendar.add_days(day, -1), accounts: Map(), plan }
-}
-
-// Only a day with no pickups can go without a report. Any other would have to be guessed at.
-fn check_no_day_is_skipped(plan: Plan, city: City, date: Date) {
-  claim succeeds == skips_no_pickup(plan, city, date)
-
-  if date == plan.day { return }
-  if date < plan.day {
-    fail Problem { message: "the last report said that the next working day is {plan.day}" }
-  }
-
-  // An edit to the city's files can add a regular day, but can't withdraw one that was promised.
-  promised_days = plan.entries.map(entry => plan.promised_day(entry))
-  regular_days =
-    city.stops.map((_, stop) => stop.schedule.next_after(calendar.add_days(plan.day, -1)))
-  if (promised_days + regular_days).min() is some(first) and first < date {
-    fail Problem { message: "{first} had pickups, so its report has to be entered first" }
-  }
-}
-
-fn reopen_overlooked(edit accounts: Accounts, city: City, report: Report) {
-  claim if succeeds { has_reopened(old accounts, accounts, report.overlooked) }
-
-  for at, overlooked in report.overlooked {
-    invariant has_reopened(old accounts, accounts, report.overlooked[..at])
-
-    stop = city.stops[overlooked.pickup]
-    edit account = accounts.get_or_insert(overlooked.pickup, Account.open(stop, report.date))
-    if account.collected_on != overlooked.date {
-      fail problem_at(
-        overlooked.line,
-        "the last pickup on record there was on {account.collected_on}",
-      )
-    }
-
-    account = account.without_last_pickup()
-      else fail problem_at(overlooked.line, "only a street's latest pickup can be taken back")
-  }
-}
-
 // The rest of this file defines the claims' terms.
 
 // The evening whose accounts and plan a report starts from.
@@ -343,41 +288,6 @@ spec fn has_moved(plan: Plan, city: City, pickup: Pickup) -> Bool {
 
 spec fn owes_as_much(now: Account, was: Account) -> Bool {
   now.misses >= was.misses and now.collected_on <= was.collected_on
-}
-
-spec fn skips_no_pickup(plan: Plan, city: City, date: Date) -> Bool {
-  date == plan.day
-    or (plan.day < date
-      and (every entry in plan.entries { date <= expected_on(entry, plan) })
-      and every _, stop in city.stops {
-        every day in plan.day.day_number()..date.day_number() {
-          not stop.schedule.is_regular_day(day)
-        }
-      })
-}
-
-spec fn is_overlooked(lines: [Overlooked], pickup: Pickup) -> Bool {
-  any line in lines { line.pickup == pickup }
-}
-
-// A pickup that's taken back is a miss, and brings back the misses that it had wiped out.
-spec fn misses_reopened(account: Account?, is_taken_back: Bool) -> Int {
-  (account?.misses else 0) + if is_taken_back { 1 + (account?.earlier?.misses else 0) } else { 0 }
-}
-
-spec fn has_reopened(was: Accounts, now: Accounts, lines: [Overlooked]) -> Bool {
-  every pickup: Pickup {
-    if is_overlooked(lines, pickup) {
-      now.get(pickup) is some(account)
-        and account.misses == misses_reopened(was.get(pickup), true)
-        and account.earlier is none
-        and if was.get(pickup) is some(known) {
-          account.collected_on == known.earlier?.collected_on
-        }
-    } else {
-      now.get(pickup) == was.get(pickup)
-    }
-  }
 }
 
 spec fn account_in(evening: Evening?, pickup: Pickup) -> Account? {
