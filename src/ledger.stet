@@ -1,15 +1,16 @@
 // The record that's kept from one evening to the next.
 import json { Json }
 import time { Date }
-import ./accounts { Account, Accounts, Day, close_day, misses_in }
-import ./city { City, Key, Pickup, Stop, key_of }
-import ./collection { finished_day, has_to_ask, is_on_done_route, says_collected, was_promised }
+import ./accounts { Account, Accounts, Day, StillOwed, misses_in }
+import ./city { City, Key, Pickup, key_of }
+import ./closing { Closed, close_report, follows, has_to_stay, keeps_owed_streets }
+import ./collection { is_on_done_route, says_collected }
 import ./evening { Evening, any_sheet_lacks }
-import ./morning { is_overlooked, misses_reopened, morning_of, skips_no_pickup }
+import ./morning { is_overlooked }
 import ./plan { Plan }
 import ./problem { Problem }
 import ./report { Report }
-import ./sections { is_part_of, starting_account }
+import ./sections { is_part_of }
 import ./sheets { OldSheets, new_sheet_lacks, with_sheets_of }
 import ./spares { plan_day }
 
@@ -181,20 +182,10 @@ fn ledger_after(
     }
   }
 
-  start = morning_of(previous, city, report)
-  day = finished_day(start, city, report)
-  prove every pickup: Pickup {
-    day.collected.has(pickup) == says_collected(previous, city, report, pickup)
-  }
-
-  prove every pickup: Pickup {
-    day.promised.has(pickup) == was_promised(previous, report.date, pickup)
-  }
-
-  accounts = close_day(start.accounts, city.stops, day) catch e {
+  Closed { day, accounts } = close_report(previous, city, report) catch StillOwed(e) {
     fail has_to_stay(
       e.pickup,
-      replaced?.plan.street_name(e.pickup) else start.plan.street_name(e.pickup),
+      replaced?.plan.street_name(e.pickup) else previous?.plan.street_name(e.pickup),
     )
   }
 
@@ -246,14 +237,6 @@ fn check_nothing_is_forgotten(replaced: Evening, accounts: Accounts, city: City,
   }
 }
 
-// Every account has a name in its evening's plan, unless the record was edited by hand.
-fn has_to_stay(pickup: Pickup, name: Str?) -> Problem {
-  street = name else Str(pickup.street)
-  Problem {
-    message: "{street} is still owed a {pickup.waste.name} pickup, so it has to stay in streets.csv",
-  }
-}
-
 fn moved_since(plan: Plan, city: City) -> Set<Pickup> {
   claim every pickup: Pickup { result.has(pickup) == has_moved(plan, city, pickup) }
 
@@ -269,12 +252,6 @@ spec fn evening_before(ledger: Ledger?, date: Date, replace: Bool) -> Evening? {
   if replace or date <= kept.latest.date { kept.previous } else { kept.latest }
 }
 
-spec fn keeps_owed_streets(city: City, evening: Evening) -> Bool {
-  every pickup, account in evening.accounts {
-    if account.misses > 0 { city.stops.has(pickup) }
-  }
-}
-
 // Whether a report that replaces this evening's may take back the misses that it gave a street.
 spec fn may_correct(replaced: Evening, city: City, date: Date, pickup: Pickup) -> Bool {
   date <= replaced.date and not has_moved(replaced.plan, city, pickup)
@@ -288,57 +265,4 @@ spec fn has_moved(plan: Plan, city: City, pickup: Pickup) -> Bool {
 
 spec fn owes_as_much(now: Account, was: Account) -> Bool {
   now.misses >= was.misses and now.collected_on <= was.collected_on
-}
-
-spec fn account_in(evening: Evening?, pickup: Pickup) -> Account? {
-  was = evening else return none
-  starting_account(was.accounts, pickup)
-}
-
-// A street's misses and last pickup after a report, and the misses that `overlooked` would restore.
-spec fn is_right_account(
-  now: Account,
-  before: Evening?,
-  city: City,
-  report: Report,
-  pickup: Pickup,
-  stop: Stop,
-) -> Bool {
-  was = account_in(before, pickup)
-  is_taken_back = is_overlooked(report.overlooked, pickup)
-  owed = misses_reopened(was, is_taken_back)
-  days_off = stop.schedule.regular_days_between(report.date, report.next)
-  if says_collected(before, city, report, pickup) {
-    return now.collected_on == report.date
-      and now.misses == days_off
-      and now.earlier?.misses == owed
-  }
-
-  is_missed = was_promised(before, report.date, pickup)
-    or stop.schedule.runs_on(report.date)
-    or (report.work.missed.has(pickup) and owed == 0)
-  now.misses == owed + days_off + (if is_missed { 1 } else { 0 }) and match was {
-    some(known) if is_taken_back =>
-      now.collected_on == known.earlier?.collected_on and now.earlier is none
-    some(known) => now.collected_on == known.collected_on and now.earlier == known.earlier
-    none if is_taken_back => now.earlier is none
-    none => stop.schedule.is_last_before(now.collected_on, report.date) and now.earlier?.misses == 0
-  }
-}
-
-spec fn follows(before: Evening?, now: Evening, city: City, report: Report) -> Bool {
-  now.date == report.date
-    and (every pickup, stop in city.stops {
-      now.accounts.get(pickup) is some(account)
-        and is_right_account(account, before, city, report, pickup, stop)
-    })
-    and not (before is some(was) and was.plan.day == report.date and has_to_ask(was, report.work))
-    and if before is some(was) {
-      skips_no_pickup(was.plan, city, report.date) and every pickup, account in was.accounts {
-        is_waiting = account.misses > 0 or was_promised(before, report.date, pickup)
-        if is_waiting and not says_collected(before, city, report, pickup) {
-          city.stops.has(pickup)
-        }
-      }
-    }
 }
