@@ -1,17 +1,17 @@
-// The record that's kept from one evening to the next.
+// The record that's kept from one evening to the next, and which evening a report starts from.
 import json { Json }
 import time { Date }
-import ./accounts { Account, Accounts, Day, StillOwed, misses_in }
+import ./accounts { StillOwed, misses_in }
 import ./city { City, Key, Pickup, key_of }
 import ./closing { Closed, close_report, follows, has_to_stay, keeps_owed_streets }
 import ./collection { is_on_done_route, says_collected }
+import ./corrections { corrected_evening, may_correct }
 import ./evening { Evening, any_sheet_lacks }
 import ./morning { is_overlooked }
-import ./plan { Plan }
 import ./problem { Problem }
 import ./report { Report }
 import ./sections { is_part_of }
-import ./sheets { OldSheets, new_sheet_lacks, with_sheets_of }
+import ./sheets { new_sheet_lacks }
 import ./spares { plan_day }
 
 // The evening before the latest is kept so that the latest can be entered again.
@@ -119,7 +119,8 @@ pub fn record(take ledger: Ledger?, city: City, report: Report, choices: Choices
 
   kept = take ledger else return ledger_after(none, city, report, choices.wait_days)
   if choices.replace {
-    return ledger_after(kept.previous, city, report, choices.wait_days, replaced: kept.latest)
+    corrected = corrected_evening(kept.previous, kept.latest, city, report, choices.wait_days)
+    return Ledger { latest: corrected, previous: kept.previous }
   }
 
   if report.date > kept.latest.date {
@@ -144,13 +145,8 @@ fn already_entered(date: Date) -> Problem {
   Problem { message: "{date} has been entered already. To correct it, add --replace" }
 }
 
-fn ledger_after(
-  take previous: Evening?,
-  city: City,
-  report: Report,
-  wait_days: Size,
-  replaced: Evening? = none,
-) -> Ledger {
+// Adds a new evening, which has no old sheets.
+fn ledger_after(take previous: Evening?, city: City, report: Report, wait_days: Size) -> Ledger {
   claim if succeeds {
     follows(old previous, result.latest, city, report) and identical(result.previous, old previous)
   }
@@ -164,84 +160,19 @@ fn ledger_after(
   }
 
   claim if succeeds and old previous is some(was) { keeps_owed_streets(city, was) }
-  claim if succeeds and replaced is some(was) { keeps_owed_streets(city, was) }
-  claim if succeeds and replaced is some(was) {
-    every pickup, account in was.accounts {
-      if account.misses > 0 and not says_collected(old previous, city, report, pickup) {
-        result.latest.accounts.get(pickup) is some(now)
-          and (owes_as_much(now, account) or may_correct(was, city, report.date, pickup))
-      }
-    }
-  }
-
   claim if succeeds {
     every truck: Key, pickup: Pickup {
       any_sheet_lacks(result.latest, truck, pickup)
-        == (new_sheet_lacks(result.latest.plan, truck, pickup)
-          or (replaced is some(was) and any_sheet_lacks(was, truck, pickup)))
+        == new_sheet_lacks(result.latest.plan, truck, pickup)
     }
   }
 
-  Closed { day, accounts } = close_report(previous, city, report) catch StillOwed(e) {
-    fail has_to_stay(
-      e.pickup,
-      replaced?.plan.street_name(e.pickup) else previous?.plan.street_name(e.pickup),
-    )
+  Closed { accounts, .. } = close_report(previous, city, report) catch StillOwed(e) {
+    fail has_to_stay(e.pickup, previous?.plan.street_name(e.pickup))
   }
-
-  if replaced is some(evening) { check_nothing_is_forgotten(evening, accounts, city, day) }
 
   plan = plan_day(city, accounts, report, wait_days)
-  old_sheets = if replaced is some(evening) { sheets_replaced_by(plan, evening) } else { Map() }
-  Ledger { latest: Evening { date: report.date, accounts, plan, old_sheets }, previous }
-}
-
-// A plan that comes out the same adds nothing, so that repeating a correction changes nothing.
-fn sheets_replaced_by(plan: Plan, replaced: Evening) -> OldSheets {
-  if plan == replaced.plan { return replaced.old_sheets }
-  with_sheets_of(replaced.plan, replaced.old_sheets)
-}
-
-// A correction may take back the misses that the replaced report gave. But a report for a later day
-// says nothing about those, and nor does an edit to streets.csv.
-fn check_nothing_is_forgotten(replaced: Evening, accounts: Accounts, city: City, day: Day) {
-  claim if succeeds {
-    every pickup, was in replaced.accounts {
-      if was.misses > 0 {
-        accounts.get(pickup) is some(now)
-          and (day.collected.has(pickup)
-            or owes_as_much(now, was)
-            or may_correct(replaced, city, day.date, pickup))
-      }
-    }
-  }
-
-  moved = moved_since(replaced.plan, city)
-  for pickup, was in replaced.accounts {
-    if not was.is_owed() { continue }
-
-    now = accounts.get(pickup) else fail has_to_stay(pickup, replaced.plan.street_name(pickup))
-    if day.collected.has(pickup) { continue }
-    if now.misses >= was.misses and now.collected_on <= was.collected_on { continue }
-
-    harm = "would forget that {city.stops[pickup].street} is owed a {pickup.waste.name} pickup"
-    if day.date > replaced.date {
-      fail Problem {
-        message: "replacing the report for {replaced.date} {harm}. Enter a new day without --replace",
-      }
-    }
-
-    if moved.has(pickup) {
-      fail Problem { message: "changing its route now {harm}. Change it after this correction" }
-    }
-  }
-}
-
-fn moved_since(plan: Plan, city: City) -> Set<Pickup> {
-  claim every pickup: Pickup { result.has(pickup) == has_moved(plan, city, pickup) }
-
-  moved = plan.entries.filter(entry => city.stops.get(entry.pickup)?.route != key_of(entry.route))
-  Set.of(moved.map(entry => entry.pickup))
+  Ledger { latest: Evening { date: report.date, accounts, plan }, previous }
 }
 
 // The rest of this file defines the claims' terms.
@@ -250,19 +181,4 @@ fn moved_since(plan: Plan, city: City) -> Set<Pickup> {
 spec fn evening_before(ledger: Ledger?, date: Date, replace: Bool) -> Evening? {
   kept = ledger else return none
   if replace or date <= kept.latest.date { kept.previous } else { kept.latest }
-}
-
-// Whether a report that replaces this evening's may take back the misses that it gave a street.
-spec fn may_correct(replaced: Evening, city: City, date: Date, pickup: Pickup) -> Bool {
-  date <= replaced.date and not has_moved(replaced.plan, city, pickup)
-}
-
-spec fn has_moved(plan: Plan, city: City, pickup: Pickup) -> Bool {
-  any entry in plan.entries {
-    entry.pickup == pickup and city.stops.get(pickup)?.route != key_of(entry.route)
-  }
-}
-
-spec fn owes_as_much(now: Account, was: Account) -> Bool {
-  now.misses >= was.misses and now.collected_on <= was.collected_on
 }
