@@ -83,7 +83,16 @@ fn done_by_trucks(start: Evening, work: Work) -> Set<Pickup> {
   }
 
   var done = Set<Pickup>()
-  for line in sheet_lines(start.plan, start.old_sheets) {
+  lines = sheet_lines(start.plan, start.old_sheets)
+  for next, line in lines {
+    invariant every pickup: Pickup {
+      done.has(pickup) == any seen in lines[..next] {
+        seen.entry.pickup == pickup
+          and work.done_trucks.has(seen.truck)
+          and (work.sheets == :new or not seen.is_in_doubt)
+      }
+    }
+
     was_sent = work.sheets == :new or not line.is_in_doubt
     if was_sent and work.done_trucks.has(line.truck) { done.add(line.entry.pickup) }
   }

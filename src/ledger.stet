@@ -120,11 +120,14 @@ pub fn record(take ledger: Ledger?, city: City, report: Report, choices: Choices
   kept = take ledger else return ledger_after(none, city, report, choices.wait_days)
   if choices.replace {
     corrected = corrected_evening(kept.previous, kept.latest, city, report, choices.wait_days)
+    prove follows(before, corrected, city, report)
     return Ledger { latest: corrected, previous: kept.previous }
   }
 
   if report.date > kept.latest.date {
-    return ledger_after(kept.latest, city, report, choices.wait_days)
+    next = ledger_after(kept.latest, city, report, choices.wait_days)
+    prove follows(before, next.latest, city, report)
+    return next
   }
 
   if report.date < kept.latest.date {
@@ -138,6 +141,7 @@ pub fn record(take ledger: Ledger?, city: City, report: Report, choices: Choices
 
   again.latest.old_sheets = kept.latest.old_sheets
   if again.latest != kept.latest { fail already_entered(report.date) }
+  prove follows(before, again.latest, city, report)
   again
 }
 

@@ -22,7 +22,13 @@ pub fn sheet_lines(plan: Plan, old_sheets: OldSheets) -> List<SheetLine> {
 
   trucks = plan.crews.map(crew => key_of(crew.truck))
   var lines = List<SheetLine>()
-  for entry in plan.entries {
+  for next, entry in plan.entries {
+    invariant every done in plan.entries[..next] {
+      if truck_of(done, plan) is not none {
+        any line in lines { is_line_of(line, done, plan, old_sheets) }
+      }
+    }
+
     at = entry.truck() else continue
     is_in_doubt = old_sheets.get(trucks[at]) is some(common) and not common.has(entry.pickup)
     lines.push(SheetLine { truck: trucks[at], crew: plan.crews[at], entry, is_in_doubt })
