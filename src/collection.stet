@@ -8,16 +8,17 @@ import ./problem { Problem }
 import ./report { Report, Work, problem_at }
 import ./sheets { sheet_lines, truck_of }
 
-pub fn finished_day(start: Evening, city: City, report: Report) -> Day {
+// Refuses a report whose lines don't fit the morning's plan, or leave a pickup to be guessed at.
+pub fn finished_day(morning: Evening, city: City, report: Report) -> Day {
   claim if succeeds { result.date == report.date and result.next == report.next }
-  claim if succeeds { not has_to_ask(start, report.work) }
+  claim if succeeds { not has_to_ask(morning, report.work) }
   claim if succeeds {
     every pickup: Pickup { result.missed.has(pickup) == report.work.missed.has(pickup) }
   }
 
   claim if succeeds {
     every pickup: Pickup {
-      result.promised.has(pickup) == promises(start.plan, report.date, pickup)
+      result.promised.has(pickup) == promises(morning.plan, report.date, pickup)
     }
   }
 
@@ -27,34 +28,22 @@ pub fn finished_day(start: Evening, city: City, report: Report) -> Day {
         == (is_done(
           report.work,
           pickup,
-          is_on_done_truck(start, report.work, pickup)
+          is_on_done_truck(morning, report.work, pickup)
             or (is_on_done_route(city, report.work, pickup)
-              and was_on_done_route(start.plan, report.work, pickup)),
+              and was_on_done_route(morning.plan, report.work, pickup)),
         ))
     }
   }
 
   work = report.work
-  promised = promised_by(start.plan, report.date)
-  by_trucks = done_by_trucks(start, work)
-  covered = by_trucks.union(done_by_routes(start.plan, city, work))
+  promised = promised_by(morning.plan, report.date)
+  by_trucks = done_by_trucks(morning, work)
+  covered = by_trucks.union(done_by_routes(morning.plan, city, work))
   done = collected(covered, work)
-  check_moved_streets(start.plan, work, done.difference(by_trucks))
-  check_sheets_are_known(start, work)
+  check_moved_streets(morning.plan, work, done.difference(by_trucks))
+  check_sheets_are_known(morning, work)
 
-  // A line that would change nothing is probably about another street or another day.
-  for pickup, line in work.missed {
-    stop = city.stops[pickup]
-    is_expected = promised.has(pickup) or covered.has(pickup) or stop.schedule.runs_on(report.date)
-    is_owed = start.accounts.get(pickup) is some(account) and account.is_owed()
-    if not is_expected and not is_owed {
-      fail problem_at(
-        line,
-        "{stop.street} had no {pickup.waste.name} pickup on this day. For an earlier one, use overlooked",
-      )
-    }
-  }
-
+  check_missed_lines(morning, city, report, promised, covered)
   Day {
     date: report.date,
     next: report.next,
@@ -70,12 +59,14 @@ fn promised_by(plan: Plan, date: Date) -> Set<Pickup> {
   Set.of(plan.entries.filter(entry => plan.promised_day(entry) == date).map(entry => entry.pickup))
 }
 
-fn done_by_trucks(start: Evening, work: Work) -> Set<Pickup> {
+fn done_by_trucks(morning: Evening, work: Work) -> Set<Pickup> {
   claim if succeeds {
-    every pickup: Pickup { result.has(pickup) == is_on_done_truck(start, work, pickup) }
+    every pickup: Pickup {
+      result.has(pickup) == is_on_done_truck(morning, work, pickup)
+    }
   }
 
-  trucks = start.plan.crew_and_spare_names()
+  trucks = morning.plan.crew_and_spare_names()
   for name, typed in work.done_trucks {
     if not trucks.has(name) {
       fail problem_at(typed.line, "the plan for this day has no truck {typed.name}")
@@ -83,7 +74,7 @@ fn done_by_trucks(start: Evening, work: Work) -> Set<Pickup> {
   }
 
   var done = Set<Pickup>()
-  lines = sheet_lines(start.plan, start.old_sheets)
+  lines = sheet_lines(morning.plan, morning.old_sheets)
   for next, line in lines {
     invariant every pickup: Pickup {
       done.has(pickup) == any seen in lines[..next] {
@@ -160,12 +151,12 @@ fn check_moved_streets(plan: Plan, work: Work, settled: Set<Pickup>) {
 }
 
 // Only the supervisor knows whether the crews went out before a correction, so nothing is assumed.
-fn check_sheets_are_known(start: Evening, work: Work) {
-  claim fails == has_to_ask(start, work)
+fn check_sheets_are_known(morning: Evening, work: Work) {
+  claim fails == has_to_ask(morning, work)
 
   if work.sheets is not none { return }
 
-  for line in sheet_lines(start.plan, start.old_sheets) {
+  for line in sheet_lines(morning.plan, morning.old_sheets) {
     if not line.is_in_doubt or not work.done_trucks.has(line.truck) { continue }
 
     pickup = line.entry.pickup
@@ -176,6 +167,27 @@ fn check_sheets_are_known(start: Evening, work: Work) {
     doubt = "a correction put {line.entry.street} on truck {line.crew.truck}"
     fail Problem {
       message: "{doubt}, so say which sheets the crews had: add the line sheets new, or sheets old",
+    }
+  }
+}
+
+// A line that would change nothing is probably about another street or another day.
+fn check_missed_lines(
+  morning: Evening,
+  city: City,
+  report: Report,
+  promised: Set<Pickup>,
+  covered: Set<Pickup>,
+) {
+  for pickup, line in report.work.missed {
+    stop = city.stops[pickup]
+    is_expected = promised.has(pickup) or covered.has(pickup) or stop.schedule.runs_on(report.date)
+    is_owed = morning.accounts.get(pickup) is some(account) and account.is_owed()
+    if not is_expected and not is_owed {
+      fail problem_at(
+        line,
+        "{stop.street} had no {pickup.waste.name} pickup on this day. For an earlier one, use overlooked",
+      )
     }
   }
 }
