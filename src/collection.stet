@@ -42,8 +42,8 @@ pub fn finished_day(morning: Evening, city: City, report: Report) -> Day {
   done = collected(covered, work)
   check_moved_streets(morning.plan, work, done.difference(by_trucks))
   check_sheets_are_known(morning, work)
-
   check_missed_lines(morning, city, report, promised, covered)
+
   Day {
     date: report.date,
     next: report.next,

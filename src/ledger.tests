@@ -49,6 +49,9 @@ fn with_rows(rows: Str) -> City { City.read(routes_csv, "{streets_csv}\n{rows}")
 // Monday's garbage is missed. Tuesday's truck has room for Elm St, but not for Hill Rd.
 const monday: (Int, Str) = (4, "done route R1\ntruck 7 garbage 2200 G2")
 
+// Saturday's report, before a Monday with no trucks out.
+const holiday: (Int, Str) = (2, "next 2027-01-05")
+
 test "a finished truck settles only what was on its sheet" {
   expect owed([monday]) == "Elm St garbage 1, Hill Rd garbage 1"
   expect owed([monday, (5, "done truck 7")]) == "Hill Rd garbage 1"
@@ -76,13 +79,12 @@ test "a finished route leaves out what was blocked in the morning or the evening
 test "a pickup that turns out not to have happened is owed again" {
   call = "overlooked 2027-01-05 garbage Elm St\ndone route G3"
   expect owed([monday, (5, "done truck 7"), (6, call)]) == "Elm St garbage 2, Hill Rd garbage 1"
-  expect outcome(after([monday, (5, "done truck 7"), (6, call)]), 7, call)
+
+  reopened = after([monday, (5, "done truck 7"), (6, call)])
+  expect outcome(reopened, 7, call)
     == "the report, line 2: the last pickup on record there was on 2026-12-28"
-  expect outcome(
-    after([monday, (5, "done truck 7"), (6, call)]),
-    7,
-    "overlooked 2026-12-28 garbage Elm St",
-  ) == "the report, line 2: only a street's latest pickup can be taken back"
+  expect outcome(reopened, 7, "overlooked 2026-12-28 garbage Elm St")
+    == "the report, line 2: only a street's latest pickup can be taken back"
 }
 
 test "the first report can name a pickup that was missed before the record began" {
@@ -139,13 +141,7 @@ test "an owed street can't leave the city by way of a correction" {
   renamed = City.read(routes_csv, streets_csv.replace("Hill Rd", "High Rd"))
   refusal = "Hill Rd is still owed a garbage pickup, so it has to stay in streets.csv"
   expect outcome(after([monday]), 4, monday.1, renamed, replace: true) == refusal
-  expect outcome(
-    after([(1, ""), (2, "next 2027-01-05")]),
-    2,
-    "next 2027-01-05",
-    renamed,
-    replace: true,
-  ) == refusal
+  expect outcome(after([(1, ""), holiday]), 2, holiday.1, renamed, replace: true) == refusal
 
   sunday: (Int, Str) = (3, "truck 7 garbage 9000 G1")
   expect outcome(after([sunday, (4, "")]), 4, "done truck 7\ndone route R1", renamed, replace: true)
@@ -235,13 +231,7 @@ test "an owed street can't shed its miss by moving to another route in a correct
   refusal = "changing its route now would forget that Hill Rd is owed a garbage pickup. "
     + "Change it after this correction"
   expect outcome(after([monday]), 4, monday.1, moved, replace: true) == refusal
-  expect outcome(
-    after([(1, ""), (2, "next 2027-01-05")]),
-    2,
-    "next 2027-01-05",
-    moved,
-    replace: true,
-  ) == refusal
+  expect outcome(after([(1, ""), holiday]), 2, holiday.1, moved, replace: true) == refusal
   expect outcome(after([monday, (5, "")]), 5, "done truck 7", moved, replace: true)
     == "Hill Rd garbage 1"
 }
