@@ -5,6 +5,14 @@ set -eu
 cp "$(dirname "$0")"/../example/*.csv "$(dirname "$0")"/../example/*.txt .
 
 "$PROGRAM" evening monday.txt > out
+
+# README.md shows that report, and the first lines of its papers.
+sed 's/^    //' "$(dirname "$0")/../README.md" > readme
+sed -n '/^# Snow stopped/,/^truck/p' readme | cmp - monday.txt
+sed -n '/^PLAN for Tuesday/,/^  Elm St$/p' readme > shown
+[ -s shown ]
+head -n "$(wc -l < shown)" out | cmp - shown
+
 grep -q '^Elm St .* added to truck 7$' out
 grep -q '^Mill Lane .* no room$' out
 grep -q '^Hill Rd .* blocked$' out
