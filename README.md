@@ -27,7 +27,7 @@ that Hill Rd is blocked, and that one truck goes out on Tuesday:
     truck 7 garbage 2400 G2
 
 The rest of Monday's streets are now owed. Truck 7 has room for Elm St after its own route, so the papers
-begin like this, and go on to the residents of the streets that have to wait:
+begin like this:
 
     PLAN for Tuesday 5 January 2027
     Owed: 4 pickups, 1,990 kg. Of those, planned: 1 pickup, 800 kg.
@@ -91,7 +91,7 @@ only if it had no regular or planned pickups.
 | `spare 9 garbage 10000` | A truck for the next day whose route is chosen for you. It may go on any route of its kind. |
 | `spare 9 garbage 10000 G1 G2` | The same, but it may go only on one of these routes. |
 
-Only the `date` line is required. A line that begins with `#` is a comment.
+Every report needs a `date` line. A line that begins with `#` is a comment.
 
 A street gets a *miss* for each day on which the calendar or a plan promised it a pickup that didn't
 happen, so a failed catch-up is a second miss. A street that's new to the record is taken to have had its
